@@ -1,0 +1,51 @@
+// Faults wait here, in memory that's set aside before play, until the host collects them.
+import ./bits { Bit }
+
+pub type Fault =
+  // A coil reached its limit while it was still wanted. This and the next hold the coil's output.
+  | cut_off(Bit)
+  // A pulse has to wait for its coil to cool.
+  | too_hot(Bit)
+  // This many later faults were dropped, because the host didn't collect the earlier ones.
+  | reports_lost(Int)
+
+pub data Report { at_ms: Int, fault: Fault }
+
+pub type Capacity = Int where 1 <= it < 1 << 32
+
+pub type FaultLog {
+  ring: List<Report>,
+  first: Size = 0,
+  size: Size = 0,
+  lost: Int = 0,
+  now_ms: Int = 0,
+} where first < ring.size and size <= ring.size
+
+pub fn FaultLog.new(capacity: Capacity) -> FaultLog {
+  FaultLog { ring: List.filled(capacity, Report { at_ms: 0, fault: :reports_lost(0) }) }
+}
+
+pub fn FaultLog.set_time(edit self, now_ms: Int) { @now_ms = now_ms }
+
+// A full log keeps the oldest faults, since they're the likely cause of the rest.
+pub fn FaultLog.add(edit self, fault: Fault) {
+  if @size == @ring.size {
+    @lost += 1
+    return
+  }
+
+  @ring[(@first + @size) % @ring.size] = Report { at_ms: @now_ms, fault }
+  @size += 1
+}
+
+pub fn FaultLog.next(edit self) -> Report? {
+  if @size == 0 {
+    if @lost == 0 { return none }
+    return Report { at_ms: @now_ms, fault: :reports_lost(replace(edit @lost, 0)) }
+  }
+
+  report = @ring[@first]
+  @first = (@first + 1) % @ring.size
+  @size -= 1
+  report
+}
