@@ -1,0 +1,208 @@
+// Follows one device that holds balls, such as the trough, a lock or a saucer. It counts them by
+// its switches, and kicks out those that it isn't told to keep until they've really gone.
+import ./drivers { Millis }
+
+pub type Tries = Int where 1 <= it < 1 << 32
+
+pub data Timing { settle_ms: Millis, eject_ms: Millis, max_tries: Tries, jam_pause_ms: Millis }
+
+pub type Event =
+  // A new ball has come in. Only this and `ejected` can score.
+  | entered
+  // A ball is off the switches, but may yet come back.
+  | left
+  | fell_back
+  | ejected
+  // A ball has gone without being kicked.
+  | escaped
+  // The switches show a ball that can't be one of those installed.
+  | extra
+  | needs_kick
+  | kick_failed
+  | jammed
+
+// Whether there's a ball elsewhere that could be the one that has just come in.
+pub type Source = available | unsure | exhausted
+
+// A failed eject that isn't a jam goes straight back to idle, where it's tried again.
+pub type Phase = idle | queued | watching | pausing
+
+pub type Holder {
+  timing: Timing,
+  pub readonly phase: Phase = :idle,
+  phase_left_ms: Size = 0,
+  pub readonly settle_left_ms: Size,
+
+  // How many switches are closed, and how many of those were written off as extra.
+  sensed: Size = 0,
+  ignored: Size = 0,
+  pub readonly held: Size = 0,
+
+  // The balls that have left and aren't yet known to have got away. They count as in play.
+  pub readonly away: Size = 0,
+  pub readonly kept: Size = 0,
+  failures: Size = 0,
+
+  // What the switches have shown since the latest kick was asked for.
+  has_moved: Bool = false,
+  has_passed_exit: Bool = false,
+}
+
+pub fn Holder.new(timing: Timing) -> Holder {
+  claim result.held == 0 and result.away == 0
+
+  Holder { timing, settle_left_ms: timing.settle_ms }
+}
+
+pub fn Holder.seen(self) -> Int { @sensed - @ignored }
+
+pub fn Holder.is_jammed(self) -> Bool { @failures >= @timing.max_tries }
+
+pub fn Holder.is_counted(self) -> Bool { @settle_left_ms == 0 and @seen() == @held }
+
+pub fn Holder.to_eject(self) -> Size { max(0, @held - @kept) }
+
+// Takes the number of closed switches, whenever any of them changes.
+pub fn Holder.sense(edit self, closed: Size) {
+  @sensed = closed
+  @ignored = min(@ignored, closed)
+  @settle_left_ms = @timing.settle_ms
+  @has_moved = true
+}
+
+// If nothing has moved in here, whatever closed the exit switch was some other ball.
+pub fn Holder.sense_exit(edit self) {
+  if @phase == :watching and @has_moved { @has_passed_exit = true }
+}
+
+pub fn Holder.keep_one(edit self) {
+  if @kept < @held + @away { @kept += 1 }
+}
+
+// Lets go of a ball that was being kept, and returns false if there's none.
+pub fn Holder.release_one(edit self) -> Bool {
+  if @kept == 0 { return false }
+  @kept -= 1
+  true
+}
+
+pub fn Holder.release_all(edit self) { @kept = 0 }
+
+// Lets the balls that were written off as extra be counted after all.
+pub fn Holder.recount(edit self) { @ignored = 0 }
+
+// Lets a millisecond pass. If several things have happened, the rest come out in later calls.
+pub fn Holder.step(edit self, source: Source, is_kick_waiting: Bool) -> Event? {
+  claim @held
+    == old @held + match result {
+      some(:entered) | some(:fell_back) => 1
+      some(:left) => -1
+      else => 0
+    }
+
+  claim if @held > old @held { source == :available }
+
+  // A ball belongs to this device from when it scores for entering until it's known to be gone.
+  // Leaving, falling back and being kicked again don't change that, so they can't score.
+  claim @held + @away
+    == old @held + old @away + match result {
+      some(:entered) => 1
+      some(:ejected) | some(:escaped) => -1
+      else => 0
+    }
+
+  claim if result == :entered { old @away == 0 }
+
+  // A ball that has left isn't given up while it still has time to fall back.
+  claim if result == :ejected { old @phase_left_ms <= 1 or old @has_passed_exit }
+  claim if old @phase == :watching { result != :escaped }
+
+  // A failure leaves the ball due to be ejected, and an idle device kicks any ball that's due.
+  claim if result == :kick_failed or result == :jammed { @to_eject() == (old self).to_eject() > 0 }
+  claim if old (@phase == :idle and @is_counted() and @away == 0 and @to_eject() > 0) {
+    result == :needs_kick or old @has_passed_exit
+  }
+
+  if @settle_left_ms > 0 { @settle_left_ms -= 1 }
+  if @phase_left_ms > 0 { @phase_left_ms -= 1 }
+  if @phase == :queued and not is_kick_waiting {
+    @phase = :watching
+    @phase_left_ms = @timing.eject_ms
+  }
+
+  if @has_passed_exit { return @follow_exit() }
+  if @settle_left_ms > 0 { return none }
+  if @seen() < @held { return @count_out() }
+  if @seen() > @held { return @count_in(source) }
+  if @phase == :watching {
+    return if @phase_left_ms == 0 { @judge_kick() } else { none }
+  }
+
+  if @away > 0 { return @give_up(:escaped) }
+  if @phase == :pausing and @phase_left_ms == 0 { @phase = :idle }
+  if @phase != :idle { return none }
+  if @to_eject() == 0 {
+    @failures = 0
+    return none
+  }
+
+  @phase = :queued
+  @has_moved = false
+  :needs_kick
+}
+
+// The exit switch is believed without waiting for the count, which stays the same if another ball
+// comes in as this one leaves.
+fn Holder.follow_exit(edit self) -> Event? {
+  if @away == 0 and @held > 0 {
+    @settle_left_ms = @timing.settle_ms
+    return @count_out()
+  }
+
+  @has_passed_exit = false
+  @judge_kick()
+}
+
+fn Holder.count_out(edit self) -> Event {
+  @held -= 1
+  @away += 1
+  :left
+}
+
+fn Holder.count_in(edit self, source: Source) -> Event? {
+  match source {
+    :unsure => none
+    :exhausted => {
+      @ignored += 1
+      :extra
+    }
+    :available => {
+      @held += 1
+      if @away == 0 { return :entered }
+      @away -= 1
+      :fell_back
+    }
+  }
+}
+
+fn Holder.judge_kick(edit self) -> Event? {
+  @phase = :idle
+  if @away > 0 {
+    @failures = 0
+    return @give_up(:ejected)
+  }
+
+  if @to_eject() == 0 { return none }
+  was_jammed = @is_jammed()
+  if not was_jammed { @failures += 1 }
+  if not @is_jammed() { return :kick_failed }
+  @phase = :pausing
+  @phase_left_ms = @timing.jam_pause_ms
+  if was_jammed { :kick_failed } else { :jammed }
+}
+
+fn Holder.give_up(edit self, event: Event) -> Event {
+  @away -= 1
+  @kept = min(@kept, @held + @away)
+  event
+}
