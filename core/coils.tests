@@ -1,3 +1,4 @@
+import ./collect { collect }
 import ./faults { Fault }
 
 const ordinary = Limits { draw_ma: 4000, max_on_ms: 5, rest_ms: 2, duty_percent: 100, burst_ms: 5 }
@@ -16,11 +17,7 @@ fn Bench.run(edit self, ms: Size) -> List<u64> {
   List.filled_by(ms, _ => @coils.step(edit @faults))
 }
 
-fn Bench.reported(edit self) -> List<Fault> {
-  var faults = List<Fault>()
-  while @faults.next() is some(report) { faults.push(report.fault) }
-  faults
-}
+fn Bench.reported(edit self) -> List<Fault> { collect(edit @faults) }
 
 test "pulses that fit the supply run together, and repeated requests are one pulse" {
   var bench = Bench.new()

@@ -6,6 +6,18 @@ pub type Fault =
   | cut_off(Bit)
   // A pulse has to wait for its coil to cool.
   | too_hot(Bit)
+  // A kick didn't get its ball away, and will be repeated. This and the next three hold the
+  // device's position in the design, where the trough is 0.
+  | eject_failed(Size)
+  // A device has used up its tries. It's still retried now and then.
+  | jammed(Size)
+  // A ball has left a device that didn't kick it.
+  | ball_escaped(Size)
+  // A device shows a ball when all of them are already accounted for. It's ignored.
+  | extra_ball(Size)
+  // This many more balls are now counted as missing.
+  | balls_missing(Size)
+  | ball_found
   // This many later faults were dropped, because the host didn't collect the earlier ones.
   | reports_lost(Int)
 

@@ -1,8 +1,4 @@
-fn FaultLog.collect(edit self) -> List<Fault> {
-  var faults = List<Fault>()
-  while @next() is some(report) { faults.push(report.fault) }
-  faults
-}
+import ./collect { collect }
 
 test "faults come out in order with their times, around the end of the ring" {
   var log = FaultLog.new(2)
@@ -18,6 +14,6 @@ test "faults come out in order with their times, around the end of the ring" {
 test "a full log says how many faults it dropped" {
   var log = FaultLog.new(2)
   for coil in 0..5 { log.add(:too_hot(coil)) }
-  expect log.collect() == [:too_hot(0), :too_hot(1), :reports_lost(3)]
-  expect log.collect() == []
+  expect collect(edit log) == [:too_hot(0), :too_hot(1), :reports_lost(3)]
+  expect collect(edit log) == []
 }

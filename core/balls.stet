@@ -1,0 +1,131 @@
+// The ledger that says where every ball must be: held by a device, in play or missing.
+import ./faults { FaultLog }
+import ./holder { Event, Holder, Source, Timing }
+
+pub type BallCount = Int where 1 <= it < 1 << 32
+
+// The trough is the first device.
+pub const trough = 0
+
+pub type Balls {
+  pub readonly installed: BallCount,
+  pub readonly holders: List<Holder>,
+  pub readonly in_play: Size = 0,
+  pub readonly missing: Size,
+
+  // Every ball is missing at power-up, which isn't a fault until the devices have been counted.
+  pub readonly has_counted: Bool = false,
+}
+  claim @holders.sum(holder => holder.held) + @in_play + @missing == @installed
+
+pub fn Balls.new(installed: BallCount, timings: [Timing]) -> Balls {
+  claim result.installed == installed
+
+  Balls { installed, holders: timings.map(timing => Holder.new(timing)), missing: installed }
+}
+
+pub fn Balls.held(self) -> Int {
+  claim result + @in_play + @missing == @installed
+
+  @holders.sum(holder => holder.held)
+}
+
+// The balls that are in play, or will be once they've been ejected. One that's jammed in a lock
+// isn't waited for, but nothing could stand in for the trough.
+pub fn Balls.expected(self) -> Int {
+  var count: Int = @in_play
+  for device, holder in @holders {
+    if device == trough or not holder.is_jammed() { count += holder.to_eject() }
+  }
+
+  count
+}
+
+pub fn Balls.sense(edit self, device: Size, closed: Size) { @holders[device].sense(closed) }
+
+pub fn Balls.sense_exit(edit self, device: Size) { @holders[device].sense_exit() }
+
+// Lets a millisecond pass for one device.
+pub fn Balls.step(edit self, device: Size, is_kick_waiting: Bool, edit faults: FaultLog) -> Event? {
+  claim @installed == old @installed
+
+  // No device loses a ball, and one is only found when none in play could explain it.
+  claim @missing == old @missing or (@missing == old @missing - 1 and old @in_play == 0)
+
+  source = if @holders[device].seen() > @holders[device].held { @source() } else { :unsure }
+  edit holder = @holders[device]
+  event = try holder.step(source, is_kick_waiting)
+  match event {
+    :entered | :fell_back => {
+      if device == trough and event == :entered { holder.keep_one() }
+      if @in_play > 0 {
+        @in_play -= 1
+      } else {
+        @missing -= 1
+        if @has_counted { faults.add(:ball_found) }
+      }
+    }
+    :left => @in_play += 1
+    :escaped => faults.add(:ball_escaped(device))
+    :extra => faults.add(:extra_ball(device))
+    :kick_failed => faults.add(:eject_failed(device))
+    :jammed => faults.add(:jammed(device))
+    :ejected | :needs_kick => {}
+  }
+
+  event
+}
+
+// A ball can reach one device before another has settled enough to say that it has gone.
+fn Balls.source(self) -> Source {
+  claim if result == :available { @in_play + @missing > 0 }
+
+  if @in_play > 0 { return :available }
+  if @holders.any(holder => holder.seen() < holder.held) { return :unsure }
+  if @missing > 0 { :available } else { :exhausted }
+}
+
+pub fn Balls.is_steady(self) -> Bool { @holders.all(holder => holder.is_counted()) }
+
+pub fn Balls.finish_first_count(edit self, edit faults: FaultLog) {
+  if @has_counted or not @is_steady() { return }
+  @has_counted = true
+  if @missing > 0 { faults.add(:balls_missing(@missing)) }
+}
+
+// Something has hit a switch. If no ball that's known of could have, a missing one is back.
+pub fn Balls.sense_playfield(edit self, edit faults: FaultLog) {
+  if @in_play == 0 and @missing > 0 and @has_counted and @is_steady() {
+    @missing -= 1
+    @in_play += 1
+    faults.add(:ball_found)
+  }
+}
+
+pub fn Balls.give_up_search(edit self, edit faults: FaultLog) {
+  claim @in_play == 0 and @missing == old @missing + old @in_play
+
+  faults.add(:balls_missing(@in_play))
+  @missing += @in_play
+  @in_play = 0
+
+  // If an extra ball was taken out by hand, the one that's missed may still be in that device.
+  for edit holder in @holders { holder.recount() }
+}
+
+pub fn Balls.lock(edit self, device: Size) { @holders[device].keep_one() }
+
+// Each of these two starts a ball on its way into play, and returns false if it has none to send.
+pub fn Balls.serve(edit self) -> Bool { @holders[trough].release_one() }
+
+pub fn Balls.unlock_one(edit self) -> Bool {
+  for device in trough + 1..@holders.size {
+    if not @holders[device].is_jammed() and @holders[device].release_one() { return true }
+  }
+
+  false
+}
+
+pub fn Balls.unlock_all(edit self) {
+  for device in trough + 1..@holders.size { @holders[device].release_all() }
+}
