@@ -1,0 +1,120 @@
+// What a builder writes to describe a machine. Parts refer to each other by name.
+pub module
+
+import ./core/balls
+import ./core/bits
+import ./core/drivers
+import ./core/faults
+import ./core/holder
+import ./core/matrix
+
+pub type Bit = bits.Bit
+pub type Millis = drivers.Millis
+pub type Milliamps = drivers.Milliamps
+pub type Tries = holder.Tries
+pub type Percent = drivers.Percent
+pub type DebounceMs = matrix.DebounceMs
+pub type Capacity = faults.Capacity
+pub type BallCount = balls.BallCount
+pub type Row = u16
+
+pub data Design {
+  balls: BallCount,
+  supply_ma: Milliamps,
+  trough: Device,
+
+  // Locks, saucers and scoops. Like the trough, each ejects onto the playfield.
+  devices: List<Device> = [],
+  switches: List<Switch> = [],
+  coils: List<Coil> = [],
+
+  // A switch that should only close briefly is reported after this long.
+  stuck_ms: Millis = 10_000,
+
+  // How many faults can wait to be collected.
+  max_reports: Capacity = 256,
+}
+
+// While a ball waits in the shooter lane or on a raised flipper, nobody needs to search for it.
+pub table SwitchKind | shows_ball: Bool | parks_ball: Bool | is_brief: Bool {
+  contact            | true             | false            | true
+  drop_target        | true             | false            | false
+  shooter_lane       | true             | true             | false
+  flipper_button     | false            | true             | false
+  button             | false            | false            | true
+}
+
+pub data Switch {
+  name: Text,
+  row: Row,
+  column: Bit,
+
+  // This is ignored for a device's own switches.
+  kind: SwitchKind = :contact,
+
+  // How long a reading has to last before it's believed.
+  debounce_ms: DebounceMs = 4,
+
+  // An optical switch reads 1 until a ball breaks its beam.
+  is_inverted: Bool = false,
+}
+
+pub data Coil {
+  name: Text,
+
+  // Its bit in the mask that the controller returns.
+  output: Bit,
+  draw_ma: Milliamps,
+  pulse_ms: Millis = 20,
+
+  // It's never on for longer than this at once, and then stays off for at least rest_ms.
+  max_on_ms: Millis = 50,
+  rest_ms: Millis = 30,
+
+  // In any stretch of time, it's on for at most burst_ms plus duty_percent of that stretch.
+  duty_percent: Percent = 15,
+  burst_ms: Millis = 300,
+}
+
+// A device's switches and kicker belong to it, and rules can't use them. Otherwise a rule could
+// score each time a ball fell back, or kick out a ball behind the ledger's back.
+pub data Device {
+  name: Text,
+
+  // There's one for each ball that it can hold.
+  switches: List<Switch>,
+  kicker: Coil,
+
+  // One of the design's switches that confirms an eject at once, such as the shooter lane. It has
+  // to be past the last point that a ball can fall back from.
+  exit: Text? = none,
+
+  // The balls are counted once the switches have been still for this long.
+  settle_ms: Millis = 150,
+
+  // A kick has worked if its ball hasn't come back in this time.
+  eject_ms: Millis = 1000,
+
+  // After this many failed kicks in a row it's jammed, and pauses before each further try.
+  max_tries: Tries = 3,
+  jam_pause_ms: Millis = 10_000,
+}
+
+// Every device, in the order that faults number them.
+pub fn Design.all_devices(self) -> List<Device> {
+  var all: List<Device> = [@trough]
+  all.extend(@devices)
+  all
+}
+
+// These two include the parts of devices.
+pub fn Design.all_switches(self) -> List<Switch> {
+  @switches + @all_devices().flat_map(device => device.switches)
+}
+
+pub fn Design.all_coils(self) -> List<Coil> { @coils + @all_devices().map(device => device.kicker) }
+
+// How many rows of the matrix have to be read for each tick.
+pub fn Design.rows(self) -> Size {
+  @all_switches().map(switch => Int(switch.row) + 1).max() else 0
+}
