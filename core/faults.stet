@@ -6,6 +6,8 @@ pub type Fault =
   | cut_off(Bit)
   // A pulse has to wait for its coil to cool.
   | too_hot(Bit)
+  // A switch has been closed for too long. This holds its position in the design's switches.
+  | stuck_switch(Size)
   // A kick didn't get its ball away, and will be repeated. This and the next three hold the
   // device's position in the design, where the trough is 0.
   | eject_failed(Size)

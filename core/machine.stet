@@ -1,0 +1,84 @@
+// The hardware's side of the controller, which knows nothing of games.
+import ../design { Design }
+import ./balls { Balls }
+import ./bits { Bit }
+import ./checks { Problem, check_hardware }
+import ./coils { Coils }
+import ./drivers { Limits, Millis }
+import ./faults { FaultLog }
+import ./holder { Event, Timing }
+import ./switches { Switches }
+
+pub data Machine {
+  now_ms: Int = 0,
+  switches: Switches,
+  coils: Coils,
+  balls: Balls,
+  kickers: List<Bit>,
+  faults: FaultLog,
+}
+
+// No request ever names an output that has no coil.
+const unwired = Limits { draw_ma: 0, max_on_ms: 1, rest_ms: 1, duty_percent: 1, burst_ms: 1 }
+
+pub fn Machine.new(design: Design) -> Machine fails Problem {
+  check_hardware(design)
+  var limits = [unwired; 64], usual_ms = [Millis(1); 64]
+  for coil in design.all_coils() {
+    usual_ms[coil.output] = coil.pulse_ms
+    limits[coil.output] = Limits {
+      draw_ma: coil.draw_ma,
+      max_on_ms: coil.max_on_ms,
+      rest_ms: coil.rest_ms,
+      duty_percent: coil.duty_percent,
+      burst_ms: coil.burst_ms,
+    }
+  }
+
+  devices = design.all_devices()
+  timings = devices.map(device => Timing {
+    settle_ms: device.settle_ms,
+    eject_ms: device.eject_ms,
+    max_tries: device.max_tries,
+    jam_pause_ms: device.jam_pause_ms,
+  })
+
+  Machine {
+    switches: Switches.new(design),
+    coils: Coils.new(limits, usual_ms, design.supply_ma),
+    balls: Balls.new(design.balls, timings),
+    kickers: devices.map(device => device.kicker.output),
+    faults: FaultLog.new(design.max_reports),
+  }
+}
+
+pub fn Machine.start_tick(edit self) {
+  @now_ms += 1
+  @faults.set_time(@now_ms)
+  @switches.check_for_stuck(@now_ms, edit @faults)
+  @balls.finish_first_count(edit @faults)
+}
+
+// Follows a switch that has changed, and returns its number unless it belongs to a device.
+pub fn Machine.follow_switch(edit self, row: Size, column: Bit) -> Size? {
+  number = @switches.accept(row, column, @now_ms)
+  wire = @switches.wires[number]
+  if wire.device is some(device) {
+    @balls.sense(device, @switches.balls_in(device))
+    return none
+  }
+
+  if @switches.is_closed(number) {
+    for device in wire.exit_of { @balls.sense_exit(device) }
+    if wire.kind.shows_ball { @balls.sense_playfield(edit @faults) }
+  }
+
+  number
+}
+
+pub fn Machine.step_device(edit self, device: Size) -> Event? {
+  kicker = @kickers[device]
+  event = try @balls.step(device, @coils.is_waiting(kicker), edit @faults)
+  if event == :needs_kick { @coils.pulse(kicker) }
+  event
+}

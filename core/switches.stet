@@ -1,0 +1,92 @@
+// The whole switch matrix. A switch's number is its position in Design.all_switches.
+import ../design { Design, Millis, SwitchKind }
+import ./bits { Bit, has_bit }
+import ./checks { Problem, find_switch }
+import ./faults { FaultLog }
+import ./matrix { Row }
+
+pub data Wire {
+  row: Size,
+  column: Bit,
+  kind: SwitchKind,
+
+  // The device whose balls it counts, and those whose ejects it confirms.
+  device: Size? = none,
+  exit_of: List<Size> = [],
+}
+
+pub type Switches {
+  pub readonly rows: List<Row>,
+  pub readonly wires: List<Wire>,
+
+  // The number of the switch at each row and column that has one.
+  numbers: List<[Size; 64]>,
+
+  // The numbers of each device's switches.
+  counters: List<List<Size>>,
+
+  // How many of the switches outside devices are closed, for each kind.
+  closed: [Int; SwitchKind.all.size] = [0; SwitchKind.all.size],
+
+  // When each closed switch will count as stuck. It's none once that has been reported.
+  stuck_at_ms: List<Int?>,
+  stuck_ms: Millis,
+  next_to_check: Size = 0,
+}
+
+pub fn Switches.new(design: Design) -> Switches fails Problem {
+  var rows = List.filled(design.rows(), Row.new()), wires = List<Wire>()
+  var numbers = List.filled(design.rows(), [Size(0); 64])
+  for number, switch in design.all_switches() {
+    rows[switch.row].wire(switch.column, switch.debounce_ms, switch.is_inverted)
+    numbers[switch.row][switch.column] = number
+    wires.push(Wire { row: switch.row, column: switch.column, kind: switch.kind })
+  }
+
+  var counters = List<List<Size>>()
+  for at, device in design.all_devices() {
+    own = device.switches.map(switch => numbers[switch.row][switch.column])
+    for number in own { wires[number].device = at }
+    counters.push(own)
+    if device.exit is some(name) { wires[find_switch(design, name)].exit_of.push(at) }
+  }
+
+  stuck_at_ms = List<Int?>.filled(wires.size, none)
+  Switches { rows, wires, numbers, counters, stuck_at_ms, stuck_ms: design.stuck_ms }
+}
+
+// Returns the columns that have changed. Each has to be passed to `accept`.
+pub fn Switches.scan(edit self, row: Size, reading: u64) -> u64 { @rows[row].scan(reading) }
+
+// Takes note of a switch that has changed, and returns its number.
+pub fn Switches.accept(edit self, row: Size, column: Bit, now_ms: Int) -> Size {
+  number = @numbers[row][column]
+  kind = @wires[number].kind
+  if @wires[number].device is none {
+    is_closed = @is_closed(number)
+    @closed[Int(kind)] += if is_closed { 1 } else { -1 }
+    @stuck_at_ms[number] = if is_closed and kind.is_brief { now_ms + @stuck_ms } else { none }
+  }
+
+  number
+}
+
+pub fn Switches.is_closed(self, number: Size) -> Bool {
+  has_bit(@rows[@wires[number].row].closed, @wires[number].column)
+}
+
+pub fn Switches.any_closed(self, kind: SwitchKind) -> Bool { @closed[Int(kind)] > 0 }
+
+pub fn Switches.balls_in(self, device: Size) -> Size {
+  @counters[device].count(number => @is_closed(number))
+}
+
+// This looks at one switch in each call, so that a tick doesn't cost more for each that's added.
+pub fn Switches.check_for_stuck(edit self, now_ms: Int, edit faults: FaultLog) {
+  number = @next_to_check
+  @next_to_check = if number + 1 < @wires.size { number + 1 } else { 0 }
+  if @stuck_at_ms[number] is some(stuck_at_ms) and now_ms >= stuck_at_ms {
+    @stuck_at_ms[number] = none
+    faults.add(:stuck_switch(number))
+  }
+}

@@ -1,0 +1,50 @@
+import ../pinball { Controller }
+import ./rig { Rig }
+import ./small { small_design }
+
+test "a healthy machine counts its balls and does nothing" {
+  var rig = Rig.new(small_design())
+  rig.wait(20_000)
+  expect rig.counts() == (3, 0, 0) and rig.faults() == [] and rig.starts == [0; 64]
+}
+
+test "an exit has to be one of the design's switches" {
+  var design = small_design()
+  design.trough.exit = "lain"
+  expect Controller.new(design) fails :unknown_switch("lain")
+}
+
+test "a ball that's moved to the saucer by hand is followed, and kicked out" {
+  var rig = Rig.new(small_design())
+  rig.fill("trough", 2)
+  expect rig.counts() == (2, 1, 0) and rig.faults() == ["a ball left trough without being kicked"]
+  rig.fill("saucer", 1)
+  expect rig.counts() == (3, 0, 0) and rig.controller.balls_in(1) == 1
+  rig.wait(100)
+  rig.eject("saucer", 0)
+  expect rig.counts() == (2, 1, 0) and rig.starts[2] == 2 and rig.on_ms[2] == 40
+  expect rig.faults() == ["saucer failed to eject, and will try again"]
+}
+
+test "a stuck switch is reported once, but a flipper button that's held isn't" {
+  var rig = Rig.new(small_design())
+  for name in ["ramp", "flipper"] { rig.set(name, true) }
+  rig.wait(10_000)
+  expect rig.faults() == []
+  rig.wait(15)
+  expect rig.faults() == ["ramp is stuck closed"]
+  rig.wait(20_000)
+  expect rig.faults() == []
+}
+
+test "faults that don't fit are counted" {
+  var design = small_design()
+  design.max_reports = 1
+  var rig = Rig.new(design)
+  rig.fill("saucer", 1)
+  rig.fill("lock", 2)
+  expect rig.faults() == [
+    "saucer shows a ball that isn't one of those installed",
+    "2 reports didn't fit in max_reports",
+  ]
+}

@@ -1,0 +1,89 @@
+// A controller whose switches a test works by hand.
+import ../design { Design }
+import ../pinball { Controller }
+
+pub data Rig {
+  design: Design,
+  controller: Controller,
+  rows: List<u64>,
+  on: u64 = 0,
+
+  // How many times each output has come on, and for how long in all.
+  starts: [Int; 64] = [0; 64],
+  on_ms: [Int; 64] = [0; 64],
+}
+
+// Powers up with every ball in the trough.
+pub fn Rig.new(design: Design) -> Rig {
+  var rig = Rig { design, controller: Controller.new(design), rows: List.filled(design.rows(), 0) }
+  for switch in design.all_switches() { rig.set(switch.name, false) }
+  rig.fill("trough", design.balls)
+  rig
+}
+
+pub fn Rig.set(edit self, name: Str, is_closed: Bool) {
+  switches = @design.all_switches()
+  switch = switches.first_where(each => each.name == name) else panic("no switch {name}")
+  @rows[switch.row] &= ~(u64(1) << switch.column)
+  if is_closed != switch.is_inverted { @rows[switch.row] |= u64(1) << switch.column }
+}
+
+pub fn Rig.wait(edit self, ms: Size) {
+  for _ in 0..ms {
+    on = @controller.tick(@rows)
+    if on != 0 {
+      for output in 0..64 {
+        @starts[output] += Int(((on & ~@on) >> output) & 1)
+        @on_ms[output] += Int((on >> output) & 1)
+      }
+    }
+
+    @on = on
+  }
+}
+
+pub fn Rig.hit(edit self, name: Str) {
+  for is_closed in [true, false] {
+    @set(name, is_closed)
+    @wait(10)
+  }
+}
+
+// Makes a device show this many balls, for long enough that it settles.
+pub fn Rig.fill(edit self, name: Str, balls: Size) {
+  devices = @design.all_devices()
+  device = devices.first_where(each => each.name == name) else panic("no device {name}")
+  for at, switch in device.switches { @set(switch.name, at < balls) }
+  @wait(30)
+}
+
+// Waits for a device's kicker to come on, and then takes a ball out of it for good.
+pub fn Rig.eject(edit self, name: Str, balls_left: Size) {
+  devices = @design.all_devices()
+  device = devices.first_where(each => each.name == name) else panic("no device {name}")
+  for _ in 0..1000 {
+    if (@on >> device.kicker.output) & 1 == 1 {
+      @fill(name, balls_left)
+      @wait(160)
+      return
+    }
+
+    @wait(1)
+  }
+
+  panic("{name} didn't kick")
+}
+
+pub fn Rig.counts(self) -> (Int, Int, Int) {
+  balls = @controller.balls()
+  (balls.held, balls.in_play, balls.missing)
+}
+
+pub fn Rig.faults(edit self) -> List<Text> {
+  var faults = List<Text>()
+  while @controller.next_report() is some(report) {
+    faults.push(@controller.describe(report.fault))
+  }
+
+  faults
+}
