@@ -28,6 +28,11 @@ pub data Design {
   switches: List<Switch> = [],
   coils: List<Coil> = [],
 
+  // Each time that the balls in play have hit nothing for this long, coils are fired to free them.
+  // When that has been tried search_rounds times, they're reported missing instead.
+  search_after_ms: Millis = 10_000,
+  search_rounds: Size = 2,
+
   // A switch that should only close briefly is reported after this long.
   stuck_ms: Millis = 10_000,
 
@@ -74,6 +79,9 @@ pub data Coil {
   // In any stretch of time, it's on for at most burst_ms plus duty_percent of that stretch.
   duty_percent: Percent = 15,
   burst_ms: Millis = 300,
+
+  // Whether it's fired to free a stuck ball. A device's kicker is, whenever the device seems empty.
+  is_searched: Bool = false,
 }
 
 // A device's switches and kicker belong to it, and rules can't use them. Otherwise a rule could

@@ -37,6 +37,7 @@ pub fn Controller.tick(edit self, rows: [u64]) -> u64 {
   }
 
   for device in 0..@machine.kickers.size { _ = @machine.step_device(device) }
+  @machine.step_search()
   @machine.coils.step(edit @machine.faults)
 }
 
@@ -77,6 +78,7 @@ pub fn Controller.describe(self, fault: Fault) -> Text {
     :jammed(device) => "{@device_name(device)} is jammed"
     :ball_escaped(device) => "a ball left {@device_name(device)} without being kicked"
     :extra_ball(device) => "{@device_name(device)} shows a ball that isn't one of those installed"
+    :ball_search => "searching for a ball"
     :balls_missing(count) => "{count.with_noun("ball", "balls")} went missing"
     :ball_found => "a missing ball was found"
     :reports_lost(count) => "{count.with_noun("report", "reports")} didn't fit in max_reports"

@@ -17,6 +17,8 @@ pub type Fault =
   | ball_escaped(Size)
   // A device shows a ball when all of them are already accounted for. It's ignored.
   | extra_ball(Size)
+  // No ball in play has hit anything for a while, so coils were fired to free it.
+  | ball_search
   // This many more balls are now counted as missing.
   | balls_missing(Size)
   | ball_found

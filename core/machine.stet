@@ -7,6 +7,7 @@ import ./coils { Coils }
 import ./drivers { Limits, Millis }
 import ./faults { FaultLog }
 import ./holder { Event, Timing }
+import ./search { Search }
 import ./switches { Switches }
 
 pub data Machine {
@@ -15,6 +16,8 @@ pub data Machine {
   coils: Coils,
   balls: Balls,
   kickers: List<Bit>,
+  search: Search,
+  search_coils: List<Bit>,
   faults: FaultLog,
 }
 
@@ -48,6 +51,8 @@ pub fn Machine.new(design: Design) -> Machine fails Problem {
     coils: Coils.new(limits, usual_ms, design.supply_ma),
     balls: Balls.new(design.balls, timings),
     kickers: devices.map(device => device.kicker.output),
+    search: Search.new(design.search_after_ms, design.search_rounds),
+    search_coils: design.coils.filter(coil => coil.is_searched).map(coil => coil.output),
     faults: FaultLog.new(design.max_reports),
   }
 }
@@ -70,7 +75,10 @@ pub fn Machine.follow_switch(edit self, row: Size, column: Bit) -> Size? {
 
   if @switches.is_closed(number) {
     for device in wire.exit_of { @balls.sense_exit(device) }
-    if wire.kind.shows_ball { @balls.sense_playfield(edit @faults) }
+    if wire.kind.shows_ball {
+      @balls.sense_playfield(edit @faults)
+      @search.restart()
+    }
   }
 
   number
@@ -80,5 +88,16 @@ pub fn Machine.step_device(edit self, device: Size) -> Event? {
   kicker = @kickers[device]
   event = try @balls.step(device, @coils.is_waiting(kicker), edit @faults)
   if event == :needs_kick { @coils.pulse(kicker) }
+  if event is :entered | :ejected | :escaped { @search.restart() }
   event
+}
+
+pub fn Machine.step_search(edit self) {
+  if not @search.step(@switches.is_ball_parked(), edit @balls, edit @faults) { return }
+  for coil in @search_coils { @coils.pulse(coil) }
+
+  // The ball may be sitting on a switch that has failed.
+  for device, holder in @balls.holders {
+    if holder.held == 0 and holder.is_counted() { @coils.pulse(@kickers[device]) }
+  }
 }

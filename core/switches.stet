@@ -77,6 +77,10 @@ pub fn Switches.is_closed(self, number: Size) -> Bool {
 
 pub fn Switches.any_closed(self, kind: SwitchKind) -> Bool { @closed[Int(kind)] > 0 }
 
+pub fn Switches.is_ball_parked(self) -> Bool {
+  SwitchKind.all.any(kind => kind.parks_ball and @any_closed(kind))
+}
+
 pub fn Switches.balls_in(self, device: Size) -> Size {
   @counters[device].count(number => @is_closed(number))
 }

@@ -48,3 +48,44 @@ test "faults that don't fit are counted" {
     "2 reports didn't fit in max_reports",
   ]
 }
+
+fn with_a_loose_ball() -> Rig {
+  var rig = Rig.new(small_design())
+  rig.fill("trough", 2)
+  _ = rig.faults()
+  rig
+}
+
+test "a quiet ball is searched for twice, reported missing, and found when it moves" {
+  var rig = with_a_loose_ball()
+  rig.wait(9900)
+  expect rig.faults() == []
+  rig.wait(20_000)
+  expect rig.faults() == ["searching for a ball", "searching for a ball"]
+
+  // The bumper and the empty devices were fired, and the trough wasn't.
+  expect rig.starts[..4] == [2, 0, 2, 2] and rig.counts() == (2, 1, 0)
+  rig.wait(200)
+  expect rig.faults() == ["1 ball went missing"] and rig.counts() == (2, 0, 1)
+  rig.hit("start")
+  expect rig.counts() == (2, 0, 1)
+  rig.hit("bumper")
+  expect rig.faults() == ["a missing ball was found"] and rig.counts() == (2, 1, 0)
+}
+
+test "a hit starts the search again from the beginning" {
+  var rig = with_a_loose_ball()
+  for _ in 0..3 {
+    rig.wait(25_000)
+    rig.hit("ramp")
+  }
+
+  expect rig.counts() == (2, 1, 0) and rig.starts[0] == 6
+}
+
+test "a ball that's cradled or waiting to be plunged isn't searched for" {
+  var rig = with_a_loose_ball()
+  rig.set(each("flipper", "lane"), true)
+  rig.wait(60_000)
+  expect rig.faults() == [] and rig.counts() == (2, 1, 0)
+}

@@ -25,7 +25,7 @@ pub fn small_design() -> Design {
       Switch { name: "ramp", row: 0, column: 63, is_inverted: true },
     ],
     coils: [
-      Coil { name: "bumper", output: 0, draw_ma: 4000 },
+      Coil { name: "bumper", output: 0, draw_ma: 4000, is_searched: true },
       Coil { name: "flipper", output: 63, draw_ma: 500, max_on_ms: 2000, duty_percent: 100 },
     ],
   }
