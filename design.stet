@@ -17,6 +17,7 @@ pub type DebounceMs = matrix.DebounceMs
 pub type Capacity = faults.Capacity
 pub type BallCount = balls.BallCount
 pub type Row = u16
+pub type Count = Int where 1 <= it < 1 << 32
 
 pub data Design {
   balls: BallCount,
@@ -27,6 +28,15 @@ pub data Design {
   devices: List<Device> = [],
   switches: List<Switch> = [],
   coils: List<Coil> = [],
+
+  // This switch starts a game, and adds a player until everyone has had their first ball.
+  start_button: Text = "start",
+  max_players: Count = 4,
+  balls_per_game: Count = 3,
+
+  // A ball that drains this early in a turn is served again. Time in the shooter lane isn't
+  // counted.
+  ball_save_ms: Size = 8000,
 
   // Each time that the balls in play have hit nothing for this long, coils are fired to free them.
   // When that has been tried search_rounds times, they're reported missing instead.

@@ -5,20 +5,22 @@ pub module
 import ./core/bits { pop_bit }
 import ./core/checks
 import ./core/faults
+import ./core/game { Game }
 import ./core/machine { Machine }
 import ./design { Design }
 
 pub type Fault = faults.Fault
 pub type Problem = checks.Problem
 pub type Report = faults.Report
+pub type Up = game.Up
 
 pub data Whereabouts { held: Int, in_play: Int, missing: Int }
 
-pub type Controller { design: Design, machine: Machine }
+pub type Controller { design: Design, machine: Machine, game: Game }
 
 // All the memory that play needs is set aside here.
 pub fn Controller.new(design: Design) -> Controller fails Problem {
-  Controller { design, machine: Machine.new(design) }
+  Controller { design, machine: Machine.new(design), game: Game.new(design) }
 }
 
 // Takes one reading for each row of the switch matrix, in which bit n is column n. Returns the
@@ -33,11 +35,21 @@ pub fn Controller.tick(edit self, rows: [u64]) -> u64 {
   @machine.start_tick()
   for row, reading in rows {
     var changed = @machine.switches.scan(row, reading)
-    while pop_bit(edit changed) is some(column) { _ = @machine.follow_switch(row, column) }
+    while pop_bit(edit changed) is some(column) {
+      if @machine.follow_switch(row, column) is some(number) {
+        @game.follow_switch(number, edit @machine)
+      }
+    }
   }
 
-  for device in 0..@machine.kickers.size { _ = @machine.step_device(device) }
+  for device in 0..@machine.kickers.size {
+    if @machine.step_device(device) is some(event) {
+      @game.follow_device(device, event, edit @machine)
+    }
+  }
+
   @machine.step_search()
+  @game.step(edit @machine)
   @machine.coils.step(edit @machine.faults)
 }
 
@@ -46,6 +58,12 @@ pub fn Controller.rows(self) -> Size { @machine.switches.rows.size }
 
 // How many ticks there have been.
 pub fn Controller.now_ms(self) -> Int { @machine.now_ms }
+
+// Whose turn it is, or none between games.
+pub fn Controller.up(self) -> Up? { @game.up() }
+
+// How many are playing, or played in the last game.
+pub fn Controller.players(self) -> Size { @game.player_count }
 
 pub fn Controller.installed(self) -> Int { @machine.balls.installed }
 
@@ -81,6 +99,7 @@ pub fn Controller.describe(self, fault: Fault) -> Text {
     :ball_search => "searching for a ball"
     :balls_missing(count) => "{count.with_noun("ball", "balls")} went missing"
     :ball_found => "a missing ball was found"
+    :out_of_balls => "the game was ended, since there's no ball left to play with"
     :reports_lost(count) => "{count.with_noun("report", "reports")} didn't fit in max_reports"
   }
 }

@@ -32,8 +32,8 @@ pub fn Balls.held(self) -> Int {
 
 // The balls that are in play, or will be once they've been ejected. One that's jammed in a lock
 // isn't waited for, but nothing could stand in for the trough.
-pub fn Balls.expected(self) -> Int {
-  var count: Int = @in_play
+pub fn Balls.expected(self) -> Size {
+  var count = @in_play
   for device, holder in @holders {
     if device == trough or not holder.is_jammed() { count += holder.to_eject() }
   }
@@ -86,6 +86,8 @@ fn Balls.source(self) -> Source {
 }
 
 pub fn Balls.is_steady(self) -> Bool { @holders.all(holder => holder.is_counted()) }
+
+pub fn Balls.is_any_away(self) -> Bool { @holders.any(holder => holder.away > 0) }
 
 pub fn Balls.finish_first_count(edit self, edit faults: FaultLog) {
   if @has_counted or not @is_steady() { return }

@@ -22,6 +22,8 @@ pub type Fault =
   // This many more balls are now counted as missing.
   | balls_missing(Size)
   | ball_found
+  // A game was ended, since every ball is missing or jammed.
+  | out_of_balls
   // This many later faults were dropped, because the host didn't collect the earlier ones.
   | reports_lost(Int)
 

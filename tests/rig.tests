@@ -57,14 +57,14 @@ pub fn Rig.fill(edit self, name: Str, balls: Size) {
   @wait(30)
 }
 
-// Waits for a device's kicker to come on, and then takes a ball out of it for good.
+// Waits for a device's kicker to be on, and takes a ball out until the eject has been confirmed.
 pub fn Rig.eject(edit self, name: Str, balls_left: Size) {
   devices = @design.all_devices()
   device = devices.first_where(each => each.name == name) else panic("no device {name}")
   for _ in 0..1000 {
     if (@on >> device.kicker.output) & 1 == 1 {
       @fill(name, balls_left)
-      @wait(160)
+      @wait(175)
       return
     }
 
@@ -72,6 +72,20 @@ pub fn Rig.eject(edit self, name: Str, balls_left: Size) {
   }
 
   panic("{name} didn't kick")
+}
+
+// Starts a game for one, and puts its first ball in play.
+pub fn Rig.playing(design: Design) -> Rig {
+  var rig = Rig.new(design)
+  rig.hit("start")
+  rig.eject("trough", design.balls - 1)
+  rig
+}
+
+// The player and the ball, or zeros between games.
+pub fn Rig.up(self) -> (Int, Int) {
+  up = @controller.up() else return (0, 0)
+  (up.player, up.ball)
 }
 
 pub fn Rig.counts(self) -> (Int, Int, Int) {

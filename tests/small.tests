@@ -15,6 +15,7 @@ pub fn small_design() -> Design {
   Design {
     balls: 3,
     supply_ma: 10_000,
+    ball_save_ms: 0,
     trough: device("trough", 1, 3),
     devices: [device("saucer", 2, 1), device("lock", 3, 2)],
     switches: [

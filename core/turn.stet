@@ -1,0 +1,47 @@
+// One player's turn, from its first serve until its last ball drains.
+//
+// The turn only says how many balls the player should have, and serves one whenever the ledger
+// expects fewer. So a ball that's saved, locked, jammed or missing is replaced in the same way.
+import ./balls { Balls }
+
+pub type Turn { pub readonly live: Size, pub readonly save_left_ms: Size }
+
+// A stray is a ball that the player wasn't owed, such as one that has come unstuck.
+pub type Drain = stray | saved | lost
+
+pub fn Turn.new(save_ms: Size) -> Turn { Turn { live: 1, save_left_ms: save_ms } }
+
+// Takes how many balls are still expected, now that one has reached the trough.
+pub fn Turn.drain(edit self, expected: Size) -> Drain {
+  claim @live == old @live - Int(result == :lost)
+
+  // The turn never ends while a ball is still out there, or while the save is on.
+  claim if result == :lost { @live >= expected and @save_left_ms == 0 }
+
+  if expected >= @live { return :stray }
+  if @save_left_ms > 0 { return :saved }
+  @live -= 1
+  :lost
+}
+
+pub fn Turn.save(edit self, ms: Size) { @save_left_ms = max(@save_left_ms, ms) }
+
+// Locked balls go first. `step` makes up the rest from the trough.
+pub fn Turn.start_multiball(edit self, count: Size, edit balls: Balls) {
+  @live = max(@live, count)
+  for _ in balls.expected()..@live {
+    if not balls.unlock_one() { return }
+  }
+}
+
+// Lets a millisecond pass, and returns false if the machine has no ball left to play with.
+pub fn Turn.step(edit self, is_in_lane: Bool, edit balls: Balls) -> Bool {
+  if @save_left_ms > 0 and balls.in_play > 0 and not is_in_lane { @save_left_ms -= 1 }
+  expected = balls.expected()
+  if expected >= @live or balls.serve() or balls.unlock_one() { return true }
+
+  // A ball may be about to be counted.
+  if not balls.is_steady() { return true }
+  @live = expected
+  expected > 0
+}
