@@ -28,6 +28,8 @@ pub data Design {
   devices: List<Device> = [],
   switches: List<Switch> = [],
   coils: List<Coil> = [],
+  modes: List<Mode> = [],
+  rules: List<Rule> = [],
 
   // This switch starts a game, and adds a player until everyone has had their first ball.
   start_button: Text = "start",
@@ -136,3 +138,62 @@ pub fn Design.all_coils(self) -> List<Coil> { @coils + @all_devices().map(device
 pub fn Design.rows(self) -> Size {
   @all_switches().map(switch => Int(switch.row) + 1).max() else 0
 }
+
+// A mode is on or off for each player. Rules start it, stop it and depend on it.
+pub data Mode {
+  name: Text,
+  lasts: Lifetime = :turn,
+
+  // Points are multiplied by the highest multiplier of the modes that are on.
+  multiplier: Count = 1,
+}
+
+// A timed mode also ends with the turn.
+pub type Lifetime = game | turn | ms(Millis)
+
+// Rules only run during a game. Those for one trigger run in order, and each sees what the earlier
+// ones did.
+pub data Rule {
+  on: Trigger,
+
+  // All of these modes have to be on, and none of those in `unless`.
+  during: List<Text> = [],
+  unless: List<Text> = [],
+
+  // It acts on every nth time that it applies to the player.
+  nth: Count = 1,
+  then: List<Action>,
+}
+
+pub type Trigger =
+  | closed(Text)
+  | opened(Text)
+  // A ball has come into this device. A ball that falls back after a kick doesn't count.
+  | entered(Text)
+  // A ball has got away from this device, however many kicks it took.
+  | ejected(Text)
+  // A ball has been locked in this device's last free place.
+  | filled(Text)
+  | timed_out(Text)
+  // This comes just before each player's first turn.
+  | game_started
+  | turn_started
+  | ball_saved
+  | multiball_ended
+
+pub type Action =
+  | score(Size)
+  // Starting a timed mode that's already on restarts its timer.
+  | start(Text)
+  | stop(Text)
+  | pulse(Text)
+  | pulse_for(Text, Millis)
+  // The coil stays on until it's released, the turn ends or it reaches its limit.
+  | hold(Text)
+  | release(Text)
+  // Keeps the ball that has just entered a device, and serves another.
+  | lock
+  // Brings the balls in play up to this many, from the locks first.
+  | multiball(Count)
+  // Turns the ball save on for at least this many milliseconds.
+  | save(Millis)

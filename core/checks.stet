@@ -7,6 +7,8 @@ pub type Problem =
   | same_wiring(Text)
   | unknown_switch(Text)
   | unknown_coil(Text)
+  | unknown_device(Text)
+  | unknown_mode(Text)
   | belongs_to_device(Text)
   | pulse_too_long(Text)
   | needs_more_power(Text)
@@ -14,6 +16,8 @@ pub type Problem =
   | settles_too_soon(Text)
   | judged_too_soon(Text)
   | trough_too_small
+  // This holds the rule's position.
+  | nothing_to_lock(Size)
 
 Problem is Shown {
   fn text(self) -> Text {
@@ -22,6 +26,8 @@ Problem is Shown {
       :same_wiring(name) => "\"{name}\" is wired to the same place as another part"
       :unknown_switch(name) => "no switch is named \"{name}\""
       :unknown_coil(name) => "no coil is named \"{name}\""
+      :unknown_device(name) => "no device is named \"{name}\""
+      :unknown_mode(name) => "no mode is named \"{name}\""
       :belongs_to_device(name) => "\"{name}\" is part of a device, so only that device can use it"
       :pulse_too_long(name) => "the pulse_ms of \"{name}\" is over its max_on_ms or burst_ms"
       :needs_more_power(name) => "\"{name}\" draws more than the supply gives"
@@ -30,6 +36,7 @@ Problem is Shown {
       :judged_too_soon(name) =>
         "the eject_ms of \"{name}\" has to be over its settle_ms and its pulse"
       :trough_too_small => "the trough has fewer switches than there are balls"
+      :nothing_to_lock(at) => "rule {at + 1} locks a ball, but isn't about one entering a lock"
     }
   }
 }
@@ -93,4 +100,12 @@ pub fn find_coil(design: Design, name: Str) -> Coil fails Problem {
   if design.coils.first_where(coil => coil.name == name) is some(coil) { return coil }
   if design.all_coils().any(coil => coil.name == name) { fail :belongs_to_device(name) }
   fail :unknown_coil(name)
+}
+
+pub fn find_device(design: Design, name: Str) -> Size fails Problem {
+  design.all_devices().find_where(device => device.name == name) else fail :unknown_device(name)
+}
+
+pub fn find_mode(design: Design, name: Str) -> Size fails Problem {
+  design.modes.find_where(mode => mode.name == name) else fail :unknown_mode(name)
 }

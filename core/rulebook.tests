@@ -1,0 +1,38 @@
+import ../design { Mode }
+import ../tests/small { small_design }
+
+fn with_rules(rules: [Rule]) -> Rulebook {
+  Rulebook.new(Design { ..small_design(), modes: [Mode { name: "lit" }], rules: copy rules })
+}
+
+test "rules are filed in order under their own cue and subject" {
+  book = with_rules([
+    Rule { on: :closed("ramp"), then: [:pulse("flipper"), :start("lit")] },
+    Rule { on: :opened("ramp"), then: [] },
+    Rule { on: :entered("lock"), then: [:lock] },
+    Rule { on: :closed("ramp"), then: [] },
+  ])
+
+  expect book.entries_for(:closed, 4).map(entry => entry.number) == [0, 3]
+  expect book.entries_for(:closed, 4)[0].steps == [:pulse(63, 20), :start(0)]
+  expect book.entries_for(:entered, 2).map(entry => entry.number) == [2]
+  expect book.entries_for(:closed, 2).is_empty()
+}
+
+test "a rule can only name what the design has" {
+  expect with_rules([Rule { on: :entered("sauser"), then: [] }]) fails :unknown_device("sauser")
+  expect with_rules([Rule { on: :ball_saved, unless: ["lt"], then: [] }]) fails :unknown_mode("lt")
+  expect with_rules([Rule { on: :ball_saved, then: [:hold("flip")] }]) fails :unknown_coil("flip")
+}
+
+test "a rule can't score from a device's switch, or fire its kicker" {
+  expect with_rules([Rule { on: :closed("saucer 0"), then: [] }]) fails :belongs_to_device(_)
+  expect with_rules([
+    Rule { on: :ball_saved, then: [:pulse("lock kicker")] },
+  ]) fails :belongs_to_device(_)
+}
+
+test "only a ball that has just entered a lock can be locked" {
+  on = each(Trigger.closed("ramp"), Trigger.entered("trough"), Trigger.ejected("lock"))
+  expect with_rules([Rule { on, then: [:lock] }]) fails :nothing_to_lock(0)
+}
