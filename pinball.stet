@@ -65,6 +65,18 @@ pub fn Controller.up(self) -> Up? { @game.up() }
 // How many are playing, or played in the last game.
 pub fn Controller.players(self) -> Size { @game.player_count }
 
+// Players count from 1, as in `up`. Scores stay until the next game starts.
+pub fn Controller.score(self, player: Int) -> Int {
+  require 1 <= player <= @game.players.size
+
+  claim never allocates
+
+  @game.players[player - 1].score
+}
+
+// Whether the player who's up has a mode on. It takes the mode's position in the design.
+pub fn Controller.is_mode_on(self, mode: Size) -> Bool { @game.is_mode_on(mode) }
+
 pub fn Controller.installed(self) -> Int { @machine.balls.installed }
 
 pub fn Controller.balls(self) -> Whereabouts {

@@ -1,9 +1,12 @@
-// Whose turn it is, from the start button to the last player's last ball.
-import ../design { Design }
+// Whose turn it is, and what the rules make of it, from the start button to the last ball.
+import ../design { Design, Mode }
 import ./balls { trough }
+import ./bits { mask_of }
 import ./checks { Problem, find_switch }
 import ./holder { Event }
 import ./machine { Machine }
+import ./player { Player }
+import ./rulebook { Cue, Rulebook }
 import ./turn { Turn }
 
 // Both numbers count from 1.
@@ -13,7 +16,11 @@ pub type Game {
   start_button: Size,
   balls_per_game: Int,
   ball_save_ms: Size,
-  max_players: Size,
+  modes: List<Mode>,
+  rulebook: Rulebook,
+
+  // There's one for each player who could join.
+  pub readonly players: List<Player>,
 
   // How many are playing, or played in the last game.
   pub readonly player_count: Size = 0,
@@ -28,7 +35,9 @@ pub fn Game.new(design: Design) -> Game fails Problem {
     start_button: find_switch(design, design.start_button),
     balls_per_game: design.balls_per_game,
     ball_save_ms: design.ball_save_ms,
-    max_players: design.max_players,
+    modes: design.modes,
+    rulebook: Rulebook.new(design),
+    players: List.filled(design.max_players, Player.new(design.modes.size, design.rules.size)),
   }
 }
 
@@ -36,45 +45,87 @@ pub fn Game.up(self) -> Up? {
   if @is_on { Up { player: @player + 1, ball: @ball } } else { none }
 }
 
+pub fn Game.is_mode_on(self, mode: Size) -> Bool { @is_on and @players[@player].is_on(mode) }
+
 pub fn Game.follow_switch(edit self, number: Size, edit machine: Machine) {
-  if number == @start_button and machine.switches.is_closed(number) { @press_start(edit machine) }
+  is_closed = machine.switches.is_closed(number)
+  if @is_on {
+    _ = @run(if is_closed { :closed } else { :opened }, number, edit machine)
+  }
+
+  if number == @start_button and is_closed { @press_start(edit machine) }
 }
 
 fn Game.press_start(edit self, edit machine: Machine) {
   if @is_on {
-    if @ball == 1 and @player_count < @max_players { @player_count += 1 }
+    if @ball == 1 and @player_count < @players.size { @player_count += 1 }
     return
   }
 
   // A ball that's still on its way home from the last game would be taken for the player's.
   balls = machine.balls
   if not balls.has_counted or balls.expected() > 0 or balls.holders[trough].kept == 0 { return }
+  for edit player in @players { player.reset(@modes) }
   @is_on = true
   @player_count = 1
   @player = 0
   @ball = 1
-  @start_turn()
+  @start_turn(edit machine)
 }
 
-fn Game.start_turn(edit self) { @turn = Turn.new(@ball_save_ms) }
+fn Game.start_turn(edit self, edit machine: Machine) {
+  @turn = Turn.new(@ball_save_ms)
+  if @ball == 1 { _ = @run(:game_started, 0, edit machine) }
+  _ = @run(:turn_started, 0, edit machine)
+}
 
 pub fn Game.follow_device(edit self, device: Size, event: Event, edit machine: Machine) {
-  if @is_on and event == :entered and device == trough { _ = @turn.drain(machine.balls.expected()) }
+  // Nothing that happens in the course of a failed eject or its retry reaches the rules.
+  claim if event != :entered and event != :ejected { identical(self, old self) }
+
+  if not @is_on { return }
+  if event == :entered { @follow_entry(device, edit machine) }
+  if event == :ejected { _ = @run(:ejected, device, edit machine) }
+}
+
+fn Game.follow_entry(edit self, device: Size, edit machine: Machine) {
+  if device == trough and @turn.drain(machine.balls.expected()) == :saved {
+    _ = @run(:ball_saved, 0, edit machine)
+  }
+
+  if not @run(:entered, device, edit machine) { return }
+  machine.balls.lock(device)
+  if machine.balls.holders[device].kept == machine.switches.places_in(device) {
+    _ = @run(:filled, device, edit machine)
+  }
 }
 
 pub fn Game.step(edit self, edit machine: Machine) {
   if not @is_on { return }
+  if @players[@player].has_timeouts(machine.now_ms) { @time_out_modes(edit machine) }
   if not @turn.step(machine.switches.any_closed(:shooter_lane), edit machine.balls) {
     machine.faults.add(:out_of_balls)
     @end(edit machine)
     return
   }
 
+  if @turn.end_multiball() { _ = @run(:multiball_ended, 0, edit machine) }
+
   // An eject that's still to be confirmed belongs to this turn.
   if @turn.live == 0 and not machine.balls.is_any_away() { @end_turn(edit machine) }
 }
 
+fn Game.time_out_modes(edit self, edit machine: Machine) {
+  for mode in 0..@modes.size {
+    if not @players[@player].has_timed_out(mode, machine.now_ms) { continue }
+    @players[@player].stop(mode, @modes)
+    _ = @run(:timed_out, mode, edit machine)
+  }
+}
+
 fn Game.end_turn(edit self, edit machine: Machine) {
+  @players[@player].end_turn(@modes)
+  machine.coils.release_holds()
   if @player + 1 < @player_count {
     @player += 1
   } else if @ball < @balls_per_game {
@@ -85,10 +136,36 @@ fn Game.end_turn(edit self, edit machine: Machine) {
     return
   }
 
-  @start_turn()
+  @start_turn(edit machine)
 }
 
 fn Game.end(edit self, edit machine: Machine) {
   @is_on = false
+  machine.coils.release_holds()
   machine.balls.unlock_all()
+}
+
+// Runs a cue's rules, and returns whether any asked to lock the ball. No step gives another cue, so
+// rules can't set each other off for ever.
+fn Game.run(edit self, cue: Cue, subject: Size, edit machine: Machine) -> Bool {
+  edit player = @players[@player]
+  var wants_lock = false
+  for entry in @rulebook.entries_for(cue, subject) {
+    if not player.triggers(entry) { continue }
+    for step in entry.steps {
+      match step {
+        :score(points) => player.award(points)
+        :start(mode) => player.start(mode, @modes, machine.now_ms)
+        :stop(mode) => player.stop(mode, @modes)
+        :pulse(coil, ms) => machine.coils.pulse_for(coil, ms)
+        :hold(coil) => machine.coils.hold(coil)
+        :release(coil) => machine.coils.release(mask_of(coil))
+        :lock => wants_lock = true
+        :multiball(count) => @turn.start_multiball(count, edit machine.balls)
+        :save(ms) => @turn.save(ms)
+      }
+    }
+  }
+
+  wants_lock
 }

@@ -81,6 +81,8 @@ pub fn Switches.is_ball_parked(self) -> Bool {
   SwitchKind.all.any(kind => kind.parks_ball and @any_closed(kind))
 }
 
+pub fn Switches.places_in(self, device: Size) -> Size { @counters[device].size }
+
 pub fn Switches.balls_in(self, device: Size) -> Size {
   @counters[device].count(number => @is_closed(number))
 }

@@ -4,7 +4,11 @@
 // expects fewer. So a ball that's saved, locked, jammed or missing is replaced in the same way.
 import ./balls { Balls }
 
-pub type Turn { pub readonly live: Size, pub readonly save_left_ms: Size }
+pub type Turn {
+  pub readonly live: Size,
+  pub readonly save_left_ms: Size,
+  is_multiball: Bool = false,
+}
 
 // A stray is a ball that the player wasn't owed, such as one that has come unstuck.
 pub type Drain = stray | saved | lost
@@ -29,10 +33,14 @@ pub fn Turn.save(edit self, ms: Size) { @save_left_ms = max(@save_left_ms, ms) }
 // Locked balls go first. `step` makes up the rest from the trough.
 pub fn Turn.start_multiball(edit self, count: Size, edit balls: Balls) {
   @live = max(@live, count)
+  if @live > 1 { @is_multiball = true }
   for _ in balls.expected()..@live {
     if not balls.unlock_one() { return }
   }
 }
+
+// Returns true once for each multiball, when it's down to one ball or none.
+pub fn Turn.end_multiball(edit self) -> Bool { @live <= 1 and replace(edit @is_multiball, false) }
 
 // Lets a millisecond pass, and returns false if the machine has no ball left to play with.
 pub fn Turn.step(edit self, is_in_lane: Bool, edit balls: Balls) -> Bool {

@@ -88,6 +88,8 @@ pub fn Rig.up(self) -> (Int, Int) {
   (up.player, up.ball)
 }
 
+pub fn Rig.score(self) -> Int { @controller.score(1) }
+
 pub fn Rig.counts(self) -> (Int, Int, Int) {
   balls = @controller.balls()
   (balls.held, balls.in_play, balls.missing)

@@ -1,0 +1,83 @@
+// One player's score, modes and progress through the rules.
+import ../design { Count, Mode }
+import ./rulebook { Entry }
+
+type State = off | on | until(Int)
+
+pub type Player {
+  pub readonly score: Int = 0,
+  states: List<State>,
+
+  // How many times each rule has applied since it last acted.
+  counts: List<Int>,
+
+  // These two are worked out from the states whenever one changes.
+  multiplier: Count = 1,
+  next_timeout_ms: Int? = none,
+}
+
+pub fn Player.new(modes: Size, rules: Size) -> Player {
+  Player { states: List.filled(modes, State.off), counts: List.filled(rules, 0) }
+}
+
+pub fn Player.reset(edit self, modes: [Mode]) {
+  @score = 0
+  @counts.fill(0)
+  @states.fill(:off)
+  @refresh(modes)
+}
+
+pub fn Player.is_on(self, mode: Size) -> Bool { @states[mode] != :off }
+
+// Counts a rule if its modes allow it, and returns whether it's to act this time.
+pub fn Player.triggers(edit self, entry: Entry) -> Bool {
+  if not entry.during.all(mode => @is_on(mode)) or entry.unless.any(mode => @is_on(mode)) {
+    return false
+  }
+
+  edit count = @counts[entry.number]
+  count += 1
+  if count < entry.nth { return false }
+  count = 0
+  true
+}
+
+// A score stops at the largest Int. Rules can ask for more, and a panic would leave coils on.
+pub fn Player.award(edit self, points: Size) {
+  @score = @score.saturating_add(Int(points).saturating_mul(@multiplier))
+}
+
+pub fn Player.start(edit self, mode: Size, modes: [Mode], now_ms: Int) {
+  @states[mode] = if modes[mode].lasts is :ms(ms) { :until(now_ms + ms) } else { :on }
+  @refresh(modes)
+}
+
+pub fn Player.stop(edit self, mode: Size, modes: [Mode]) {
+  @states[mode] = :off
+  @refresh(modes)
+}
+
+pub fn Player.end_turn(edit self, modes: [Mode]) {
+  for at, mode in modes {
+    if mode.lasts != :game { @states[at] = :off }
+  }
+
+  @refresh(modes)
+}
+
+pub fn Player.has_timeouts(self, now_ms: Int) -> Bool {
+  @next_timeout_ms is some(ms) and now_ms >= ms
+}
+
+pub fn Player.has_timed_out(self, mode: Size, now_ms: Int) -> Bool {
+  @states[mode] is :until(ms) and now_ms >= ms
+}
+
+fn Player.refresh(edit self, modes: [Mode]) {
+  @multiplier = 1
+  @next_timeout_ms = none
+  for at, state in @states {
+    if state != :off { @multiplier = max(@multiplier, modes[at].multiplier) }
+    if state is :until(ms) { @next_timeout_ms = min(ms, @next_timeout_ms else ms) }
+  }
+}

@@ -1,0 +1,169 @@
+import ../design { Design, Mode, Rule }
+import ./rig { Rig }
+import ./small { small_design }
+
+fn playing(rules: [Rule], modes: [Mode] = []) -> Rig {
+  Rig.playing(Design { ..small_design(), rules: copy rules, modes: copy modes })
+}
+
+fn drain_and_serve(edit rig: Rig) {
+  rig.fill("trough", 3)
+  rig.eject("trough", 2)
+}
+
+test "a bouncing hit scores once and fires once, and only in a game" {
+  rules: List<Rule> = [Rule { on: :closed("bumper"), then: [:score(100), :pulse("bumper")] }]
+  var idle = Rig.new(Design { ..small_design(), rules }), rig = playing(rules)
+  idle.hit("bumper")
+  expect idle.score() == 0 and idle.starts[0] == 0
+  for ms in [1, 1, 3, 2, 9, 3, 2, 1, 1, 99].chunks(2) {
+    for at, is_closed in [true, false] {
+      rig.set("bumper", is_closed)
+      rig.wait(ms[at])
+    }
+  }
+
+  expect rig.score() == 100 and rig.starts[0] == 1 and rig.on_ms[0] == 20
+}
+
+test "a failed eject is retried without awarding its points again" {
+  var rig = playing([
+    Rule { on: :entered("saucer"), then: [:score(5000)] },
+    Rule { on: :ejected("saucer"), then: [:score(1)] },
+  ])
+
+  rig.fill("saucer", 1)
+  for _ in 0..2 {
+    rig.fill("saucer", 0)
+    rig.fill("saucer", 1)
+    rig.wait(135)
+  }
+
+  expect rig.score() == 5000
+  rig.eject("saucer", 0)
+  expect rig.score() == 5001 and rig.starts[2] == 3
+  rig.fill("saucer", 1)
+  expect rig.score() == 10_001
+}
+
+test "a flipper is up while its button is held, until its limit or the end of the turn" {
+  var rig = playing([
+    Rule { on: :closed("flipper"), then: [:hold("flipper")] },
+    Rule { on: :opened("flipper"), then: [:release("flipper")] },
+  ])
+
+  rig.hit("flipper")
+  rig.wait(50)
+  expect rig.on_ms[63] == 10
+  rig.set("flipper", true)
+  rig.wait(5000)
+  expect rig.on_ms[63] == 2010 and rig.faults() == ["flipper was cut off at its limit"]
+  rig.hit("flipper")
+  rig.set("flipper", true)
+  rig.wait(100)
+  expect rig.on >> 63 == 1
+  rig.fill("trough", 3)
+  expect rig.on >> 63 == 0
+}
+
+test "a timed mode multiplies points for exactly its time" {
+  var rig = playing(
+    [
+      Rule { on: :closed("ramp"), nth: 2, unless: ["frenzy"], then: [:start("frenzy")] },
+      Rule { on: :closed("ramp"), during: ["frenzy"], then: [:score(10)] },
+      Rule { on: :timed_out("frenzy"), then: [:score(1)] },
+    ],
+    [Mode { name: "frenzy", lasts: :ms(1000), multiplier: 3 }],
+  )
+
+  rig.hit("ramp")
+  expect rig.score() == 0
+  rig.hit("ramp")  // This goes on for 16 ms after the switch is believed.
+  rig.wait(983)
+  expect rig.score() == 30 and rig.controller.is_mode_on(0)
+  rig.wait(1)
+  expect rig.score() == 31 and not rig.controller.is_mode_on(0)
+}
+
+test "each player has their own score and modes, and a new game clears them" {
+  var rig = playing(
+    [
+      Rule { on: :game_started, then: [:score(1000)] },
+      Rule { on: :turn_started, then: [:score(1)] },
+      Rule { on: :closed("ramp"), then: [:start("twice"), :start("five times"), :score(10)] },
+    ],
+    [
+      Mode { name: "twice", lasts: :game, multiplier: 2 },
+      Mode { name: "five times", multiplier: 5 },
+    ],
+  )
+
+  rig.hit("start")
+  rig.hit("ramp")
+  for _ in 0..5 { drain_and_serve(edit rig) }
+  rig.fill("trough", 3)
+  expect rig.up() == (0, 0) and rig.score() == 1055 and rig.controller.score(2) == 1003
+  rig.hit("start")
+  expect rig.score() == 1001 and rig.controller.score(2) == 0
+}
+
+test "a score stops at the largest Int" {
+  var rig = playing(
+    [Rule { on: :closed("ramp"), then: [:start("huge"), :score(1 << 56)] }],
+    [Mode { name: "huge", multiplier: 0xffff_ffff }],
+  )
+
+  for _ in 0..2 { rig.hit("ramp") }
+  expect rig.score() == Int.max_value()
+}
+
+const locking: List<Rule> = [
+  Rule { on: :entered("lock"), then: [:lock] },
+  Rule { on: :filled("lock"), then: [:multiball(3), :save(1000)] },
+  Rule { on: :ball_saved, then: [:score(1)] },
+  Rule { on: :multiball_ended, then: [:score(100)] },
+]
+
+test "two locks start a multiball, whose turn lasts until the last ball drains" {
+  var rig = playing(locking)
+  rig.fill("lock", 1)
+  rig.eject("trough", 1)
+  expect rig.counts() == (2, 1, 0) and rig.starts[3] == 0
+  rig.fill("lock", 2)
+  rig.fill("trough", 0)
+  rig.fill("lock", 1)
+  rig.eject("lock", 0)
+  expect rig.counts() == (0, 3, 0)
+  rig.fill("trough", 1)
+  rig.eject("trough", 0)
+  expect rig.score() == 1
+  rig.wait(1000)
+  rig.fill("trough", 1)
+  expect rig.score() == 1
+  rig.fill("trough", 2)
+  expect rig.score() == 101 and rig.up() == (1, 1)
+  rig.fill("trough", 3)
+  expect rig.score() == 101 and rig.up() == (1, 2) and rig.faults() == []
+}
+
+test "a locked ball comes back out if the trough is empty, or the game ends" {
+  is_only_ball = each(true, false)
+  balls = if is_only_ball { 1 } else { 2 }
+  var rig = Rig.playing(Design { ..small_design(), balls, balls_per_game: 1, rules: locking })
+  rig.fill("lock", 1)
+  if not is_only_ball {
+    rig.eject("trough", 0)
+    rig.fill("trough", 1)
+  }
+
+  rig.eject("lock", 0)
+  expect rig.up() == if is_only_ball { (1, 1) } else { (0, 0) }
+}
+
+test "a multiball makes do with the balls that there are" {
+  var rig = playing([Rule { on: :closed("ramp"), then: [:multiball(9)] }])
+  rig.hit("ramp")
+  for left in [1, 0] { rig.eject("trough", left) }
+  for drained in 1..=3 { rig.fill("trough", drained) }
+  expect rig.up() == (1, 2)
+}
