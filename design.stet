@@ -28,6 +28,7 @@ pub data Design {
   devices: List<Device> = [],
   switches: List<Switch> = [],
   coils: List<Coil> = [],
+  lamps: List<Lamp> = [],
   modes: List<Mode> = [],
   rules: List<Rule> = [],
 
@@ -39,6 +40,10 @@ pub data Design {
   // A ball that drains this early in a turn is served again. Time in the shooter lane isn't
   // counted.
   ball_save_ms: Size = 8000,
+  save_lamp: Text? = none,
+
+  // A blinking lamp is on for this long, and then off for as long.
+  blink_ms: Millis = 250,
 
   // Each time that the balls in play have hit nothing for this long, coils are fired to free them.
   // When that has been tried search_rounds times, they're reported missing instead.
@@ -139,6 +144,9 @@ pub fn Design.rows(self) -> Size {
   @all_switches().map(switch => Int(switch.row) + 1).max() else 0
 }
 
+// Output n is bit n % 64 of word n / 64 in the controller's lamps.
+pub data Lamp { name: Text, output: u16 }
+
 // A mode is on or off for each player. Rules start it, stop it and depend on it.
 pub data Mode {
   name: Text,
@@ -146,6 +154,10 @@ pub data Mode {
 
   // Points are multiplied by the highest multiplier of the modes that are on.
   multiplier: Count = 1,
+
+  // The lamps that show that it's on. If one mode lights a lamp and another blinks it, it's steady.
+  lights: List<Text> = [],
+  blinks: List<Text> = [],
 }
 
 // A timed mode also ends with the turn.

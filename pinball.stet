@@ -6,6 +6,7 @@ import ./core/bits { pop_bit }
 import ./core/checks
 import ./core/faults
 import ./core/game { Game }
+import ./core/lamps { Lamps }
 import ./core/machine { Machine }
 import ./design { Design }
 
@@ -16,11 +17,16 @@ pub type Up = game.Up
 
 pub data Whereabouts { held: Int, in_play: Int, missing: Int }
 
-pub type Controller { design: Design, machine: Machine, game: Game }
+pub type Controller { design: Design, machine: Machine, game: Game, lamps: Lamps }
 
 // All the memory that play needs is set aside here.
 pub fn Controller.new(design: Design) -> Controller fails Problem {
-  Controller { design, machine: Machine.new(design), game: Game.new(design) }
+  Controller {
+    design,
+    machine: Machine.new(design),
+    game: Game.new(design),
+    lamps: Lamps.new(design),
+  }
 }
 
 // Takes one reading for each row of the switch matrix, in which bit n is column n. Returns the
@@ -50,11 +56,21 @@ pub fn Controller.tick(edit self, rows: [u64]) -> u64 {
 
   @machine.step_search()
   @game.step(edit @machine)
+  @lamps.step(@game, @machine.now_ms)
   @machine.coils.step(edit @machine.faults)
 }
 
 // How many readings `tick` takes.
 pub fn Controller.rows(self) -> Size { @machine.switches.rows.size }
+
+// The lamps that are lit, 64 outputs to a word.
+pub fn Controller.lamp_words(self) -> [u64] {
+  claim never allocates
+
+  @lamps.lit
+}
+
+pub fn Controller.is_lit(self, output: u16) -> Bool { @lamps.is_lit(output) }
 
 // How many ticks there have been.
 pub fn Controller.now_ms(self) -> Int { @machine.now_ms }

@@ -9,6 +9,7 @@ pub type Problem =
   | unknown_coil(Text)
   | unknown_device(Text)
   | unknown_mode(Text)
+  | unknown_lamp(Text)
   | belongs_to_device(Text)
   | pulse_too_long(Text)
   | needs_more_power(Text)
@@ -28,6 +29,7 @@ Problem is Shown {
       :unknown_coil(name) => "no coil is named \"{name}\""
       :unknown_device(name) => "no device is named \"{name}\""
       :unknown_mode(name) => "no mode is named \"{name}\""
+      :unknown_lamp(name) => "no lamp is named \"{name}\""
       :belongs_to_device(name) => "\"{name}\" is part of a device, so only that device can use it"
       :pulse_too_long(name) => "the pulse_ms of \"{name}\" is over its max_on_ms or burst_ms"
       :needs_more_power(name) => "\"{name}\" draws more than the supply gives"
@@ -108,4 +110,10 @@ pub fn find_device(design: Design, name: Str) -> Size fails Problem {
 
 pub fn find_mode(design: Design, name: Str) -> Size fails Problem {
   design.modes.find_where(mode => mode.name == name) else fail :unknown_mode(name)
+}
+
+// Returns a lamp's output.
+pub fn find_lamp(design: Design, name: Str) -> u16 fails Problem {
+  lamp = design.lamps.first_where(lamp => lamp.name == name) else fail :unknown_lamp(name)
+  lamp.output
 }

@@ -28,6 +28,9 @@ pub type Game {
   ball: Int = 1,
   pub readonly is_on: Bool = false,
   pub readonly turn: Turn = Turn.new(0),
+
+  // This moves on whenever `is_mode_on` may have a new answer.
+  pub readonly mode_changes: u64 = 0,
 }
 
 pub fn Game.new(design: Design) -> Game fails Problem {
@@ -75,6 +78,7 @@ fn Game.press_start(edit self, edit machine: Machine) {
 
 fn Game.start_turn(edit self, edit machine: Machine) {
   @turn = Turn.new(@ball_save_ms)
+  @mode_changes +%= 1
   if @ball == 1 { _ = @run(:game_started, 0, edit machine) }
   _ = @run(:turn_started, 0, edit machine)
 }
@@ -119,6 +123,7 @@ fn Game.time_out_modes(edit self, edit machine: Machine) {
   for mode in 0..@modes.size {
     if not @players[@player].has_timed_out(mode, machine.now_ms) { continue }
     @players[@player].stop(mode, @modes)
+    @mode_changes +%= 1
     _ = @run(:timed_out, mode, edit machine)
   }
 }
@@ -141,6 +146,7 @@ fn Game.end_turn(edit self, edit machine: Machine) {
 
 fn Game.end(edit self, edit machine: Machine) {
   @is_on = false
+  @mode_changes +%= 1
   machine.coils.release_holds()
   machine.balls.unlock_all()
 }
@@ -153,6 +159,7 @@ fn Game.run(edit self, cue: Cue, subject: Size, edit machine: Machine) -> Bool {
   for entry in @rulebook.entries_for(cue, subject) {
     if not player.triggers(entry) { continue }
     for step in entry.steps {
+      if step is :start(_) | :stop(_) { @mode_changes +%= 1 }
       match step {
         :score(points) => player.award(points)
         :start(mode) => player.start(mode, @modes, machine.now_ms)
