@@ -97,7 +97,8 @@ pub data Coil {
   duty_percent: Percent = 15,
   burst_ms: Millis = 300,
 
-  // Whether it's fired to free a stuck ball. A device's kicker is, whenever the device seems empty.
+  // Whether it's fired to free a stuck ball. A device's kicker is only fired if the device seems
+  // empty, which frees a ball from a dead switch. But one that drops in just then won't score.
   is_searched: Bool = false,
 }
 

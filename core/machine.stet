@@ -1,7 +1,7 @@
 // The hardware's side of the controller, which knows nothing of games.
 import ../design { Design }
 import ./balls { Balls }
-import ./bits { Bit }
+import ./bits { Bit, mask_of, pop_bit }
 import ./checks { Problem, check_hardware }
 import ./coils { Coils }
 import ./drivers { Limits, Millis }
@@ -17,7 +17,7 @@ pub data Machine {
   balls: Balls,
   kickers: List<Bit>,
   search: Search,
-  search_coils: List<Bit>,
+  search_coils: u64,
   faults: FaultLog,
 }
 
@@ -26,8 +26,9 @@ const unwired = Limits { draw_ma: 0, max_on_ms: 1, rest_ms: 1, duty_percent: 1, 
 
 pub fn Machine.new(design: Design) -> Machine fails Problem {
   check_hardware(design)
-  var limits = [unwired; 64], usual_ms = [Millis(1); 64]
+  var limits = [unwired; 64], usual_ms = [Millis(1); 64], search_coils: u64 = 0
   for coil in design.all_coils() {
+    if coil.is_searched { search_coils |= mask_of(coil.output) }
     usual_ms[coil.output] = coil.pulse_ms
     limits[coil.output] = Limits {
       draw_ma: coil.draw_ma,
@@ -52,7 +53,7 @@ pub fn Machine.new(design: Design) -> Machine fails Problem {
     balls: Balls.new(design.balls, timings),
     kickers: devices.map(device => device.kicker.output),
     search: Search.new(design.search_after_ms, design.search_rounds),
-    search_coils: design.coils.filter(coil => coil.is_searched).map(coil => coil.output),
+    search_coils,
     faults: FaultLog.new(design.max_reports),
   }
 }
@@ -94,10 +95,10 @@ pub fn Machine.step_device(edit self, device: Size) -> Event? {
 
 pub fn Machine.step_search(edit self) {
   if not @search.step(@switches.is_ball_parked(), edit @balls, edit @faults) { return }
-  for coil in @search_coils { @coils.pulse(coil) }
-
-  // The ball may be sitting on a switch that has failed.
+  var coils = @search_coils
   for device, holder in @balls.holders {
-    if holder.held == 0 and holder.is_counted() { @coils.pulse(@kickers[device]) }
+    if holder.held > 0 or not holder.is_counted() { coils &= ~mask_of(@kickers[device]) }
   }
+
+  while pop_bit(edit coils) is some(coil) { @coils.pulse(coil) }
 }

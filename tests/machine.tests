@@ -50,7 +50,10 @@ test "faults that don't fit are counted" {
 }
 
 fn with_a_loose_ball() -> Rig {
-  var rig = Rig.new(small_design())
+  var design = small_design()
+  design.trough.kicker.is_searched = true
+  design.devices[0].kicker.is_searched = true
+  var rig = Rig.new(design)
   rig.fill("trough", 2)
   _ = rig.faults()
   rig
@@ -63,8 +66,8 @@ test "a quiet ball is searched for twice, reported missing, and found when it mo
   rig.wait(20_000)
   expect rig.faults() == ["searching for a ball", "searching for a ball"]
 
-  // The bumper and the empty devices were fired, and the trough wasn't.
-  expect rig.starts[..4] == [2, 0, 2, 2] and rig.counts() == (2, 1, 0)
+  // The trough isn't fired since it has balls in it, nor the lock since it isn't marked.
+  expect rig.starts[..4] == [2, 0, 2, 0] and rig.counts() == (2, 1, 0)
   rig.wait(200)
   expect rig.faults() == ["1 ball went missing"] and rig.counts() == (2, 0, 1)
   rig.hit("start")
