@@ -1,0 +1,177 @@
+// Long runs that are judged from outside: by a meter on the coils' wires, and by where the
+// simulated table's balls really are.
+import random
+import ../design { Action, Coil, Design, Mode, Rule, Trigger }
+import ../pinball { Controller }
+import ../simulator { Physics, Shot, Table }
+import ./small { small_design }
+
+// `credit` is the on-time that a coil has in hand, in hundredths of a millisecond.
+data Meter { coil: Coil, on_ms: Int = 0, off_ms: Int = 1 << 32, credit: Int }
+
+fn meters_for(design: Design) -> List<Meter> {
+  design.all_coils().map(coil => Meter { coil, credit: 100 * coil.burst_ms })
+}
+
+fn check_outputs(edit meters: List<Meter>, on: u64, supply_ma: Int) {
+  var load_ma = 0, unknown = on
+  for edit meter in meters {
+    coil = meter.coil
+    meter.credit = min(meter.credit + coil.duty_percent, 100 * coil.burst_ms + coil.duty_percent)
+    if (on >> coil.output) % 2 == 0 {
+      meter.on_ms = 0
+      meter.off_ms += 1
+      continue
+    }
+
+    if meter.on_ms == 0 { expect meter.off_ms >= coil.rest_ms }
+    meter.on_ms += 1
+    meter.off_ms = 0
+    meter.credit -= 100
+    load_ma += coil.draw_ma
+    unknown -= u64(1) << coil.output
+    expect meter.on_ms <= coil.max_on_ms and meter.credit >= 0
+  }
+
+  expect load_ma <= supply_ma and unknown == 0
+}
+
+fn wild_rules(edit rng: random.Rng) -> List<Rule> {
+  var triggers: List<Trigger> = [:timed_out("m"), :turn_started, :ball_saved, :multiball_ended]
+  for name in ["start", "flipper", "lane", "bumper", "ramp"] {
+    triggers.extend([Trigger.closed(name), Trigger.opened(name)])
+  }
+
+  for name in ["trough", "saucer", "lock"] {
+    triggers.extend([Trigger.entered(name), Trigger.ejected(name), Trigger.filled(name)])
+  }
+
+  var actions: List<Action> = [:score(1 << 56), :start("m"), :stop("m"), :multiball(9), :save(300)]
+  for name in ["bumper", "flipper"] {
+    actions.extend([Action.pulse(name), :pulse_for(name, 0xffff_ffff), :hold(name), :release(name)])
+  }
+
+  var rules = List.filled_by(rng.below(30), _ => Rule {
+    on: triggers[rng.below(triggers.size)],
+    nth: 1 + rng.below(2),
+    then: rng.sample(actions, 2),
+  })
+
+  rules.push(Rule { on: :entered("lock"), nth: 1 + rng.below(2), then: [:lock] })
+  rules
+}
+
+test "no rules and no readings get a coil past its limits, or upset the count" (seed: u32) {
+  set_time_limit(120s)
+  var rng = random.new(seed), design = small_design()
+  design.supply_ma = 5000 + 500 * rng.below(12)
+  design.search_after_ms = 1 + rng.below(600)
+  design.coils[0].burst_ms = 60
+  design.coils[1].max_on_ms = 200
+  design.modes = [Mode { name: "m", lasts: :ms(1), multiplier: 1000 }]
+  design.rules = wild_rules(edit rng)
+  if rng.below(2) == 0 { design.trough.exit = "lane" }
+
+  // A game is started properly, and after that the switches do anything at all.
+  var controller = Controller.new(design), meters = meters_for(design)
+  var rows = [u64(1) << 63, 0b111, 0, 0]
+  for ms in 0..4000 {
+    if ms == 40 { rows[0] |= 1 }
+    if ms > 50 and rng.below(4) == 0 { rows[0] ^= rng.next() & rng.next() }
+    if ms > 50 and rng.below(40) == 0 { rows[1 + rng.below(3)] = rng.next() }
+    check_outputs(edit meters, controller.tick(rows), design.supply_ma)
+    balls = controller.balls()
+    expect balls.held + balls.in_play + balls.missing == 3
+  }
+}
+
+const shots: List<Shot> = [
+  Shot { target: :switch("bumper"), weight: 3 },
+  Shot { target: :device("saucer"), weight: 2 },
+  Shot { target: :device("lock"), weight: 2 },
+  Shot { target: :device("trough"), weight: 2 },
+]
+
+// The score's digits count the bumper's hits and the saucer's entries.
+fn counting_design(has_multiball: Bool) -> Design {
+  var design = Design { ..small_design(), ball_save_ms: 500, search_after_ms: 1000 }
+  if each(true, false) { design.trough.exit = "lane" }
+  design.rules = [
+    Rule { on: :closed("bumper"), then: [:score(1), :pulse("bumper")] },
+    Rule { on: :entered("saucer"), then: [:score(1000)] },
+    Rule { on: :entered("lock"), then: [:lock] },
+  ]
+
+  if has_multiball {
+    design.rules.push(Rule { on: :filled("lock"), then: [:multiball(3)] })
+  }
+
+  design
+}
+
+// Plays a game to its end, and returns the true counts in the form of a score.
+fn play(design: Design, physics: Physics, edit controller: Controller) -> Int {
+  var sim = Table.new(design, physics), meters = meters_for(design)
+  var last_seen = [3, 0, 0], still_ms = 0
+  sim.run(edit controller, 100)
+  sim.press("start")
+  sim.run(edit controller, 20)
+  expect controller.up() is not none
+  while controller.up() is not none {
+    expect controller.now_ms() < 900_000
+    on = controller.tick(sim.rows())
+    sim.step(on)
+    check_outputs(edit meters, on, design.supply_ma)
+
+    // Once the devices have had time to settle, the ledger has to match them.
+    seen = [Int(sim.balls_in(0)), sim.balls_in(1), sim.balls_in(2)]
+    still_ms = if seen == last_seen { still_ms + 1 } else { 0 }
+    last_seen = seen
+    if still_ms == 200 {
+      for device in 0..3 { expect controller.balls_in(device) == seen[device] }
+    }
+  }
+
+  sim.hits(:switch("bumper")) + 1000 * sim.hits(:device("saucer"))
+}
+
+test "with one ball in play, every hit scores exactly once however many kicks fail" {
+  set_time_limit(120s)
+  var design = counting_design(false)
+  for edit device in design.devices { device.max_tries = 99 }
+
+  // With seed 547, a ball drops into the saucer during a search.
+  physics = Physics {
+    seed: each(547..577),
+    shots,
+    roll_ms: 200,
+    weak_kick_percent: 40,
+    fall_back_ms: 150,
+  }
+
+  var controller = Controller.new(design)
+  real = play(design, physics, edit controller)
+  expect controller.score(1) == real
+  while controller.next_report() is some(report) {
+    expect report.fault is :eject_failed(_) | :jammed(0) | :ball_search
+  }
+}
+
+test "through multiballs, jams and stuck balls, a game ends and nothing scores twice" {
+  set_time_limit(120s)
+  var design = counting_design(true)
+  for edit device in design.devices { device.jam_pause_ms = 1000 }
+  physics = Physics {
+    seed: each(0..30),
+    shots,
+    roll_ms: 60,
+    weak_kick_percent: 40,
+    fall_back_ms: 150,
+    stick_percent: 10,
+    free_percent: 30,
+  }
+
+  var controller = Controller.new(design)
+  real = play(design, physics, edit controller)
+  expect controller.score(1) % 1000 <= real % 1000 and controller.score(1) / 1000 <= real / 1000
+}
