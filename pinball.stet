@@ -2,8 +2,9 @@
 // call `tick` every millisecond with what the switches read.
 pub module
 
-import ./core/bits { pop_bit }
+import ./core/bits { has_bit, pop_bit }
 import ./core/checks
+import ./core/drivers { Drivers, has_aged }
 import ./core/faults
 import ./core/game { Game }
 import ./core/lamps { Lamps }
@@ -21,6 +22,10 @@ pub type Controller { design: Design, machine: Machine, game: Game, lamps: Lamps
 
 // All the memory that play needs is set aside here.
 pub fn Controller.new(design: Design) -> Controller fails Problem {
+  claim if succeeds {
+    result.installed() == design.balls and result.drivers().supply_ma == design.supply_ma
+  }
+
   Controller {
     design,
     machine: Machine.new(design),
@@ -37,6 +42,20 @@ pub fn Controller.tick(edit self, rows: [u64]) -> u64 {
   claim never allocates
   claim never frees
   claim terminates
+
+  // Each coil's on-time and heat follow the mask that's returned, and stay within its limits.
+  spec before = (old self).drivers()
+  claim every coil in 0..64 {
+    has_aged(before.windings[coil], @drivers().windings[coil], has_bit(result, coil))
+  }
+
+  claim every winding in @drivers().windings {
+    winding.on_ms <= winding.limits.max_on_ms
+      and winding.heat <= winding.limits.burst_ms * (100 - winding.limits.duty_percent)
+  }
+
+  claim @drivers().windings.sum(winding => winding.draw_ma()) <= before.supply_ma
+  claim @installed() == (old self).installed()
 
   @machine.start_tick()
   for row, reading in rows {
@@ -139,3 +158,5 @@ fn Controller.coil_name(self, output: Int) -> Text {
 }
 
 fn Controller.device_name(self, device: Size) -> Text { @design.all_devices()[device].name }
+
+spec fn Controller.drivers(self) -> Drivers { @machine.coils.drivers }
