@@ -54,7 +54,10 @@ pub fn Controller.tick(edit self, rows: [u64]) -> u64 {
       and winding.heat <= winding.limits.burst_ms * (100 - winding.limits.duty_percent)
   }
 
-  claim @drivers().windings.sum(winding => winding.draw_ma()) <= before.supply_ma
+  claim @drivers().windings
+      .sum(winding => if winding.on_ms > 0 { winding.limits.draw_ma } else { 0 })
+    <= before.supply_ma
+  claim @drivers().supply_ma == before.supply_ma
   claim @installed() == (old self).installed()
 
   @machine.start_tick()

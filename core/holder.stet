@@ -47,6 +47,7 @@ pub type Holder {
   has_moved: Bool = false,
   has_passed_exit: Bool = false,
 }
+  claim if @has_passed_exit { @phase == :watching }
 
 pub fn Holder.new(timing: Timing) -> Holder {
   claim result.held == 0 and result.away == 0
@@ -116,11 +117,15 @@ pub fn Holder.step(edit self, source: Source, is_kick_waiting: Bool) -> Event? {
   // A ball that has left isn't given up while it still has time to fall back.
   claim if result == :ejected { old @phase_left_ms <= 1 or old @has_passed_exit }
   claim if old @phase == :watching { result != :escaped }
+  claim if old @phase == :queued and @phase != :queued {
+    not is_kick_waiting and @phase == :watching and @phase_left_ms == @timing.eject_ms
+  }
 
   // A failure leaves the ball due to be ejected, and an idle device kicks any ball that's due.
   claim if result == :kick_failed or result == :jammed { @to_eject() == (old self).to_eject() > 0 }
+  claim if result == :kick_failed and not @is_jammed() { @phase == :idle }
   claim if old (@phase == :idle and @is_counted() and @away == 0 and @to_eject() > 0) {
-    result == :needs_kick or old @has_passed_exit
+    result == :needs_kick
   }
 
   if @settle_left_ms > 0 { @settle_left_ms -= 1 }
@@ -159,7 +164,6 @@ fn Holder.follow_exit(edit self) -> Event? {
     return @count_out()
   }
 
-  @has_passed_exit = false
   @judge_kick()
 }
 
@@ -186,6 +190,7 @@ fn Holder.count_in(edit self, source: Source) -> Event? {
 }
 
 fn Holder.judge_kick(edit self) -> Event? {
+  @has_passed_exit = false
   @phase = :idle
   if @away > 0 {
     @failures = 0

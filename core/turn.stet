@@ -17,6 +17,7 @@ pub fn Turn.new(save_ms: Size) -> Turn { Turn { live: 1, save_left_ms: save_ms }
 
 // Takes how many balls are still expected, now that one has reached the trough.
 pub fn Turn.drain(edit self, expected: Size) -> Drain {
+  claim (result == :lost) == (expected < old @live and @save_left_ms == 0)
   claim @live == old @live - Int(result == :lost)
 
   // The turn never ends while a ball is still out there, or while the save is on.
