@@ -21,8 +21,9 @@ pub data Physics {
   // With no shots, a ball stays on the playfield until it's sent somewhere.
   shots: List<Shot> = [],
 
-  // A ball takes from one to three times this long between shots.
-  roll_ms: Millis = 400,
+  // A ball takes from one to three times this long between shots. If it's back in a device within
+  // that device's eject_ms, the controller takes it to have fallen back.
+  roll_ms: Millis = 1000,
 
   // How long a ball holds a switch closed, and how long a contact bounces when it opens or closes.
   contact_ms: Millis = 25,
