@@ -57,10 +57,11 @@ fn huge_design() -> Design {
 
 // A game is started, and then each of the added switches reads at random.
 fn noise(design: Design) -> List<u64> {
+  rows = design.rows()
   var rng = random.new(1), readings = List<u64>()
   for ms in 0..20_000 {
     readings.extend([u64(Int(200 < ms < 250)), 0b100, 0b111, 0, 0])
-    for _ in 5..design.rows() {
+    for _ in 5..rows {
       readings.push(if ms > 250 { rng.next() } else { 0 })
     }
   }

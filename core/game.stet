@@ -126,6 +126,8 @@ fn Game.time_out_modes(edit self, edit machine: Machine) {
     @mode_changes +%= 1
     _ = @run(:timed_out, mode, edit machine)
   }
+
+  @players[@player].refresh(@modes)
 }
 
 fn Game.end_turn(edit self, edit machine: Machine) {

@@ -11,8 +11,10 @@ pub type Player {
   // How many times each rule has applied since it last acted.
   counts: List<Int>,
 
-  // These two are worked out from the states whenever one changes.
+  // The highest multiplier of the modes that are on.
   multiplier: Count = 1,
+
+  // No mode times out before this. It's too early if that mode has been stopped or restarted.
   next_timeout_ms: Int? = none,
 }
 
@@ -49,12 +51,12 @@ pub fn Player.award(edit self, points: Size) {
 
 pub fn Player.start(edit self, mode: Size, modes: [Mode], now_ms: Int) {
   @states[mode] = if modes[mode].lasts is :ms(ms) { :until(now_ms + ms) } else { :on }
-  @refresh(modes)
+  @include(mode, modes)
 }
 
 pub fn Player.stop(edit self, mode: Size, modes: [Mode]) {
-  @states[mode] = :off
-  @refresh(modes)
+  was_on = replace(edit @states[mode], :off) != :off
+  if was_on and @multiplier > 1 and modes[mode].multiplier == @multiplier { @refresh(modes) }
 }
 
 pub fn Player.end_turn(edit self, modes: [Mode]) {
@@ -73,11 +75,14 @@ pub fn Player.has_timed_out(self, mode: Size, now_ms: Int) -> Bool {
   @states[mode] is :until(ms) and now_ms >= ms
 }
 
-fn Player.refresh(edit self, modes: [Mode]) {
+// Works out the multiplier and the next timeout afresh.
+pub fn Player.refresh(edit self, modes: [Mode]) {
   @multiplier = 1
   @next_timeout_ms = none
-  for at, state in @states {
-    if state != :off { @multiplier = max(@multiplier, modes[at].multiplier) }
-    if state is :until(ms) { @next_timeout_ms = min(ms, @next_timeout_ms else ms) }
-  }
+  for mode in 0..modes.size { @include(mode, modes) }
+}
+
+fn Player.include(edit self, mode: Size, modes: [Mode]) {
+  if @is_on(mode) { @multiplier = max(@multiplier, modes[mode].multiplier) }
+  if @states[mode] is :until(ms) { @next_timeout_ms = min(ms, @next_timeout_ms else ms) }
 }
