@@ -50,7 +50,8 @@ pub data Design {
   search_after_ms: Millis = 10_000,
   search_rounds: Size = 2,
 
-  // A switch that should only close briefly is reported after this long.
+  // A switch that should only close briefly, or a device that won't settle, is reported after this
+  // long.
   stuck_ms: Millis = 10_000,
 
   // How many faults can wait to be collected.

@@ -146,6 +146,7 @@ pub fn Controller.describe(self, fault: Fault) -> Text {
     :jammed(device) => "{@device_name(device)} is jammed"
     :ball_escaped(device) => "a ball left {@device_name(device)} without being kicked"
     :extra_ball(device) => "{@device_name(device)} shows a ball that isn't one of those installed"
+    :chattering(device) => "{@device_name(device)} can't count its balls while a switch chatters"
     :ball_search => "searching for a ball"
     :balls_missing(count) => "{count.with_noun("ball", "balls")} went missing"
     :ball_found => "a missing ball was found"

@@ -68,6 +68,7 @@ pub fn Balls.step(edit self, device: Size, is_kick_waiting: Bool, edit faults: F
     :left => @in_play += 1
     :escaped => faults.add(:ball_escaped(device))
     :extra => faults.add(:extra_ball(device))
+    :chattering => faults.add(:chattering(device))
     :kick_failed => faults.add(:eject_failed(device))
     :jammed => faults.add(:jammed(device))
     :ejected | :needs_kick => {}

@@ -8,7 +8,7 @@ pub type Fault =
   | too_hot(Bit)
   // A switch has been closed for too long. This holds its position in the design's switches.
   | stuck_switch(Size)
-  // A kick didn't get its ball away, and will be repeated. This and the next three hold the
+  // A kick didn't get its ball away, and will be repeated. This and the next four hold the
   // device's position in the design, where the trough is 0.
   | eject_failed(Size)
   // A device has used up its tries. It's still retried now and then.
@@ -17,6 +17,8 @@ pub type Fault =
   | ball_escaped(Size)
   // A device shows a ball when all of them are already accounted for. It's ignored.
   | extra_ball(Size)
+  // A device's switches keep changing, so it can't count or eject its balls until they stop.
+  | chattering(Size)
   // No ball in play has hit anything for a while, so coils were fired to free it.
   | ball_search
   // This many more balls are now counted as missing.

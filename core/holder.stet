@@ -4,7 +4,13 @@ import ./drivers { Millis }
 
 pub type Tries = Int where 1 <= it < 1 << 32
 
-pub data Timing { settle_ms: Millis, eject_ms: Millis, max_tries: Tries, jam_pause_ms: Millis }
+pub data Timing {
+  settle_ms: Millis,
+  eject_ms: Millis,
+  max_tries: Tries,
+  jam_pause_ms: Millis,
+  stuck_ms: Millis,
+}
 
 pub type Event =
   // A new ball has come in. Only this and `ejected` can score.
@@ -17,6 +23,8 @@ pub type Event =
   | escaped
   // The switches show a ball that can't be one of those installed.
   | extra
+  // The switches haven't been still for so long that one must be faulty.
+  | chattering
   | needs_kick
   | kick_failed
   | jammed
@@ -32,6 +40,7 @@ pub type Holder {
   pub readonly phase: Phase = :idle,
   phase_left_ms: Size = 0,
   pub readonly settle_left_ms: Size,
+  unsettled_ms: Size = 0,
 
   // How many switches are closed, and how many of those were written off as extra.
   sensed: Size = 0,
@@ -136,7 +145,12 @@ pub fn Holder.step(edit self, source: Source, is_kick_waiting: Bool) -> Event? {
   }
 
   if @has_passed_exit { return @follow_exit() }
-  if @settle_left_ms > 0 { return none }
+  if @settle_left_ms > 0 {
+    @unsettled_ms += 1
+    return if @unsettled_ms == @timing.settle_ms + @timing.stuck_ms { :chattering } else { none }
+  }
+
+  @unsettled_ms = 0
   if @seen() < @held { return @count_out() }
   if @seen() > @held { return @count_in(source) }
   if @phase == :watching {

@@ -1,4 +1,10 @@
-const timing = Timing { settle_ms: 10, eject_ms: 50, max_tries: 3, jam_pause_ms: 500 }
+const timing = Timing {
+  settle_ms: 10,
+  eject_ms: 50,
+  max_tries: 3,
+  jam_pause_ms: 500,
+  stuck_ms: 999,
+}
 
 // Shows this many balls for a time, and returns what came of it.
 fn Holder.show(edit self, balls: Size, ms: Size) -> List<Event> {

@@ -45,6 +45,7 @@ pub fn Machine.new(design: Design) -> Machine fails Problem {
     eject_ms: device.eject_ms,
     max_tries: device.max_tries,
     jam_pause_ms: device.jam_pause_ms,
+    stuck_ms: design.stuck_ms,
   })
 
   Machine {

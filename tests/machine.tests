@@ -37,6 +37,13 @@ test "a stuck switch is reported once, but a flipper button that's held isn't" {
   expect rig.faults() == []
 }
 
+test "a device whose switch chatters is reported once, and keeps its count" {
+  var rig = Rig.new(small_design())
+  for _ in 0..1200 { rig.hit("trough 2") }
+  expect rig.faults() == ["trough can't count its balls while a switch chatters"]
+  expect rig.counts() == (3, 0, 0)
+}
+
 test "faults that don't fit are counted" {
   var design = small_design()
   design.max_reports = 1
