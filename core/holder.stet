@@ -125,7 +125,10 @@ pub fn Holder.step(edit self, source: Source, is_kick_waiting: Bool) -> Event? {
 
   // A ball that has left isn't given up while it still has time to fall back.
   claim if result == :ejected { old @phase_left_ms <= 1 or old @has_passed_exit }
-  claim if old @phase == :watching { result != :escaped }
+  claim if old @phase == :watching {
+    result != :escaped and (@phase != :watching or @phase_left_ms >= old @phase_left_ms - 1)
+  }
+
   claim if old @phase == :queued and @phase != :queued {
     not is_kick_waiting and @phase == :watching and @phase_left_ms == @timing.eject_ms
   }
