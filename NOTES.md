@@ -12,3 +12,28 @@
 4. A failed eject is retried without awarding its points again.
 5. A contact that bounces counts as one hit.
 6. A millisecond of play never allocates, and always comes to an end.
+
+## Other rules
+### Coils
+- Pulses start oldest first. One that's short of power keeps its turn, unless it's waiting for a held coil. One whose coil is resting or hot lets the others pass.
+- A pulse waits until its coil is cool enough for all of it, and never expires.
+- Asking for a pulse from a coil that's already waiting or on does nothing more.
+- A coil that's cut off stays off until a rule asks again. Holds are released when a turn ends.
+
+### Balls
+- At power-up, balls that no device shows are reported missing, and those in locks are ejected.
+- An arrival is taken to be a ball in play if there is one, and otherwise a missing one. So a missing ball that rolls unseen into the trough counts as the player's drain.
+- A ball that comes into a device within `eject_ms` of its kick counts as a failed eject, unless the exit switch has confirmed that kick. It doesn't score, and in the trough it isn't a drain.
+- A jammed device is retried for ever. The game serves another ball in place of one that's jammed in a lock or a saucer, and waits for one that's jammed in the trough.
+- A missing ball is replaced at no cost to the player. If a replaced ball comes back into play, the next drain is free.
+- The ball search waits while a flipper button or the shooter lane is closed, however long that is.
+
+### Games
+- The start button is ignored until the balls have been counted, none is loose and the trough has one.
+- Locks are shared by all the players, and are emptied when the game ends.
+- If the trough is empty, a locked ball is served. If there's no ball at all, the game ends with a fault.
+- A multiball makes do with the balls that there are.
+- The ball save covers every drain until its time is up, and a saved ball doesn't restart it.
+- A rule's `nth` count belongs to the player, and lasts for the game.
+- A score stops at the largest Int.
+- Between games no rule runs and no lamp is lit.
