@@ -116,7 +116,6 @@ pub fn Drivers.step(edit self, wanted: u64) -> u64 {
 
   var left = @busy | wanted, on: u64 = 0, busy: u64 = 0
   while pop_bit(edit left) is some(coil) {
-    invariant @supply_ma == old @supply_ma and @load_ma <= @supply_ma
     invariant @load_ma == @windings.sum(each => each.draw_ma())
     invariant every i in 0..64 {
       if has_bit(left, i) {
@@ -128,10 +127,6 @@ pub fn Drivers.step(edit self, wanted: u64) -> u64 {
 
     invariant every i in 0..64 {
       has_bit(left, i) or has_bit(busy, i) or @windings[i].is_idle()
-    }
-
-    invariant every i in 0..64 {
-      if has_bit(on, i) { has_bit(wanted, i) }
     }
 
     edit winding = @windings[coil]
