@@ -119,7 +119,7 @@ pub data Device {
   // The balls are counted once the switches have been still for this long.
   settle_ms: Millis = 150,
 
-  // A kick has worked if its ball hasn't come back in this time.
+  // A kick has worked if its ball hasn't touched the switches again in this time.
   eject_ms: Millis = 1000,
 
   // After this many failed kicks in a row it's jammed, and pauses before each further try.

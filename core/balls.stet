@@ -43,6 +43,8 @@ pub fn Balls.expected(self) -> Size {
 
 pub fn Balls.sense(edit self, device: Size, closed: Size) { @holders[device].sense(closed) }
 
+pub fn Balls.sense_touch(edit self, device: Size) { @holders[device].sense_touch() }
+
 pub fn Balls.sense_exit(edit self, device: Size) { @holders[device].sense_exit() }
 
 // Lets a millisecond pass for one device.

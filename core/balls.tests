@@ -1,7 +1,15 @@
 import ./collect { collect }
 import ./faults { Fault }
 
-const quick = Timing { settle_ms: 5, eject_ms: 50, max_tries: 2, jam_pause_ms: 500, stuck_ms: 999 }
+const quick = Timing {
+  debounce_ms: 1,
+  settle_ms: 5,
+  eject_ms: 50,
+  max_tries: 2,
+  jam_pause_ms: 500,
+  stuck_ms: 999,
+}
+
 const saucer = 1
 
 data Bench { balls: Balls, faults: FaultLog = FaultLog.new(999) }

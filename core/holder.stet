@@ -5,6 +5,8 @@ import ./drivers { Millis }
 pub type Tries = Int where 1 <= it < 1 << 32
 
 pub data Timing {
+  // The longest debounce time of the device's switches.
+  debounce_ms: Millis,
   settle_ms: Millis,
   eject_ms: Millis,
   max_tries: Tries,
@@ -42,6 +44,9 @@ pub type Holder {
   pub readonly settle_left_ms: Size,
   unsettled_ms: Size = 0,
 
+  // How long a ball that has touched a switch after a kick still has to come to rest on it.
+  landing_left_ms: Size = 0,
+
   // How many switches are closed, and how many of those were written off as extra.
   sensed: Size = 0,
   ignored: Size = 0,
@@ -78,6 +83,15 @@ pub fn Holder.sense(edit self, closed: Size) {
   @ignored = min(@ignored, closed)
   @settle_left_ms = @timing.settle_ms
   @has_moved = true
+}
+
+// An open switch reads as closed, and isn't believed yet. If a kicked ball could still fall back,
+// the verdict waits for this one to stop bouncing and be debounced. Later touches don't put it off
+// again, so noise can't do that for ever.
+pub fn Holder.sense_touch(edit self) {
+  if @phase == :watching and @phase_left_ms > 0 {
+    @landing_left_ms = @timing.settle_ms + @timing.debounce_ms + 1
+  }
 }
 
 // If nothing has moved in here, whatever closed the exit switch was some other ball.
@@ -123,8 +137,12 @@ pub fn Holder.step(edit self, source: Source, is_kick_waiting: Bool) -> Event? {
 
   claim if result == :entered { old @away == 0 }
 
-  // A ball that has left isn't given up while it still has time to fall back.
-  claim if result == :ejected { old @phase_left_ms <= 1 or old @has_passed_exit }
+  // A ball that has left isn't given up while it still has time to fall back, or may be landing.
+  claim if result == :ejected and not old @has_passed_exit {
+    old @phase_left_ms <= 1 and old @landing_left_ms <= 1 and old @settle_left_ms <= 1
+  }
+
+  claim @landing_left_ms >= old @landing_left_ms - 1
   claim if old @phase == :watching {
     result != :escaped and (@phase != :watching or @phase_left_ms >= old @phase_left_ms - 1)
   }
@@ -142,6 +160,7 @@ pub fn Holder.step(edit self, source: Source, is_kick_waiting: Bool) -> Event? {
 
   if @settle_left_ms > 0 { @settle_left_ms -= 1 }
   if @phase_left_ms > 0 { @phase_left_ms -= 1 }
+  if @landing_left_ms > 0 { @landing_left_ms -= 1 }
   if @phase == :queued and not is_kick_waiting {
     @phase = :watching
     @phase_left_ms = @timing.eject_ms
@@ -157,7 +176,7 @@ pub fn Holder.step(edit self, source: Source, is_kick_waiting: Bool) -> Event? {
   if @seen() < @held { return @count_out() }
   if @seen() > @held { return @count_in(source) }
   if @phase == :watching {
-    return if @phase_left_ms == 0 { @judge_kick() } else { none }
+    return if @phase_left_ms == 0 and @landing_left_ms == 0 { @judge_kick() } else { none }
   }
 
   if @away > 0 { return @give_up(:escaped) }

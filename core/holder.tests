@@ -1,4 +1,5 @@
 const timing = Timing {
+  debounce_ms: 1,
   settle_ms: 10,
   eject_ms: 50,
   max_tries: 3,

@@ -41,6 +41,7 @@ pub fn Machine.new(design: Design) -> Machine fails Problem {
 
   devices = design.all_devices()
   timings = devices.map(device => Timing {
+    debounce_ms: device.switches.map(switch => switch.debounce_ms).max() else 1,
     settle_ms: device.settle_ms,
     eject_ms: device.eject_ms,
     max_tries: device.max_tries,
@@ -87,6 +88,10 @@ pub fn Machine.follow_switch(edit self, row: Size, column: Bit) -> Size? {
 }
 
 pub fn Machine.step_device(edit self, device: Size) -> Event? {
+  if @balls.holders[device].phase == :watching and @switches.is_touched(device) {
+    @balls.sense_touch(device)
+  }
+
   kicker = @kickers[device]
   event = try @balls.step(device, @coils.is_waiting(kicker), edit @faults)
   if event == :needs_kick { @coils.pulse(kicker) }

@@ -32,6 +32,9 @@ pub fn Row.wire(edit self, column: Bit, debounce_ms: DebounceMs, is_inverted: Bo
   }
 }
 
+// The open columns whose latest reading was closed.
+pub fn Row.closing(self) -> u64 { @counting & ~@closed }
+
 // Takes one reading of the row, and returns the columns that have just opened or closed.
 pub fn Row.scan(edit self, reading: u64) -> u64 {
   claim @closed == old @closed ^ result

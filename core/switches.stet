@@ -87,6 +87,13 @@ pub fn Switches.balls_in(self, device: Size) -> Size {
   @counters[device].count(number => @is_closed(number))
 }
 
+// Whether one of a device's switches has just read as closed, but not for long enough to believe.
+pub fn Switches.is_touched(self, device: Size) -> Bool {
+  @counters[device].any(
+    number => has_bit(@rows[@wires[number].row].closing(), @wires[number].column)
+  )
+}
+
 // This looks at one switch in each call, so that a tick doesn't cost more for each that's added.
 pub fn Switches.check_for_stuck(edit self, now_ms: Int, edit faults: FaultLog) {
   number = @next_to_check
