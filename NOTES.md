@@ -4,6 +4,7 @@
 - **What is a coil's "limit"?** It's taken to be both the longest single stretch that the coil may be on and a heat budget, since a run of short pulses burns a coil as surely as one long one.
 - **What are an eject's "points"?** Rules can score when a ball enters a device and when it gets away. Neither is repeated by a retry.
 - **Did the ball fall back, or did another one come in?** A device's switches can't tell. A ball that arrives while an eject is unconfirmed is taken to be the same one, so a doubtful award is withheld and not doubled.
+- **Which ball closed the exit switch?** The switches can't tell that either. So it confirms a kick only when every other installed ball is at rest in a device, and no other device is waiting on a kick. In a multiball, or while a ball is missing, a kick is judged by `eject_ms` alone.
 
 ## Rules that must always hold
 1. No coil stays on beyond its limit or gets hotter than it may, whatever the scoring rules ask.

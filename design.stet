@@ -113,7 +113,8 @@ pub data Device {
   kicker: Coil,
 
   // One of the design's switches that confirms an eject at once, such as the shooter lane. It has
-  // to be past the last point that a ball can fall back from.
+  // to be past the last point that a ball can fall back from. It's ignored while any other ball is
+  // loose or missing, since that one could have closed it.
   exit: Text? = none,
 
   // The balls are counted once the switches have been still for this long.

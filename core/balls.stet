@@ -45,7 +45,30 @@ pub fn Balls.sense(edit self, device: Size, closed: Size) { @holders[device].sen
 
 pub fn Balls.sense_touch(edit self, device: Size) { @holders[device].sense_touch() }
 
-pub fn Balls.sense_exit(edit self, device: Size) { @holders[device].sense_exit() }
+// An exit switch can't tell one ball from another, so it only confirms a kick if no other ball
+// could have closed it. Otherwise the kick is judged by its time, as if there were no such switch.
+pub fn Balls.sense_exit(edit self, device: Size) {
+  // When it's believed, every ball but one is sitting on some device's switch.
+  claim if @holders[device].has_passed_exit and not old @holders[device].has_passed_exit {
+    (old @holders).sum(holder => min(holder.held, holder.seen())) == @installed - 1
+  }
+
+  if @is_only_loose_ball_from(device) { @holders[device].sense_exit() }
+}
+
+// A missing ball may roll out at any time, and one that another device has just kicked may be on
+// its way before that device's switches say so.
+fn Balls.is_only_loose_ball_from(self, device: Size) -> Bool {
+  if @holders[device].unseated() != 1 or @in_play + @missing != @holders[device].away {
+    return false
+  }
+
+  for other, holder in @holders {
+    if other != device and (holder.phase == :watching or not holder.is_counted()) { return false }
+  }
+
+  true
+}
 
 // Lets a millisecond pass for one device.
 pub fn Balls.step(edit self, device: Size, is_kick_waiting: Bool, edit faults: FaultLog) -> Event? {

@@ -59,7 +59,7 @@ pub type Holder {
 
   // What the switches have shown since the latest kick was asked for.
   has_moved: Bool = false,
-  has_passed_exit: Bool = false,
+  pub readonly has_passed_exit: Bool = false,
 }
   claim if @has_passed_exit { @phase == :watching }
 
@@ -76,6 +76,9 @@ pub fn Holder.is_jammed(self) -> Bool { @failures >= @timing.max_tries }
 pub fn Holder.is_counted(self) -> Bool { @settle_left_ms == 0 and @seen() == @held }
 
 pub fn Holder.to_eject(self) -> Size { max(0, @held - @kept) }
+
+// Its balls that are off the switches, whether or not they've been counted out yet.
+pub fn Holder.unseated(self) -> Int { @away + max(0, @held - @seen()) }
 
 // Takes the number of closed switches, whenever any of them changes.
 pub fn Holder.sense(edit self, closed: Size) {
@@ -192,8 +195,8 @@ pub fn Holder.step(edit self, source: Source, is_kick_waiting: Bool) -> Event? {
   :needs_kick
 }
 
-// The exit switch is believed without waiting for the count, which stays the same if another ball
-// comes in as this one leaves.
+// The exit switch is believed without waiting for the count, which stays the same if the ball comes
+// in again before the switches have settled.
 fn Holder.follow_exit(edit self) -> Event? {
   if @away == 0 and @held > 0 {
     @settle_left_ms = @timing.settle_ms

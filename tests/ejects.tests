@@ -18,10 +18,10 @@ fn saucer_design(debounce_ms: DebounceMs = 4) -> Design {
   design
 }
 
-// The start button is ignored until the saucer has settled.
+// The start button is ignored until every device has settled.
 fn playing(design: Design) -> Rig {
   var rig = Rig.new(design)
-  rig.wait(150)
+  rig.wait(300)
   rig.hit("start")
   rig.eject("trough", 2)
   rig
@@ -85,4 +85,82 @@ test "noise on an empty saucer's switch only puts off its eject for a moment" {
   rig.wait(10)
   for _ in 0..115 { bounce(edit rig, 1, 9) }
   expect rig.score() == 101 and rig.faults() == []
+}
+
+// The ramp is the saucer's exit, and the bumper starts a multiball.
+fn exit_design() -> Design {
+  var design = saucer_design()
+  design.devices[0].exit = "ramp"
+  design.rules.push(Rule { on: :closed("bumper"), then: [:multiball(2)] })
+  design
+}
+
+fn in_multiball() -> Rig {
+  var rig = playing(exit_design())
+  rig.hit("bumper")
+  rig.eject("trough", 1)
+  expect rig.counts() == (1, 2, 0)
+  rig
+}
+
+// The ramp is hit this long after the first kick, whose ball then falls back.
+fn fall_back_after_ramp(edit rig: Rig, ms: Size) {
+  sit_until_kicked(edit rig)
+  rig.wait(ms)
+  rig.hit("ramp")
+  rig.wait(200)
+  sit_until_kicked(edit rig)
+  rig.wait(2000)
+}
+
+test "in a multiball, another ball on the exit switch doesn't confirm a kick that fails" {
+  var rig = in_multiball()
+  fall_back_after_ramp(edit rig, each(0, 10, 145, 150, 155, 700))
+  expect rig.score() == 101 and rig.faults() == [failed]
+}
+
+test "nor does a missing ball that comes loose" {
+  var rig = playing(Design { ..exit_design(), search_rounds: 0 })
+  rig.wait(9900)
+  rig.eject("trough", 1)
+  expect rig.counts() == (1, 1, 1) and rig.faults() == ["1 ball went missing"]
+  fall_back_after_ramp(edit rig, each(10, 300))
+  expect rig.score() == 101 and rig.faults() == [failed]
+}
+
+test "nor does a ball whose own device hasn't yet seen it go" {
+  var design = exit_design()
+  design.trough.settle_ms = 150
+  for edit switch in design.trough.switches { switch.debounce_ms = 100 }
+  var rig = playing(design)
+  rig.wait(200)
+  sit_until_kicked(edit rig)
+  rig.hit("bumper")
+  rig.fill("trough", 1)
+  rig.wait(each(0, 100))
+  rig.hit("ramp")
+  sit_until_kicked(edit rig)
+  rig.wait(2000)
+  expect rig.score() == 101 and rig.faults() == [failed]
+}
+
+test "in a multiball, a good kick scores when its time is up" {
+  var rig = in_multiball()
+  sit_until_kicked(edit rig)
+  rig.wait(80)
+  rig.hit("ramp")
+  rig.wait(900)
+  expect rig.score() == 1
+  rig.wait(1)
+  expect rig.score() == 101 and rig.faults() == []
+}
+
+test "with no other ball loose, the exit switch confirms a kick at once" {
+  var rig = playing(exit_design())
+  sit_until_kicked(edit rig)
+  rig.wait(each(10, 300))
+  rig.hit("ramp")
+  expect rig.score() == 101
+  sit_until_kicked(edit rig)
+  expect rig.score() == 102 and rig.faults() == []
 }
