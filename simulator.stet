@@ -52,6 +52,7 @@ data Pocket {
   exit: Size?,
   weak_kicks: Size = 0,
   entries: Int = 0,
+  ejects: Int = 0,
 }
 
 pub type Table {
@@ -147,6 +148,11 @@ pub fn Table.hits(self, target: Target) -> Int fails Problem {
   }
 }
 
+// How many of a device's kicks were strong enough to get a ball away.
+pub fn Table.ejects(self, device: Str) -> Int fails Problem {
+  @pockets[find_device(@design, device)].ejects
+}
+
 // How many balls are really in a device, which is numbered as for Controller.balls_in.
 pub fn Table.balls_in(self, device: Size) -> Size {
   @balls.count(ball => ball.place == :inside(device))
@@ -166,6 +172,7 @@ fn Table.kick(edit self, device: Size) {
   if is_weak {
     @put(ball, :falling_back(device), 1 + @rng.below(@physics.fall_back_ms))
   } else {
+    @pockets[device].ejects += 1
     @put(ball, :leaving(device), exit_ms)
   }
 

@@ -26,7 +26,7 @@ test "a ball can be sent round the table by hand" {
   sim.weaken("saucer", 2)
   expect sim.send(:device("saucer")) and not sim.send(:device("lock"))
   sim.run(edit controller, 1000)
-  expect controller.score(1) == 1001 and sim.balls_in(1) == 0
+  expect controller.score(1) == 1001 and sim.balls_in(1) == 0 and sim.ejects("saucer") == 1
   for _ in 0..2 { expect controller.next_report()?.fault == :eject_failed(1) }
   expect controller.next_report() is none and sim.send(:device("trough"))
   sim.run(edit controller, 100)

@@ -1,0 +1,76 @@
+// Matches each of a device's awards with what really happened on the simulated table, so that one
+// which is doubled can't hide behind one that's withheld.
+import ../design { Device }
+import ../simulator { Table }
+
+pub data Referee {
+  number: Size,
+  device: Device,
+
+  // What the table showed a millisecond ago.
+  inside: Int,
+  entries: Int = 0,
+  ejects: Int = 0,
+
+  // The balls that are on their way back down, and how long it is since anything happened here.
+  falling: Int = 0,
+  quiet_ms: Int = 0,
+
+  // Real events that haven't scored yet, and how many of them the switches couldn't make out.
+  owed_entries: Int = 0,
+  owed_ejects: Int = 0,
+  doubts: Int = 0,
+
+  // How long a new ball could still be taken for the one that was last kicked.
+  doubt_left_ms: Int = 0,
+}
+
+// The time that a contact takes to stop bouncing and be debounced, with a little to spare.
+const contact_ms = 15
+
+// Takes the awards that a tick gave.
+pub fn Referee.check_awards(edit self, entries: Int, ejects: Int) {
+  @owed_entries -= entries
+  @owed_ejects -= ejects
+  expect @owed_entries >= 0 and @owed_ejects >= 0
+}
+
+// Takes the table after a step, and whether the device's kicker came on for that step.
+pub fn Referee.watch(edit self, sim: Table, is_kicked: Bool) {
+  entered = sim.hits(:device(@device.name)) - @entries
+  ejected = sim.ejects(@device.name) - @ejects
+  has_left = is_kicked and @inside > 0
+  fell_back = sim.balls_in(@number) - @inside - entered + Int(has_left)
+  @falling += Int(has_left) - ejected - fell_back
+  @inside = sim.balls_in(@number)
+  @entries += entered
+  @ejects += ejected
+  if is_kicked { @follow_kick(ejected) }
+
+  @owed_entries += entered
+  if @doubt_left_ms > 0 { @doubts += entered }
+  @doubt_left_ms = max(0, @doubt_left_ms - 1)
+  is_busy = is_kicked or entered > 0 or @falling > 0 or fell_back > 0
+  @quiet_ms = if is_busy { 0 } else { @quiet_ms + 1 }
+
+  // What hasn't scored in good time never may.
+  if @quiet_ms == @device.settle_ms + 2 * contact_ms {
+    expect @owed_entries <= @doubts
+    @owed_entries = 0
+  }
+
+  if @doubt_left_ms == 0 and @quiet_ms > 2 * (@device.settle_ms + contact_ms) {
+    expect @owed_ejects <= @doubts
+    @owed_ejects = 0
+    @doubts = 0
+  }
+}
+
+// Only the latest kick can score. A ball that hasn't been counted yet is as doubtful as a later
+// one.
+fn Referee.follow_kick(edit self, ejected: Int) {
+  expect @owed_ejects <= @doubts and @falling + ejected <= 1
+  @owed_ejects = ejected
+  @doubts = @owed_entries
+  @doubt_left_ms = @device.eject_ms + @device.settle_ms + contact_ms
+}
