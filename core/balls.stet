@@ -33,8 +33,12 @@ pub fn Balls.held(self) -> Int {
 // The balls that are in play, or will be once they've been ejected. One that's jammed in a lock
 // isn't waited for, but nothing could stand in for the trough.
 pub fn Balls.expected(self) -> Size {
+  claim never panics
+
   var count = @in_play
   for device, holder in @holders {
+    invariant count <= @in_play + @holders[..device].sum(each => each.held)
+
     if device == trough or not holder.is_jammed() { count += holder.to_eject() }
   }
 
@@ -72,6 +76,9 @@ fn Balls.is_only_loose_ball_from(self, device: Size) -> Bool {
 
 // Lets a millisecond pass for one device.
 pub fn Balls.step(edit self, device: Size, is_kick_waiting: Bool, edit faults: FaultLog) -> Event? {
+  proved require device < @holders.size
+
+  claim never panics
   claim @installed == old @installed
 
   // No device loses a ball, and one is only found when none in play could explain it.

@@ -24,6 +24,8 @@ pub fn pop_bit(edit mask: u64) -> Bit? {
     every bit in 0..64 { not has_bit(old mask, bit) }
   }
 
+  claim if result is not none { mask.count_ones() < (old mask).count_ones() }
+
   if mask == 0 { return none }
   bit = mask.trailing_zeros()
   mask &= mask - 1

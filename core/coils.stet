@@ -23,6 +23,10 @@ type Queue {
   // The waiting coils that have been reported as too hot.
   reported: u64 = 0,
 } where 0 <= size <= 64
+  claim every at in 0..@size { has_bit(@waiting, @order[at]) }
+  claim every at in 0..@size {
+    every earlier in 0..at { @order[earlier] != @order[at] }
+  }
 
 pub fn Coils.new(limits: [Limits; 64], usual_ms: [Millis; 64], supply_ma: Milliamps) -> Coils {
   Coils { drivers: Drivers.new(limits, supply_ma), queue: Queue { usual_ms } }
@@ -51,6 +55,8 @@ pub fn Coils.is_waiting(self, coil: Bit) -> Bool { has_bit(@queue.waiting, coil)
 
 // Lets a millisecond pass, and returns the coils that are on for it.
 pub fn Coils.step(edit self, edit faults: FaultLog) -> u64 {
+  claim never panics
+
   if @queue.waiting != 0 { @queue.start_pulses(@drivers, edit faults) }
   on = @drivers.step(@queue.running)
   @queue.end_pulses(on, edit faults)
@@ -59,7 +65,10 @@ pub fn Coils.step(edit self, edit faults: FaultLog) -> u64 {
 
 // A request for a coil that's already waiting or on is part of that pulse.
 fn Queue.add(edit self, coil: Bit, ms: Millis) {
+  claim never panics
+
   if has_bit(@waiting | @running, coil) { return }
+  proof pigeonhole_in_range(@order[..@size] + [coil], each => each, 0, 64)
   if @size == 64 { panic("a coil is in the queue at most once") }
   @order[@size] = coil
   @size += 1
@@ -70,6 +79,16 @@ fn Queue.add(edit self, coil: Bit, ms: Millis) {
 fn Queue.remove(edit self, coils: u64) {
   var kept = 0
   for at in 0..@size {
+    invariant 0 <= kept <= at
+    invariant every i in at..@size { @order[i] == old @order[i] }
+    invariant every i in 0..kept {
+      has_bit(@waiting, @order[i]) and not has_bit(coils, @order[i])
+    }
+
+    invariant every i in 0..kept {
+      every j in 0..i { @order[j] != @order[i] } and every j in at..@size { @order[j] != @order[i] }
+    }
+
     if has_bit(coils, @order[at]) { continue }
     @order[kept] = @order[at]
     kept += 1
@@ -120,7 +139,14 @@ fn Queue.end_pulses(edit self, on: u64, edit faults: FaultLog) {
 }
 
 fn total_draw_ma(drivers: Drivers, coils: u64) -> Int {
+  claim 0 <= result <= 64 << 32
+
   var left = coils, total = 0
-  while pop_bit(edit left) is some(coil) { total += drivers.windings[coil].draw_ma() }
+  while pop_bit(edit left) is some(coil) {
+    invariant 0 <= total <= (64 - left.count_ones()) * (1 << 32)
+
+    total += drivers.windings[coil].draw_ma()
+  }
+
   total
 }

@@ -26,7 +26,8 @@ pub type Fault =
   | ball_found
   // A game was ended, since every ball is missing or jammed.
   | out_of_balls
-  // This many later faults were dropped, because the host didn't collect the earlier ones.
+  // This many later faults were dropped, because the host didn't collect the earlier ones. Like a
+  // score, it stops at the largest Int.
   | reports_lost(Int)
 
 pub data Report { at_ms: Int, fault: Fault }
@@ -49,8 +50,10 @@ pub fn FaultLog.set_time(edit self, now_ms: Int) { @now_ms = now_ms }
 
 // A full log keeps the oldest faults, since they're the likely cause of the rest.
 pub fn FaultLog.add(edit self, fault: Fault) {
+  claim never panics
+
   if @size == @ring.size {
-    @lost += 1
+    @lost = @lost.saturating_add(1)
     return
   }
 

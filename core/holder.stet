@@ -62,6 +62,7 @@ pub type Holder {
   pub readonly has_passed_exit: Bool = false,
 }
   claim if @has_passed_exit { @phase == :watching }
+  claim @ignored <= @sensed and @held + @away <= 1 << 56
 
 pub fn Holder.new(timing: Timing) -> Holder {
   claim result.held == 0 and result.away == 0
@@ -120,6 +121,7 @@ pub fn Holder.recount(edit self) { @ignored = 0 }
 
 // Lets a millisecond pass. If several things have happened, the rest come out in later calls.
 pub fn Holder.step(edit self, source: Source, is_kick_waiting: Bool) -> Event? {
+  claim never panics
   claim @held
     == old @held + match result {
       some(:entered) | some(:fell_back) => 1
@@ -171,8 +173,10 @@ pub fn Holder.step(edit self, source: Source, is_kick_waiting: Bool) -> Event? {
 
   if @has_passed_exit { return @follow_exit() }
   if @settle_left_ms > 0 {
+    too_long_ms = @timing.settle_ms + @timing.stuck_ms
+    if @unsettled_ms >= too_long_ms { return none }
     @unsettled_ms += 1
-    return if @unsettled_ms == @timing.settle_ms + @timing.stuck_ms { :chattering } else { none }
+    return if @unsettled_ms == too_long_ms { :chattering } else { none }
   }
 
   @unsettled_ms = 0
@@ -207,12 +211,16 @@ fn Holder.follow_exit(edit self) -> Event? {
 }
 
 fn Holder.count_out(edit self) -> Event {
+  proved require @held > 0
+
   @held -= 1
   @away += 1
   :left
 }
 
 fn Holder.count_in(edit self, source: Source) -> Event? {
+  proved require @seen() > @held
+
   match source {
     :unsure => none
     :exhausted => {
@@ -246,6 +254,8 @@ fn Holder.judge_kick(edit self) -> Event? {
 }
 
 fn Holder.give_up(edit self, event: Event) -> Event {
+  proved require @away > 0
+
   @away -= 1
   @kept = min(@kept, @held + @away)
   event

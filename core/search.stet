@@ -4,6 +4,7 @@ import ./drivers { Millis }
 import ./faults { FaultLog }
 
 pub type Search { after_ms: Millis, rounds: Size, quiet_ms: Size = 0, rounds_done: Size = 0 }
+  claim @rounds_done <= @rounds
 
 pub fn Search.new(after_ms: Millis, rounds: Size) -> Search { Search { after_ms, rounds } }
 
@@ -15,6 +16,8 @@ pub fn Search.restart(edit self) {
 
 // Lets a millisecond pass, and returns true if it's time to fire the coils.
 pub fn Search.step(edit self, is_parked: Bool, edit balls: Balls, edit faults: FaultLog) -> Bool {
+  claim never panics
+
   if balls.in_play == 0 { @restart() }
   if balls.in_play == 0 or is_parked { return false }
   if @quiet_ms < @after_ms { @quiet_ms += 1 }
