@@ -19,6 +19,7 @@ pub type Up = game.Up
 pub data Whereabouts { held: Int, in_play: Int, missing: Int }
 
 pub type Controller { design: Design, machine: Machine, game: Game, lamps: Lamps }
+  claim @machine.is_sound()
 
 // All the memory that play needs is set aside here.
 pub fn Controller.new(design: Design) -> Controller fails Problem {
@@ -38,6 +39,7 @@ pub fn Controller.new(design: Design) -> Controller fails Problem {
 // coils to switch on for the next millisecond, in which bit n is output n.
 pub fn Controller.tick(edit self, rows: [u64]) -> u64 {
   require rows.size == @rows()
+  require @now_ms() < 1 << 56  // That's over two million years.
 
   claim never allocates
   claim never frees

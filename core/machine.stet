@@ -11,7 +11,7 @@ import ./search { Search }
 import ./switches { Switches }
 
 pub data Machine {
-  now_ms: Int = 0,
+  now_ms: Size = 0,
   switches: Switches,
   coils: Coils,
   balls: Balls,
@@ -21,10 +21,21 @@ pub data Machine {
   faults: FaultLog,
 }
 
+// Its parts agree on how many devices there are.
+pub spec fn Machine.is_sound(self) -> Bool {
+  @kickers.size > 0 and @kickers.size == @balls.holders.size == @switches.devices()
+}
+
 // No request ever names an output that has no coil.
 const unwired = Limits { draw_ma: 0, max_on_ms: 1, rest_ms: 1, duty_percent: 1, burst_ms: 1 }
 
 pub fn Machine.new(design: Design) -> Machine fails Problem {
+  claim if succeeds {
+    result.is_sound()
+      and result.kickers.size == design.devices.size + 1
+      and result.switches.wires.size == design.all_switches().size
+  }
+
   check_hardware(design)
   var limits = [unwired; 64], usual_ms = [Millis(1); 64], search_coils: u64 = 0
   for coil in design.all_coils() {
@@ -61,6 +72,10 @@ pub fn Machine.new(design: Design) -> Machine fails Problem {
 }
 
 pub fn Machine.start_tick(edit self) {
+  proved require @now_ms < 1 << 56
+
+  claim never panics
+
   @now_ms += 1
   @faults.set_time(@now_ms)
   @switches.check_for_stuck(@now_ms, edit @faults)
@@ -69,6 +84,11 @@ pub fn Machine.start_tick(edit self) {
 
 // Follows a switch that has changed, and returns its number unless it belongs to a device.
 pub fn Machine.follow_switch(edit self, row: Size, column: Bit) -> Size? {
+  proved require @is_sound() and row < @switches.rows.size
+
+  claim never panics
+  claim if result is some(number) { number < @switches.wires.size }
+
   number = @switches.accept(row, column, @now_ms)
   wire = @switches.wires[number]
   if wire.device is some(device) {
@@ -88,6 +108,10 @@ pub fn Machine.follow_switch(edit self, row: Size, column: Bit) -> Size? {
 }
 
 pub fn Machine.step_device(edit self, device: Size) -> Event? {
+  proved require @is_sound() and device < @kickers.size
+
+  claim never panics
+
   if @balls.holders[device].phase == :watching and @switches.is_touched(device) {
     @balls.sense_touch(device)
   }
@@ -100,6 +124,10 @@ pub fn Machine.step_device(edit self, device: Size) -> Event? {
 }
 
 pub fn Machine.step_search(edit self) {
+  proved require @is_sound()
+
+  claim never panics
+
   if not @search.step(@switches.is_ball_parked(), edit @balls, edit @faults) { return }
   var coils = @search_coils
   for device, holder in @balls.holders {

@@ -25,7 +25,8 @@ pub type Switches {
   // The numbers of each device's switches.
   counters: List<List<Size>>,
 
-  // How many of the switches outside devices are closed, for each kind.
+  // The kind of each closed switch outside the devices, and how many there are of each kind.
+  closed_kinds: List<SwitchKind?>,
   closed: [Int; SwitchKind.all.size] = [0; SwitchKind.all.size],
 
   // When each closed switch will count as stuck. It's none once that has been reported.
@@ -33,11 +34,46 @@ pub type Switches {
   stuck_ms: Millis,
   next_to_check: Size = 0,
 }
+  // Every number that's kept here stands for a row, a switch or a device that exists.
+  claim @numbers.size == @rows.size and @next_to_check < @wires.size
+  claim @stuck_at_ms.size == @wires.size and @closed_kinds.size == @wires.size
+  claim every wire in @wires { wire.fits(@rows.size, @counters.size) }
+  claim every row in @numbers {
+    every number in row { number < @wires.size }
+  }
+  claim every own in @counters {
+    every number in own { number < @wires.size }
+  }
+  claim every kind: SwitchKind {
+    @closed[Int(kind)] == @closed_kinds.count(each => each == kind)
+  }
+
+pub spec fn Wire.fits(self, rows: Int, devices: Int) -> Bool {
+  @row < rows
+    and (@device is not some(device) or device < devices)
+    and every exited in @exit_of { exited < devices }
+}
+
+pub spec fn Switches.devices(self) -> Int { @counters.size }
 
 pub fn Switches.new(design: Design) -> Switches fails Problem {
+  proved require not design.all_switches().is_empty()
+
+  claim if succeeds {
+    result.wires.size == design.all_switches().size and result.devices() == design.devices.size + 1
+  }
+
   var rows = List.filled(design.rows(), Row.new()), wires = List<Wire>()
   var numbers = List.filled(design.rows(), [Size(0); 64])
-  for number, switch in design.all_switches() {
+  switches = design.all_switches()
+  for number, switch in switches {
+    invariant wires.size == number
+    invariant every row in numbers {
+      every each in row { each < switches.size }
+    }
+
+    invariant every wire in wires { wire.fits(rows.size, design.devices.size + 1) }
+
     rows[switch.row].wire(switch.column, switch.debounce_ms, switch.is_inverted)
     numbers[switch.row][switch.column] = number
     wires.push(Wire { row: switch.row, column: switch.column, kind: switch.kind })
@@ -45,6 +81,11 @@ pub fn Switches.new(design: Design) -> Switches fails Problem {
 
   var counters = List<List<Size>>()
   for at, device in design.all_devices() {
+    invariant counters.size == at
+    invariant every own in counters {
+      every each in own { each < switches.size }
+    }
+
     own = device.switches.map(switch => numbers[switch.row][switch.column])
     for number in own { wires[number].device = at }
     counters.push(own)
@@ -52,19 +93,22 @@ pub fn Switches.new(design: Design) -> Switches fails Problem {
   }
 
   stuck_at_ms = List<Int?>.filled(wires.size, none)
-  Switches { rows, wires, numbers, counters, stuck_at_ms, stuck_ms: design.stuck_ms }
+  closed_kinds = List<SwitchKind?>.filled(wires.size, none)
+  Switches { rows, wires, numbers, counters, closed_kinds, stuck_at_ms, stuck_ms: design.stuck_ms }
 }
 
 // Returns the columns that have changed. Each has to be passed to `accept`.
 pub fn Switches.scan(edit self, row: Size, reading: u64) -> u64 { @rows[row].scan(reading) }
 
 // Takes note of a switch that has changed, and returns its number.
-pub fn Switches.accept(edit self, row: Size, column: Bit, now_ms: Int) -> Size {
+pub fn Switches.accept(edit self, row: Size, column: Bit, now_ms: Size) -> Size {
   number = @numbers[row][column]
   kind = @wires[number].kind
   if @wires[number].device is none {
     is_closed = @is_closed(number)
-    @closed[Int(kind)] += if is_closed { 1 } else { -1 }
+    if @closed_kinds[number] is some(was) { @closed[Int(was)] -= 1 }
+    @closed_kinds[number] = if is_closed { kind } else { none }
+    if is_closed { @closed[Int(kind)] += 1 }
     @stuck_at_ms[number] = if is_closed and kind.is_brief { now_ms + @stuck_ms } else { none }
   }
 
@@ -95,7 +139,7 @@ pub fn Switches.is_touched(self, device: Size) -> Bool {
 }
 
 // This looks at one switch in each call, so that a tick doesn't cost more for each that's added.
-pub fn Switches.check_for_stuck(edit self, now_ms: Int, edit faults: FaultLog) {
+pub fn Switches.check_for_stuck(edit self, now_ms: Size, edit faults: FaultLog) {
   number = @next_to_check
   @next_to_check = if number + 1 < @wires.size { number + 1 } else { 0 }
   if @stuck_at_ms[number] is some(stuck_at_ms) and now_ms >= stuck_at_ms {
