@@ -12,7 +12,7 @@
 3. Balls held, in play and reported missing always add up to the number installed.
 4. A failed eject is retried without awarding its points again.
 5. A contact that bounces counts as one hit.
-6. A millisecond of play never allocates, and always comes to an end.
+6. A millisecond of play never allocates or panics, and always comes to an end.
 
 ## Other rules
 ### Coils

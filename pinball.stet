@@ -19,7 +19,7 @@ pub type Up = game.Up
 pub data Whereabouts { held: Int, in_play: Int, missing: Int }
 
 pub type Controller { design: Design, machine: Machine, game: Game, lamps: Lamps }
-  claim @machine.is_sound()
+  claim @game.fits(@machine) and @lamps.modes() == @game.rulebook.modes
 
 // All the memory that play needs is set aside here.
 pub fn Controller.new(design: Design) -> Controller fails Problem {
@@ -41,6 +41,8 @@ pub fn Controller.tick(edit self, rows: [u64]) -> u64 {
   require rows.size == @rows()
   require @now_ms() < 1 << 56  // That's over two million years.
 
+  // A panic would leave the coils as the last tick had them.
+  claim never panics
   claim never allocates
   claim never frees
   claim terminates
@@ -89,18 +91,27 @@ pub fn Controller.rows(self) -> Size { @machine.switches.rows.size }
 
 // The lamps that are lit, 64 outputs to a word.
 pub fn Controller.lamp_words(self) -> [u64] {
+  claim never panics
   claim never allocates
 
   @lamps.lit
 }
 
-pub fn Controller.is_lit(self, output: u16) -> Bool { @lamps.is_lit(output) }
+pub fn Controller.is_lit(self, output: u16) -> Bool {
+  claim never panics
+
+  @lamps.is_lit(output)
+}
 
 // How many ticks there have been.
 pub fn Controller.now_ms(self) -> Int { @machine.now_ms }
 
 // Whose turn it is, or none between games.
-pub fn Controller.up(self) -> Up? { @game.up() }
+pub fn Controller.up(self) -> Up? {
+  claim never panics
+
+  @game.up()
+}
 
 // How many are playing, or played in the last game.
 pub fn Controller.players(self) -> Size { @game.player_count }
@@ -109,6 +120,7 @@ pub fn Controller.players(self) -> Size { @game.player_count }
 pub fn Controller.score(self, player: Int) -> Int {
   require 1 <= player <= @game.players.size
 
+  claim never panics
   claim never allocates
 
   @game.players[player - 1].score
@@ -122,6 +134,7 @@ pub fn Controller.installed(self) -> Int { @machine.balls.installed }
 pub fn Controller.balls(self) -> Whereabouts {
   claim result.held + result.in_play + result.missing == @installed()
   claim result.held >= 0 and result.in_play >= 0 and result.missing >= 0
+  claim never panics
   claim never allocates
 
   balls = @machine.balls
@@ -133,6 +146,7 @@ pub fn Controller.balls_in(self, device: Size) -> Size { @machine.balls.holders[
 
 // Removes and returns the oldest fault that hasn't been collected.
 pub fn Controller.next_report(edit self) -> Report? {
+  claim never panics
   claim never allocates
 
   @machine.faults.next()

@@ -114,6 +114,8 @@ pub fn find_mode(design: Design, name: Str) -> Size fails Problem {
 
 // Returns a lamp's output.
 pub fn find_lamp(design: Design, name: Str) -> u16 fails Problem {
+  claim if succeeds { design.lamps.any(lamp => lamp.output == result) }
+
   lamp = design.lamps.first_where(lamp => lamp.name == name) else fail :unknown_lamp(name)
   lamp.output
 }

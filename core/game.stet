@@ -17,7 +17,7 @@ pub type Game {
   balls_per_game: Int,
   ball_save_ms: Size,
   modes: List<Mode>,
-  rulebook: Rulebook,
+  pub readonly rulebook: Rulebook,
 
   // There's one for each player who could join.
   pub readonly players: List<Player>,
@@ -31,6 +31,15 @@ pub type Game {
 
   // This moves on whenever `is_mode_on` may have a new answer.
   pub readonly mode_changes: u64 = 0,
+}
+  claim @player < @players.size and @player_count <= @players.size
+  claim @modes.size == @rulebook.modes
+  claim every player in @players { player.fits(@rulebook.modes, @rulebook.rules) }
+
+// The rulebook has a place for each of the machine's switches and devices.
+pub spec fn Game.fits(self, machine: Machine) -> Bool {
+  machine.is_sound()
+    and @rulebook.subjects >= max(machine.switches.wires.size, machine.kickers.size)
 }
 
 pub fn Game.new(design: Design) -> Game fails Problem {
@@ -51,6 +60,10 @@ pub fn Game.up(self) -> Up? {
 pub fn Game.is_mode_on(self, mode: Size) -> Bool { @is_on and @players[@player].is_on(mode) }
 
 pub fn Game.follow_switch(edit self, number: Size, edit machine: Machine) {
+  proved require @fits(machine) and number < machine.switches.wires.size
+
+  claim never panics
+
   is_closed = machine.switches.is_closed(number)
   if @is_on {
     _ = @run(if is_closed { :closed } else { :opened }, number, edit machine)
@@ -60,6 +73,8 @@ pub fn Game.follow_switch(edit self, number: Size, edit machine: Machine) {
 }
 
 fn Game.press_start(edit self, edit machine: Machine) {
+  proved require @fits(machine)
+
   if @is_on {
     if @ball == 1 and @player_count < @players.size { @player_count += 1 }
     return
@@ -77,6 +92,8 @@ fn Game.press_start(edit self, edit machine: Machine) {
 }
 
 fn Game.start_turn(edit self, edit machine: Machine) {
+  proved require @fits(machine)
+
   @turn = Turn.new(@ball_save_ms)
   @mode_changes +%= 1
   if @ball == 1 { _ = @run(:game_started, 0, edit machine) }
@@ -84,6 +101,10 @@ fn Game.start_turn(edit self, edit machine: Machine) {
 }
 
 pub fn Game.follow_device(edit self, device: Size, event: Event, edit machine: Machine) {
+  proved require @fits(machine) and device < machine.kickers.size
+
+  claim never panics
+
   // Nothing that happens in the course of a failed eject or its retry reaches the rules.
   claim if event != :entered and event != :ejected { identical(self, old self) }
 
@@ -93,6 +114,8 @@ pub fn Game.follow_device(edit self, device: Size, event: Event, edit machine: M
 }
 
 fn Game.follow_entry(edit self, device: Size, edit machine: Machine) {
+  proved require @fits(machine) and device < machine.kickers.size
+
   if device == trough and @turn.drain(machine.balls.expected()) == :saved {
     _ = @run(:ball_saved, 0, edit machine)
   }
@@ -105,6 +128,10 @@ fn Game.follow_entry(edit self, device: Size, edit machine: Machine) {
 }
 
 pub fn Game.step(edit self, edit machine: Machine) {
+  proved require @fits(machine)
+
+  claim never panics
+
   if not @is_on { return }
   if @players[@player].has_timeouts(machine.now_ms) { @time_out_modes(edit machine) }
   if not @turn.step(machine.switches.any_closed(:shooter_lane), edit machine.balls) {
@@ -120,6 +147,8 @@ pub fn Game.step(edit self, edit machine: Machine) {
 }
 
 fn Game.time_out_modes(edit self, edit machine: Machine) {
+  proved require @fits(machine)
+
   for mode in 0..@modes.size {
     if not @players[@player].has_timed_out(mode, machine.now_ms) { continue }
     @players[@player].stop(mode, @modes)
@@ -131,6 +160,8 @@ fn Game.time_out_modes(edit self, edit machine: Machine) {
 }
 
 fn Game.end_turn(edit self, edit machine: Machine) {
+  proved require @fits(machine)
+
   @players[@player].end_turn(@modes)
   machine.coils.release_holds()
   if @player + 1 < @player_count {
@@ -156,6 +187,10 @@ fn Game.end(edit self, edit machine: Machine) {
 // Runs a cue's rules, and returns whether any asked to lock the ball. No step gives another cue, so
 // rules can't set each other off for ever.
 fn Game.run(edit self, cue: Cue, subject: Size, edit machine: Machine) -> Bool {
+  proved require @fits(machine) and subject < @rulebook.subjects
+
+  claim never panics
+
   edit player = @players[@player]
   var wants_lock = false
   for entry in @rulebook.entries_for(cue, subject) {

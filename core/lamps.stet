@@ -19,18 +19,29 @@ pub type Lamps {
   next_blink_ms: Int,
   shown: Scene = Scene {},
 }
+  claim if @save_lamp is some(output) { output / 64 < @lit.size }
+  claim every lighting in @lightings {
+    fit(lighting.steady, @lit.size) and fit(lighting.blinking, @lit.size)
+  }
+
+spec fn fit(outputs: [u16], words: Int) -> Bool {
+  every output in outputs { output / 64 < words }
+}
+
+pub spec fn Lamps.modes(self) -> Int { @lightings.size }
 
 pub fn Lamps.new(design: Design) -> Lamps fails Problem {
+  claim if succeeds { result.modes() == design.modes.size }
+
   check_names(design.lamps.map(lamp => lamp.name))
   check_wiring(design.lamps.map(lamp => (lamp.name, Int(lamp.output))))
   lightings = design.modes.map(mode => Lighting {
-    steady: mode.lights.map(name => find_lamp(design, name)),
-    blinking: mode.blinks.map(name => find_lamp(design, name)),
+    steady: outputs_of(design, mode.lights),
+    blinking: outputs_of(design, mode.blinks),
   })
 
-  words = design.lamps.map(lamp => Int(lamp.output) / 64 + 1).max() else 0
   Lamps {
-    lit: List.filled(words, u64(0)),
+    lit: List.filled(words_for(design), u64(0)),
     lightings,
     save_lamp: if design.save_lamp is some(name) { find_lamp(design, name) } else { none },
     blink_ms: design.blink_ms,
@@ -38,7 +49,23 @@ pub fn Lamps.new(design: Design) -> Lamps fails Problem {
   }
 }
 
-pub fn Lamps.step(edit self, game: Game, now_ms: Int) {
+fn words_for(design: Design) -> Size {
+  claim every lamp in design.lamps { lamp.output / 64 < result }
+
+  design.lamps.map(lamp => Int(lamp.output) / 64 + 1).max() else 0
+}
+
+fn outputs_of(design: Design, names: [Text]) -> List<u16> fails Problem {
+  claim if succeeds { fit(result, words_for(design)) }
+
+  names.map(name => find_lamp(design, name))
+}
+
+pub fn Lamps.step(edit self, game: Game, now_ms: Size) {
+  proved require @modes() == game.rulebook.modes
+
+  claim never panics
+
   is_time_to_blink = now_ms >= @next_blink_ms
   if is_time_to_blink { @next_blink_ms += @blink_ms }
   scene = Scene {

@@ -17,6 +17,11 @@ pub type Player {
   // No mode times out before this. It's too early if that mode has been stopped or restarted.
   next_timeout_ms: Int? = none,
 }
+  claim every count in @counts { 0 <= count < 1 << 32 }
+
+pub spec fn Player.fits(self, modes: Int, rules: Int) -> Bool {
+  @states.size == modes and @counts.size == rules
+}
 
 pub fn Player.new(modes: Size, rules: Size) -> Player {
   Player { states: List.filled(modes, State.off), counts: List.filled(rules, 0) }
@@ -49,7 +54,7 @@ pub fn Player.award(edit self, points: Size) {
   @score = @score.saturating_add(Int(points).saturating_mul(@multiplier))
 }
 
-pub fn Player.start(edit self, mode: Size, modes: [Mode], now_ms: Int) {
+pub fn Player.start(edit self, mode: Size, modes: [Mode], now_ms: Size) {
   @states[mode] = if modes[mode].lasts is :ms(ms) { :until(now_ms + ms) } else { :on }
   @include(mode, modes)
 }

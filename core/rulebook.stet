@@ -36,11 +36,38 @@ pub data Entry {
   steps: List<Step>,
 }
 
-pub type Rulebook { entries: List<List<Entry>> }
+// The modes and the rule that it names exist.
+pub spec fn Entry.fits(self, modes: Int, rules: Int) -> Bool {
+  @number < rules
+    and @during.all(mode => mode < modes)
+    and @unless.all(mode => mode < modes)
+    and @steps.all(step => step.fits(modes))
+}
+
+pub spec fn Step.fits(self, modes: Int) -> Bool {
+  if self is :start(mode) | :stop(mode) { mode < modes }
+}
+
+pub type Rulebook {
+  pub readonly modes: Size,
+  pub readonly rules: Size,
+  pub readonly subjects: Size,
+  entries: List<List<Entry>>,
+}
+  claim @entries.size == @subjects * Cue.all.size and @subjects >= max(@modes, 1)
+  claim every filed in @entries {
+    every entry in filed { entry.fits(@modes, @rules) }
+  }
 
 pub fn Rulebook.new(design: Design) -> Rulebook fails Problem {
+  claim if succeeds {
+    result.modes == design.modes.size
+      and result.rules == design.rules.size
+      and result.subjects >= max(design.all_switches().size, design.devices.size + 1)
+  }
+
   check_names(design.modes.map(mode => mode.name))
-  subjects = max(max(design.switches.size, design.modes.size), design.devices.size + 1)
+  subjects = max(max(design.all_switches().size, design.modes.size), design.devices.size + 1)
   var entries = List.filled(subjects * Cue.all.size, List<Entry>())
   for number, rule in design.rules {
     (cue, subject) = cue_of(design, rule.on)
@@ -51,10 +78,14 @@ pub fn Rulebook.new(design: Design) -> Rulebook fails Problem {
     entries[place_of(cue, subject)].push(entry_of(design, rule, number))
   }
 
-  Rulebook { entries }
+  Rulebook { modes: design.modes.size, rules: design.rules.size, subjects, entries }
 }
 
 pub fn Rulebook.entries_for(self, cue: Cue, subject: Size) -> [Entry] {
+  proved require subject < @subjects
+
+  claim every entry in result { entry.fits(@modes, @rules) }
+
   @entries[place_of(cue, subject)]
 }
 
@@ -76,6 +107,8 @@ fn cue_of(design: Design, trigger: Trigger) -> (Cue, Size) fails Problem {
 }
 
 fn entry_of(design: Design, rule: Rule, number: Size) -> Entry fails Problem {
+  claim if succeeds { result.fits(design.modes.size, number + 1) }
+
   Entry {
     number,
     during: rule.during.map(name => find_mode(design, name)),
@@ -86,6 +119,8 @@ fn entry_of(design: Design, rule: Rule, number: Size) -> Entry fails Problem {
 }
 
 fn step_of(design: Design, action: Action) -> Step fails Problem {
+  claim if succeeds { result.fits(design.modes.size) }
+
   match action {
     :score(points) => :score(points)
     :start(name) => :start(find_mode(design, name))
