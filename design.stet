@@ -140,7 +140,11 @@ pub fn Design.all_switches(self) -> List<Switch> {
   @switches + @all_devices().flat_map(device => device.switches)
 }
 
-pub fn Design.all_coils(self) -> List<Coil> { @coils + @all_devices().map(device => device.kicker) }
+pub fn Design.all_coils(self) -> List<Coil> {
+  claim result == @coils + [@trough.kicker] + @devices.map(device => device.kicker)
+
+  @coils + @all_devices().map(device => device.kicker)
+}
 
 // How many rows of the matrix have to be read for each tick.
 pub fn Design.rows(self) -> Size {

@@ -2,14 +2,16 @@
 // call `tick` every millisecond with what the switches read.
 pub module
 
+part proofs/supply
+
 import ./core/bits { has_bit, pop_bit }
 import ./core/checks
 import ./core/drivers { Drivers, has_aged }
 import ./core/faults
 import ./core/game { Game }
 import ./core/lamps { Lamps }
-import ./core/machine { Machine }
-import ./design { Design }
+import ./core/machine { Machine, is_wired_for }
+import ./design { Coil, Design }
 
 pub type Fault = faults.Fault
 pub type Problem = checks.Problem
@@ -21,18 +23,27 @@ pub data Whereabouts { held: Int, in_play: Int, missing: Int }
 pub type Controller { design: Design, machine: Machine, game: Game, lamps: Lamps }
   claim @game.fits(@machine) and @lamps.modes() == @game.rulebook.modes
 
+  // The limits that it keeps are those of the design that it was made from.
+  claim is_wired_for(@machine.coils.drivers, coils_of(@design))
+  claim @machine.coils.drivers.supply_ma == @design.supply_ma
+  claim @machine.balls.installed == @design.balls
+  claim every method { identical(@design, old @design) }
+
+  // Nothing but the passing of time rests or cools a coil.
+  claim every method except [tick] { @drivers() == (old self).drivers() }
+
 // All the memory that play needs is set aside here.
 pub fn Controller.new(design: Design) -> Controller fails Problem {
+  claim if succeeds { identical(result.design, design) }
   claim if succeeds {
     result.installed() == design.balls and result.drivers().supply_ma == design.supply_ma
   }
 
-  Controller {
-    design,
-    machine: Machine.new(design),
-    game: Game.new(design),
-    lamps: Lamps.new(design),
-  }
+  machine = Machine.new(design)
+
+  // Without this step, the proof takes a long search.
+  prove is_wired_for(machine.coils.drivers, coils_of(design))
+  Controller { design, machine, game: Game.new(design), lamps: Lamps.new(design) }
 }
 
 // Takes one reading for each row of the switch matrix, in which bit n is column n. Returns the
@@ -61,6 +72,22 @@ pub fn Controller.tick(edit self, rows: [u64]) -> u64 {
   claim @drivers().windings
       .sum(winding => if winding.on_ms > 0 { winding.limits.draw_ma } else { 0 })
     <= before.supply_ma
+
+  // The same, in the design's own terms.
+  claim every coil in coils_of(@design) {
+    was = before.windings[coil.output]
+    if has_bit(result, coil.output) {
+      was.on_ms < coil.max_on_ms
+        and was.rest_left_ms == 0
+        and was.heat <= (coil.burst_ms - 1) * (100 - coil.duty_percent)
+    } else if was.on_ms > 0 {
+      @drivers().windings[coil.output].rest_left_ms == coil.rest_ms - 1
+    }
+  }
+
+  claim coils_of(@design).sum(coil => if has_bit(result, coil.output) { coil.draw_ma } else { 0 })
+    <= @design.supply_ma
+
   claim @drivers().supply_ma == before.supply_ma
   claim @installed() == (old self).installed()
 
@@ -83,7 +110,9 @@ pub fn Controller.tick(edit self, rows: [u64]) -> u64 {
   @machine.step_search()
   @game.step(edit @machine)
   @lamps.step(@game, @machine.now_ms)
-  @machine.coils.step(edit @machine.faults)
+  on = @machine.coils.step(edit @machine.faults)
+  proof draw_is_within_load(@drivers(), coils_of(@design), on)
+  on
 }
 
 // How many readings `tick` takes.
@@ -180,3 +209,7 @@ fn Controller.coil_name(self, output: Int) -> Text {
 fn Controller.device_name(self, device: Size) -> Text { @design.all_devices()[device].name }
 
 spec fn Controller.drivers(self) -> Drivers { @machine.coils.drivers }
+
+spec fn coils_of(design: Design) -> [Coil] {
+  design.coils + [design.trough.kicker] + design.devices.map(device => device.kicker)
+}

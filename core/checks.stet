@@ -44,6 +44,8 @@ Problem is Shown {
 }
 
 pub fn check_hardware(design: Design) fails Problem {
+  claim if succeeds { design.all_coils().all_distinct(coil => coil.output) }
+
   switches = design.all_switches()
   coils = design.all_coils()
   devices = design.all_devices()
@@ -66,8 +68,13 @@ pub fn check_names(names: [Text]) fails Problem {
 }
 
 pub fn check_wiring(places: [(Text, Int)]) fails Problem {
+  claim if succeeds { places.all_distinct(each => each.1) }
+
   var seen = Set<Int>()
-  for (name, place) in places {
+  for at, (name, place) in places {
+    invariant every i in 0..at { seen.has(places[i].1) }
+    invariant places[..at].all_distinct(each => each.1)
+
     if seen.has(place) { fail :same_wiring(name) }
     seen.add(place)
   }

@@ -43,6 +43,11 @@ pub spec fn Game.fits(self, machine: Machine) -> Bool {
 }
 
 pub fn Game.new(design: Design) -> Game fails Problem {
+  claim if succeeds {
+    result.rulebook.modes == design.modes.size
+      and result.rulebook.subjects >= max(design.all_switches().size, design.devices.size + 1)
+  }
+
   Game {
     start_button: find_switch(design, design.start_button),
     balls_per_game: design.balls_per_game,

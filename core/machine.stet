@@ -1,10 +1,10 @@
 // The hardware's side of the controller, which knows nothing of games.
-import ../design { Design }
+import ../design { Coil, Design }
 import ./balls { Balls }
 import ./bits { Bit, mask_of, pop_bit }
 import ./checks { Problem, check_hardware }
 import ./coils { Coils }
-import ./drivers { Limits, Millis }
+import ./drivers { Drivers, Limits, Millis }
 import ./faults { FaultLog }
 import ./holder { Event, Timing }
 import ./search { Search }
@@ -26,6 +26,20 @@ pub spec fn Machine.is_sound(self) -> Bool {
   @kickers.size > 0 and @kickers.size == @balls.holders.size == @switches.devices()
 }
 
+// Each coil has an output of its own, whose driver has the coil's limits.
+pub spec fn is_wired_for(drivers: Drivers, coils: [Coil]) -> Bool {
+  coils.all_distinct(coil => coil.output)
+    and every coil in coils { are_limits_of(drivers.windings[coil.output].limits, coil) }
+}
+
+pub spec fn are_limits_of(limits: Limits, coil: Coil) -> Bool {
+  limits.draw_ma == coil.draw_ma
+    and limits.max_on_ms == coil.max_on_ms
+    and limits.rest_ms == coil.rest_ms
+    and limits.duty_percent == coil.duty_percent
+    and limits.burst_ms == coil.burst_ms
+}
+
 // No request ever names an output that has no coil.
 const unwired = Limits { draw_ma: 0, max_on_ms: 1, rest_ms: 1, duty_percent: 1, burst_ms: 1 }
 
@@ -36,9 +50,18 @@ pub fn Machine.new(design: Design) -> Machine fails Problem {
       and result.switches.wires.size == design.all_switches().size
   }
 
+  claim if succeeds {
+    is_wired_for(result.coils.drivers, design.all_coils())
+      and result.coils.drivers.supply_ma == design.supply_ma
+      and result.balls.installed == design.balls
+  }
+
   check_hardware(design)
   var limits = [unwired; 64], usual_ms = [Millis(1); 64], search_coils: u64 = 0
-  for coil in design.all_coils() {
+  coils = design.all_coils()
+  for at, coil in coils {
+    invariant every done in coils[..at] { are_limits_of(limits[done.output], done) }
+
     if coil.is_searched { search_coils |= mask_of(coil.output) }
     usual_ms[coil.output] = coil.pulse_ms
     limits[coil.output] = Limits {
