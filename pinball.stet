@@ -4,6 +4,7 @@ pub module
 
 part proofs/supply
 
+import ./core/balls { Balls }
 import ./core/bits { has_bit, pop_bit }
 import ./core/checks
 import ./core/drivers { Drivers, has_aged }
@@ -11,6 +12,8 @@ import ./core/faults
 import ./core/game { Game }
 import ./core/lamps { Lamps }
 import ./core/machine { Machine, is_wired_for }
+import ./core/rulebook { Cue }
+import ./core/turn { Turn }
 import ./design { Coil, Design }
 
 pub type Fault = faults.Fault
@@ -91,28 +94,106 @@ pub fn Controller.tick(edit self, rows: [u64]) -> u64 {
   claim @drivers().supply_ma == before.supply_ma
   claim @installed() == (old self).installed()
 
+  // Whatever the devices' own switches do, and however often a kick fails, no score changes unless
+  // there's some other cause for it. A ball that leaves or falls back stays in its device's care.
+  claim if @machine.switches.differ_only_in_devices(old @machine.switches)
+      and @machine.balls.has_same_charges(old @machine.balls)
+      and not (old @game).has_timeouts(@machine.now_ms)
+      and @up() == (old self).up()
+      and not Turn.end_multiball returned true {
+    identical(@game.players, old @game.players)
+  }
+
+  // In any tick, the rules for an entry or an eject run only for a ball that has just come into
+  // that device's care, or gone out of it.
+  claim before Game.run(_, cue, device, machine) {
+    is_earned(cue, device, old @machine.balls, machine.balls)
+  }
+
+  // And they run once for it.
+  claim before Game.run(_, cue, device, _) {
+    if cue is :entered | :ejected { Game.run(_, cue, device, _) never called }
+  }
+
   @machine.start_tick()
-  for row, reading in rows {
-    var changed = @machine.switches.scan(row, reading)
-    while pop_bit(edit changed) is some(column) {
-      if @machine.follow_switch(row, column) is some(number) {
-        @game.follow_switch(number, edit @machine)
-      }
-    }
-  }
-
-  for device in 0..@machine.kickers.size {
-    if @machine.step_device(device) is some(event) {
-      @game.follow_device(device, event, edit @machine)
-    }
-  }
-
+  @scan_switches(rows)
+  @step_devices()
   @machine.step_search()
   @game.step(edit @machine)
   @lamps.step(@game, @machine.now_ms)
   on = @machine.coils.step(edit @machine.faults)
   proof draw_is_within_load(@drivers(), coils_of(@design), on)
   on
+}
+
+fn Controller.scan_switches(edit self, rows: [u64]) {
+  proved require rows.size == @rows()
+
+  claim never panics
+  claim @machine.balls.has_same_charges(old @machine.balls)
+  claim if @machine.switches.differ_only_in_devices(old @machine.switches) {
+    identical(@game, old @game)
+  }
+
+  claim before Game.run(_, cue, _, _) { cue is :closed | :opened | :game_started | :turn_started }
+  claim every Game.run(_, cue, _, _) returned _ { cue is not :entered | :ejected }
+
+  spec before = @machine.switches
+  for row, reading in rows {
+    invariant every later in row..rows.size { @machine.switches.rows[later] == before.rows[later] }
+    invariant identical(@game, old @game) or any done in 0..row {
+      not before.are_in_devices(
+        done,
+        @machine.switches.rows[done].closed ^ before.rows[done].closed,
+      )
+    }
+
+    spec game = @game
+    var changed = @machine.switches.scan(row, reading)
+    spec all_changed = changed
+    while pop_bit(edit changed) is some(column) {
+      invariant every each in 0..64 {
+        if has_bit(changed, each) { has_bit(all_changed, each) }
+      }
+
+      invariant if before.are_in_devices(row, all_changed) { identical(@game, game) }
+
+      if @machine.follow_switch(row, column) is some(number) {
+        @game.follow_switch(number, edit @machine)
+      }
+    }
+  }
+}
+
+fn Controller.step_devices(edit self) {
+  claim never panics
+  claim if @machine.balls.has_same_charges(old @machine.balls) { identical(@game, old @game) }
+  claim before Game.run(_, cue, device, machine) {
+    is_earned(cue, device, old @machine.balls, machine.balls)
+  }
+
+  claim before Game.run(_, cue, device, _) {
+    if cue is :entered | :ejected { Game.run(_, cue, device, _) never called }
+  }
+
+  spec before = @machine.balls.holders
+  for device in 0..@machine.kickers.size {
+    invariant every Game.run(_, cue, subject, _) returned _ {
+      if cue is :entered | :ejected { subject < device }
+    }
+
+    invariant every later in device..before.size {
+      @machine.balls.holders[later].charges() == before[later].charges()
+    }
+
+    invariant identical(@game, old @game) or any done in 0..device {
+      @machine.balls.holders[done].charges() != before[done].charges()
+    }
+
+    if @machine.step_device(device) is some(event) {
+      @game.follow_device(device, event, edit @machine)
+    }
+  }
 }
 
 // How many readings `tick` takes.
@@ -212,4 +293,12 @@ spec fn Controller.drivers(self) -> Drivers { @machine.coils.drivers }
 
 spec fn coils_of(design: Design) -> [Coil] {
   design.coils + [design.trough.kicker] + design.devices.map(device => device.kicker)
+}
+
+spec fn is_earned(cue: Cue, device: Size, before: Balls, after: Balls) -> Bool {
+  if cue is :entered | :ejected {
+    device < min(before.holders.size, after.holders.size)
+      and after.holders[device].charges() - before.holders[device].charges()
+        == if cue == :entered { 1 } else { -1 }
+  }
 }

@@ -17,6 +17,14 @@ pub type Balls {
   pub readonly has_counted: Bool = false,
 }
   claim @holders.sum(holder => holder.held) + @in_play + @missing == @installed
+  claim every method except [step] { @has_same_charges(old self) }
+
+// No device has taken in a new ball, or seen the last of one.
+pub spec fn Balls.has_same_charges(self, before: Balls) -> Bool {
+  @holders.size == before.holders.size and every device in 0..@holders.size {
+    @holders[device].charges() == before.holders[device].charges()
+  }
+}
 
 pub fn Balls.new(installed: BallCount, timings: [Timing]) -> Balls {
   claim result.installed == installed
@@ -80,6 +88,15 @@ pub fn Balls.step(edit self, device: Size, is_kick_waiting: Bool, edit faults: F
 
   claim never panics
   claim @installed == old @installed
+  claim every other in 0..@holders.size {
+    other == device or @holders[other] == old @holders[other]
+  }
+
+  claim @holders[device].charges() - (old @holders[device]).charges() == match result {
+    some(:entered) => 1
+    some(:ejected) | some(:escaped) => -1
+    else => 0
+  }
 
   // No device loses a ball, and one is only found when none in play could explain it.
   claim @missing == old @missing or (@missing == old @missing - 1 and old @in_play == 0)

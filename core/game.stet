@@ -64,10 +64,13 @@ pub fn Game.up(self) -> Up? {
 
 pub fn Game.is_mode_on(self, mode: Size) -> Bool { @is_on and @players[@player].is_on(mode) }
 
+pub fn Game.has_timeouts(self, now_ms: Int) -> Bool { @players[@player].has_timeouts(now_ms) }
+
 pub fn Game.follow_switch(edit self, number: Size, edit machine: Machine) {
   proved require @fits(machine) and number < machine.switches.wires.size
 
   claim never panics
+  claim machine.balls.has_same_charges(old machine.balls)
 
   is_closed = machine.switches.is_closed(number)
   if @is_on {
@@ -109,6 +112,7 @@ pub fn Game.follow_device(edit self, device: Size, event: Event, edit machine: M
   proved require @fits(machine) and device < machine.kickers.size
 
   claim never panics
+  claim machine.balls.has_same_charges(old machine.balls)
 
   // Nothing that happens in the course of a failed eject or its retry reaches the rules.
   claim if event != :entered and event != :ejected { identical(self, old self) }
@@ -136,9 +140,15 @@ pub fn Game.step(edit self, edit machine: Machine) {
   proved require @fits(machine)
 
   claim never panics
+  claim machine.balls.has_same_charges(old machine.balls)
+  claim if not (old self).has_timeouts(machine.now_ms)
+      and @up() == (old self).up()
+      and not Turn.end_multiball returned true {
+    identical(@players, old @players)
+  }
 
   if not @is_on { return }
-  if @players[@player].has_timeouts(machine.now_ms) { @time_out_modes(edit machine) }
+  if @has_timeouts(machine.now_ms) { @time_out_modes(edit machine) }
   if not @turn.step(machine.switches.any_closed(:shooter_lane), edit machine.balls) {
     machine.faults.add(:out_of_balls)
     @end(edit machine)
@@ -190,11 +200,13 @@ fn Game.end(edit self, edit machine: Machine) {
 }
 
 // Runs a cue's rules, and returns whether any asked to lock the ball. No step gives another cue, so
-// rules can't set each other off for ever.
-fn Game.run(edit self, cue: Cue, subject: Size, edit machine: Machine) -> Bool {
+// rules can't set each other off for ever. It's only `pub` so that the claims of `tick` can name
+// it.
+pub fn Game.run(edit self, cue: Cue, subject: Size, edit machine: Machine) -> Bool {
   proved require @fits(machine) and subject < @rulebook.subjects
 
   claim never panics
+  claim machine.balls.has_same_charges(old machine.balls)
 
   edit player = @players[@player]
   var wants_lock = false

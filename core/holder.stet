@@ -78,6 +78,9 @@ pub fn Holder.is_counted(self) -> Bool { @settle_left_ms == 0 and @seen() == @he
 
 pub fn Holder.to_eject(self) -> Size { max(0, @held - @kept) }
 
+// The balls in its care, from when they enter until they're known to be gone.
+pub spec fn Holder.charges(self) -> Int { @held + @away }
+
 // Its balls that are off the switches, whether or not they've been counted out yet.
 pub fn Holder.unseated(self) -> Int { @away + max(0, @held - @seen()) }
 

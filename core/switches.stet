@@ -56,6 +56,19 @@ pub spec fn Wire.fits(self, rows: Int, devices: Int) -> Bool {
 
 pub spec fn Switches.devices(self) -> Int { @counters.size }
 
+// Every switch that has opened or closed is one that a device counts its balls with.
+pub spec fn Switches.differ_only_in_devices(self, before: Switches) -> Bool {
+  @rows.size == before.rows.size and every row in 0..@rows.size {
+    before.are_in_devices(row, @rows[row].closed ^ before.rows[row].closed)
+  }
+}
+
+pub spec fn Switches.are_in_devices(self, row: Int, columns: u64) -> Bool {
+  0 <= row < @rows.size and every column in 0..64 {
+    if has_bit(columns, column) { @wires[@numbers[row][column]].device is not none }
+  }
+}
+
 pub fn Switches.new(design: Design) -> Switches fails Problem {
   proved require not design.all_switches().is_empty()
 
