@@ -186,6 +186,7 @@ fn Controller.step_devices(edit self) {
       @machine.balls.holders[later].charges() == before[later].charges()
     }
 
+    // The game only changes for a device that has gained or given up a ball.
     invariant identical(@game, old @game) or any done in 0..device {
       @machine.balls.holders[done].charges() != before[done].charges()
     }

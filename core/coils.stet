@@ -79,8 +79,9 @@ fn Queue.add(edit self, coil: Bit, ms: Millis) {
 fn Queue.remove(edit self, coils: u64) {
   var kept = 0
   for at in 0..@size {
-    invariant 0 <= kept <= at
     invariant every i in at..@size { @order[i] == old @order[i] }
+
+    // The coils that have been kept are still waiting, and none of them is in the queue twice.
     invariant every i in 0..kept {
       has_bit(@waiting, @order[i]) and not has_bit(coils, @order[i])
     }

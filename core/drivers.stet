@@ -116,6 +116,7 @@ pub fn Drivers.step(edit self, wanted: u64) -> u64 {
 
   var left = @busy | wanted, on: u64 = 0, busy: u64 = 0
   while pop_bit(edit left) is some(coil) {
+    // The load is right after each coil, so the next one is judged by what's really being drawn.
     invariant @load_ma == @windings.sum(each => each.draw_ma())
     invariant every i in 0..64 {
       if has_bit(left, i) {

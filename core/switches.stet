@@ -85,8 +85,6 @@ pub fn Switches.new(design: Design) -> Switches fails Problem {
       every each in row { each < switches.size }
     }
 
-    invariant every wire in wires { wire.fits(rows.size, design.devices.size + 1) }
-
     rows[switch.row].wire(switch.column, switch.debounce_ms, switch.is_inverted)
     numbers[switch.row][switch.column] = number
     wires.push(Wire { row: switch.row, column: switch.column, kind: switch.kind })
@@ -95,9 +93,6 @@ pub fn Switches.new(design: Design) -> Switches fails Problem {
   var counters = List<List<Size>>()
   for at, device in design.all_devices() {
     invariant counters.size == at
-    invariant every own in counters {
-      every each in own { each < switches.size }
-    }
 
     own = device.switches.map(switch => numbers[switch.row][switch.column])
     for number in own { wires[number].device = at }

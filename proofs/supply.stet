@@ -10,11 +10,6 @@ proof fn draw_is_within_load(drivers: Drivers, coils: [Coil], on: u64) {
 
   spec draws = drivers.windings.map(winding => Int(winding.draw_ma()))
   sum_of_some(draws, coils)
-  sum_same(
-    coils,
-    coil => if has_bit(on, coil.output) { coil.draw_ma } else { 0 },
-    coil => draws[coil.output],
-  )
 }
 
 // No two coils share an output, so none of the draws is counted twice.
@@ -27,6 +22,5 @@ proof fn sum_of_some(draws: [Int], coils: [Coil]) {
     spec rest = coils[..coils.size - 1]
     spec others = draws[..last.output] + [0] + draws[last.output + 1..]
     sum_of_some(others, rest)
-    sum_same(rest, coil => draws[coil.output], coil => others[coil.output])
   }
 }
