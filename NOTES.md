@@ -34,7 +34,7 @@
 - The start button is ignored until the balls have been counted, none is loose and the trough has one.
 - Locks are shared by all the players, and are emptied when the game ends.
 - If the trough is empty, a locked ball is served. If there's no ball at all, the game ends with a fault.
-- A multiball makes do with the balls that there are.
+- A multiball makes do with the balls that there are. A device sends them at least `eject_ms` apart while another ball is loose, even if it has an exit switch.
 - The ball save covers every drain until its time is up, and a saved ball doesn't restart it.
 - A rule's `nth` count belongs to the player, and lasts for the game.
 - A score stops at the largest Int.
