@@ -130,7 +130,8 @@ pub fn Machine.follow_switch(edit self, row: Size, column: Bit) -> Size? {
   number
 }
 
-pub fn Machine.step_device(edit self, device: Size) -> Event? {
+// This runs for each device in every tick, where a call would cost a tenth of the time.
+pub inline fn Machine.step_device(edit self, device: Size) -> Event? {
   proved require @is_sound() and device < @kickers.size
 
   claim never panics
