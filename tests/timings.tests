@@ -1,0 +1,68 @@
+// Simulated games on a healthy table, whose devices have slow switches or little time to spare.
+import ../design { DebounceMs, Design, Device, Millis, Rule }
+import ../pinball { Controller, Fault }
+import ../simulator { Physics, Shot, Table }
+import ./small { small_design }
+
+fn set_timings(edit device: Device, debounce_ms: DebounceMs, settle_ms: Millis, eject_ms: Millis) {
+  for edit switch in device.switches { switch.debounce_ms = debounce_ms }
+  device.settle_ms = settle_ms
+  device.eject_ms = eject_ms
+}
+
+// The faults leave out failed ejects, which a weak kick is meant to cause.
+data Outcome { drains: Int, score: Int, real_score: Int, faults: List<Fault> }
+
+// Plays a game of three turns with this many of the three balls on the table. The saucer scores 1
+// for an entry and 1,000 for an eject.
+fn play(take design: Design, balls: Int, physics: Physics) -> Outcome {
+  design.rules = [
+    Rule { on: :entered("saucer"), then: [:score(1)] },
+    Rule { on: :ejected("saucer"), then: [:score(1000)] },
+    Rule { on: :entered("lock"), nth: 2, then: [:lock] },
+  ]
+
+  var controller = Controller.new(design), sim = Table.new(Design { ..design, balls }, physics)
+  sim.run(edit controller, 1000)
+  sim.press("start")
+  sim.run(edit controller, 20)
+  while controller.up() is not none and controller.now_ms() < 600_000 {
+    sim.run(edit controller, 10)
+  }
+
+  var faults = List<Fault>()
+  while controller.next_report() is some(report) {
+    if report.fault is not :eject_failed(_) { faults.push(report.fault) }
+  }
+
+  Outcome {
+    drains: sim.hits(:device("trough")),
+    score: controller.score(1),
+    real_score: sim.hits(:device("saucer")) + 1000 * sim.ejects("saucer"),
+    faults,
+  }
+}
+
+const drain = Shot { target: :device("trough") }
+const saucer = Shot { target: :device("saucer"), weight: 2 }
+
+test "a served ball that outruns the trough's switch isn't taken for the missing one" {
+  var design = small_design()
+  design.trough.exit = "lane"
+  set_timings(edit design.trough, 100, 150, 1000)
+  outcome = play(design, 2, Physics { shots: [drain] })
+  expect outcome.drains == 3 and outcome.faults == [:balls_missing(1)]
+}
+
+test "a kick isn't judged before a slow switch has shown its ball leaving" {
+  var design = small_design()
+  set_timings(edit design.devices[0], 100, 101, 102)
+  outcome = play(design, 3, Physics { shots: [drain, saucer] })
+  expect outcome.score == outcome.real_score > 0 and outcome.faults == []
+}
+
+test "balls aren't reported missing at power-up before slow switches have shown them" {
+  var design = small_design()
+  set_timings(edit design.trough, 149, 150, 1000)
+  expect play(design, 3, Physics { shots: [drain] }).faults == []
+}
