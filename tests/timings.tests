@@ -1,4 +1,5 @@
 // Simulated games on a healthy table, whose devices have slow switches or little time to spare.
+import random
 import ../design { DebounceMs, Design, Device, Millis, Rule }
 import ../pinball { Controller, Fault }
 import ../simulator { Physics, Shot, Table }
@@ -65,4 +66,46 @@ test "balls aren't reported missing at power-up before slow switches have shown 
   var design = small_design()
   set_timings(edit design.trough, 149, 150, 1000)
   expect play(design, 3, Physics { shots: [drain] }).faults == []
+}
+
+// Picks a number that's as likely to be the least allowed as to be far above it.
+fn at_least(least: Int, edit rng: random.Rng) -> Int {
+  least + rng.below([1, 10, 250][rng.below(3)])
+}
+
+// The table's contacts bounce for 6 ms, which a design has to allow for.
+fn draw_timings(edit device: Device, edit rng: random.Rng) {
+  debounce_ms = at_least(6, edit rng)
+  settle_ms = at_least(debounce_ms + 1, edit rng)
+  set_timings(edit device, debounce_ms, settle_ms, at_least(max(settle_ms, 20) + 1, edit rng))
+  for edit switch in device.switches[1..] { switch.debounce_ms = 4 + rng.below(debounce_ms - 3) }
+  device.max_tries = 99
+}
+
+test "whatever the timings, three drains end a game, with a true score and no false report" {
+  set_time_limit(120s)
+  seed = each(0..150)
+
+  // A ball that keeps missing a full lock can be quiet for over 10 s without being lost.
+  var rng = random.new(seed), design = Design { ..small_design(), search_after_ms: 30_000 }
+  draw_timings(edit design.trough, edit rng)
+  for edit device in design.devices { draw_timings(edit device, edit rng) }
+  if rng.below(2) == 0 { design.trough.exit = "lane" }
+  if rng.below(2) == 0 { design.devices[0].exit = "ramp" }
+
+  // A ball falls back within any device's eject_ms, and a new shot comes well after it.
+  eject_ms = design.all_devices().map(device => device.eject_ms).min() else panic("no trough")
+  shots: List<Shot> = [drain, saucer, Shot { target: :device("lock") }]
+  physics = Physics {
+    seed,
+    shots,
+    roll_ms: 1000,
+    weak_kick_percent: 30,
+    fall_back_ms: eject_ms - 7,
+  }
+
+  is_one_missing = rng.below(2) == 0
+  outcome = play(design, if is_one_missing { 2 } else { 3 }, physics)
+  expect outcome.drains == 3 and outcome.score == outcome.real_score
+  expect outcome.faults == if is_one_missing { [:balls_missing(1)] } else { [] }
 }
