@@ -55,7 +55,7 @@ pub fn Balls.expected(self) -> Size {
 
 pub fn Balls.sense(edit self, device: Size, closed: Size) { @holders[device].sense(closed) }
 
-pub fn Balls.sense_touch(edit self, device: Size) { @holders[device].sense_touch() }
+pub fn Balls.sense_stir(edit self, device: Size) { @holders[device].sense_stir() }
 
 // An exit switch can't tell one ball from another, so it only confirms a kick if no other ball
 // could have closed it. Otherwise the kick is judged by its time, as if there were no such switch.
@@ -131,23 +131,25 @@ fn Balls.source(self) -> Source {
   claim if result == :available { @in_play + @missing > 0 }
 
   if @in_play > 0 { return :available }
-  if @holders.any(holder => holder.seen() < holder.held) { return :unsure }
+  if @is_any_short() { return :unsure }
   if @missing > 0 { :available } else { :exhausted }
 }
+
+fn Balls.is_any_short(self) -> Bool { @holders.any(holder => holder.may_be_short()) }
 
 pub fn Balls.is_steady(self) -> Bool { @holders.all(holder => holder.is_counted()) }
 
 pub fn Balls.is_any_away(self) -> Bool { @holders.any(holder => holder.away > 0) }
 
 pub fn Balls.finish_first_count(edit self, edit faults: FaultLog) {
-  if @has_counted or not @is_steady() { return }
+  if @has_counted or not @is_steady() or @holders.any(holder => holder.is_lagging()) { return }
   @has_counted = true
   if @missing > 0 { faults.add(:balls_missing(@missing)) }
 }
 
 // Something has hit a switch. If no ball that's known of could have, a missing one is back.
 pub fn Balls.sense_playfield(edit self, edit faults: FaultLog) {
-  if @in_play == 0 and @missing > 0 and @has_counted and @is_steady() {
+  if @in_play == 0 and @missing > 0 and @has_counted and @is_steady() and not @is_any_short() {
     @missing -= 1
     @in_play += 1
     faults.add(:ball_found)

@@ -14,6 +14,9 @@ pub data Timing {
   stuck_ms: Millis,
 }
 
+// The longest that a ball which comes or goes can take to stop bouncing and be debounced.
+fn Timing.lag_ms(self) -> Size { @settle_ms + @debounce_ms + 1 }
+
 pub type Event =
   // A new ball has come in. Only this and `ejected` can score.
   | entered
@@ -44,8 +47,8 @@ pub type Holder {
   pub readonly settle_left_ms: Size,
   unsettled_ms: Size = 0,
 
-  // How long a ball that has touched a switch after a kick still has to come to rest on it.
-  landing_left_ms: Size = 0,
+  // How long the switches may still be behind the balls, after power-up or a stir.
+  lag_left_ms: Size,
 
   // How many switches are closed, and how many of those were written off as extra.
   sensed: Size = 0,
@@ -67,7 +70,7 @@ pub type Holder {
 pub fn Holder.new(timing: Timing) -> Holder {
   claim result.held == 0 and result.away == 0
 
-  Holder { timing, settle_left_ms: timing.settle_ms }
+  Holder { timing, settle_left_ms: timing.settle_ms, lag_left_ms: timing.lag_ms() }
 }
 
 pub fn Holder.seen(self) -> Int { @sensed - @ignored }
@@ -75,6 +78,11 @@ pub fn Holder.seen(self) -> Int { @sensed - @ignored }
 pub fn Holder.is_jammed(self) -> Bool { @failures >= @timing.max_tries }
 
 pub fn Holder.is_counted(self) -> Bool { @settle_left_ms == 0 and @seen() == @held }
+
+pub fn Holder.is_lagging(self) -> Bool { @lag_left_ms > 0 }
+
+// Whether a ball that's still counted here may already be somewhere else.
+pub fn Holder.may_be_short(self) -> Bool { @seen() < @held or (@held > 0 and @is_lagging()) }
 
 pub fn Holder.to_eject(self) -> Size { max(0, @held - @kept) }
 
@@ -92,13 +100,11 @@ pub fn Holder.sense(edit self, closed: Size) {
   @has_moved = true
 }
 
-// An open switch reads as closed, and isn't believed yet. If a kicked ball could still fall back,
-// the verdict waits for this one to stop bouncing and be debounced. Later touches don't put it off
-// again, so noise can't do that for ever.
-pub fn Holder.sense_touch(edit self) {
-  if @phase == :watching and @phase_left_ms > 0 {
-    @landing_left_ms = @timing.settle_ms + @timing.debounce_ms + 1
-  }
+// A switch has a new reading that isn't believed yet. Within eject_ms of a kick that may be the
+// ball leaving or falling back, so the verdict waits for it to stop bouncing and be debounced.
+// Later stirs don't put it off again, so noise can't do that for ever.
+pub fn Holder.sense_stir(edit self) {
+  if @phase == :watching and @phase_left_ms > 0 { @lag_left_ms = @timing.lag_ms() }
 }
 
 // If nothing has moved in here, whatever closed the exit switch was some other ball.
@@ -147,10 +153,10 @@ pub fn Holder.step(edit self, source: Source, is_kick_waiting: Bool) -> Event? {
 
   // A ball that has left isn't given up while it still has time to fall back, or may be landing.
   claim if result == :ejected and not old @has_passed_exit {
-    old @phase_left_ms <= 1 and old @landing_left_ms <= 1 and old @settle_left_ms <= 1
+    old @phase_left_ms <= 1 and old @lag_left_ms <= 1 and old @settle_left_ms <= 1
   }
 
-  claim @landing_left_ms >= old @landing_left_ms - 1
+  claim @lag_left_ms >= old @lag_left_ms - 1
   claim if old @phase == :watching {
     result != :escaped and (@phase != :watching or @phase_left_ms >= old @phase_left_ms - 1)
   }
@@ -168,7 +174,7 @@ pub fn Holder.step(edit self, source: Source, is_kick_waiting: Bool) -> Event? {
 
   if @settle_left_ms > 0 { @settle_left_ms -= 1 }
   if @phase_left_ms > 0 { @phase_left_ms -= 1 }
-  if @landing_left_ms > 0 { @landing_left_ms -= 1 }
+  if @lag_left_ms > 0 { @lag_left_ms -= 1 }
   if @phase == :queued and not is_kick_waiting {
     @phase = :watching
     @phase_left_ms = @timing.eject_ms
@@ -186,7 +192,7 @@ pub fn Holder.step(edit self, source: Source, is_kick_waiting: Bool) -> Event? {
   if @seen() < @held { return @count_out() }
   if @seen() > @held { return @count_in(source) }
   if @phase == :watching {
-    return if @phase_left_ms == 0 and @landing_left_ms == 0 { @judge_kick() } else { none }
+    return if @phase_left_ms == 0 and @lag_left_ms == 0 { @judge_kick() } else { none }
   }
 
   if @away > 0 { return @give_up(:escaped) }

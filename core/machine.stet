@@ -136,8 +136,8 @@ pub inline fn Machine.step_device(edit self, device: Size) -> Event? {
 
   claim never panics
 
-  if @balls.holders[device].phase == :watching and @switches.is_touched(device) {
-    @balls.sense_touch(device)
+  if @balls.holders[device].phase == :watching and @switches.is_stirring(device) {
+    @balls.sense_stir(device)
   }
 
   kicker = @kickers[device]

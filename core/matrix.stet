@@ -14,8 +14,8 @@ pub type Row {
   wired: u64 = 0,
   inverted: u64 = 0,
 
-  // The columns whose counters aren't zero.
-  counting: u64 = 0,
+  // The columns whose latest reading isn't believed yet, so that their counters aren't zero.
+  pub readonly counting: u64 = 0,
   counts: [u64; planes] = [0; planes],
   limits: [u64; planes] = [0; planes],
 }
@@ -31,9 +31,6 @@ pub fn Row.wire(edit self, column: Bit, debounce_ms: DebounceMs, is_inverted: Bo
     if has_bit(u64(debounce_ms), plane) { @limits[plane] |= mask_of(column) }
   }
 }
-
-// The open columns whose latest reading was closed.
-pub fn Row.closing(self) -> u64 { @counting & ~@closed }
 
 // Takes one reading of the row, and returns the columns that have just opened or closed.
 pub fn Row.scan(edit self, reading: u64) -> u64 {

@@ -139,10 +139,10 @@ pub fn Switches.balls_in(self, device: Size) -> Size {
   @counters[device].count(number => @is_closed(number))
 }
 
-// Whether one of a device's switches has just read as closed, but not for long enough to believe.
-pub fn Switches.is_touched(self, device: Size) -> Bool {
+// Whether one of a device's switches has a new reading that hasn't lasted long enough to believe.
+pub fn Switches.is_stirring(self, device: Size) -> Bool {
   @counters[device].any(
-    number => has_bit(@rows[@wires[number].row].closing(), @wires[number].column)
+    number => has_bit(@rows[@wires[number].row].counting, @wires[number].column)
   )
 }
 
