@@ -103,3 +103,15 @@ test "with an exit switch, a ball that drains at once isn't taken for a failed s
   rig.fill("trough", 3)
   expect rig.up() == (1, 2) and rig.faults() == []
 }
+
+test "a jam ends when its ball is shaken free, so the next ball in is kicked and not replaced" {
+  var rig = Rig.playing(small_design())
+  rig.fill("saucer", 1)
+  rig.eject("trough", 1)
+  expect rig.faults().last() == "saucer is jammed" and rig.starts[1..3] == [2, 3]
+  rig.fill("saucer", 0)
+  rig.fill("trough", 2)
+  rig.fill("saucer", 1)
+  rig.wait(100)
+  expect rig.starts[1..3] == [2, 4]
+}
