@@ -89,6 +89,11 @@ pub fn Holder.to_eject(self) -> Size { max(0, @held - @kept) }
 // The balls in its care, from when they enter until they're known to be gone.
 pub spec fn Holder.charges(self) -> Int { @held + @away }
 
+// A device is only jammed, or pausing for a jam, while it has a ball that it can't get rid of.
+spec fn Holder.has_no_stale_jam(self) -> Bool {
+  if @is_jammed() or @phase == :pausing { @charges() > @kept }
+}
+
 // Its balls that are off the switches, whether or not they've been counted out yet.
 pub fn Holder.unseated(self) -> Int { @away + max(0, @held - @seen()) }
 
@@ -171,6 +176,8 @@ pub fn Holder.step(edit self, source: Source, is_kick_waiting: Bool) -> Event? {
   claim if old (@phase == :idle and @is_counted() and @away == 0 and @to_eject() > 0) {
     result == :needs_kick
   }
+
+  claim if (old self).has_no_stale_jam() { @has_no_stale_jam() }
 
   if @settle_left_ms > 0 { @settle_left_ms -= 1 }
   if @phase_left_ms > 0 { @phase_left_ms -= 1 }
