@@ -26,7 +26,7 @@
 - An arrival is taken to be a ball in play if there is one, and otherwise a missing one. So a missing ball that rolls unseen into the trough counts as the player's drain.
 - A ball that comes into a device within `eject_ms` of its kick counts as a failed eject, unless the exit switch has confirmed that kick. It doesn't score, and in the trough it isn't a drain.
 - A ball comes in at the first reading that shows it, whatever the switch's debounce. It then has `settle_ms` to stop bouncing, and so has one that leaves. So any new reading near the end of `eject_ms` puts off the verdict on the kick by up to `settle_ms` and the debounce.
-- A jammed device is retried for ever. The game serves another ball in place of one that's jammed in a lock or a saucer, and waits for one that's jammed in the trough.
+- A jammed device is retried for ever, and the jam ends as soon as its ball is out, by a kick or otherwise. The game serves another ball in place of one that's jammed in a lock or a saucer, and waits for one that's jammed in the trough.
 - A missing ball is replaced at no cost to the player. If a replaced ball comes back into play, the next drain is free.
 - The ball search waits while a flipper button or the shooter lane is closed, however long that is.
 

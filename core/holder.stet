@@ -204,12 +204,7 @@ pub fn Holder.step(edit self, source: Source, is_kick_waiting: Bool) -> Event? {
 
   if @away > 0 { return @give_up(:escaped) }
   if @phase == :pausing and @phase_left_ms == 0 { @phase = :idle }
-  if @phase != :idle { return none }
-  if @to_eject() == 0 {
-    @failures = 0
-    return none
-  }
-
+  if @phase != :idle or @to_eject() == 0 { return none }
   @phase = :queued
   @has_moved = false
   :needs_kick
@@ -274,5 +269,12 @@ fn Holder.give_up(edit self, event: Event) -> Event {
 
   @away -= 1
   @kept = min(@kept, @held + @away)
+
+  // With no ball left to get rid of, the next one starts afresh.
+  if @kept == @held + @away {
+    @failures = 0
+    if @phase == :pausing { @phase = :idle }
+  }
+
   event
 }
