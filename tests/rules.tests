@@ -167,3 +167,19 @@ test "a multiball makes do with the balls that there are" {
   for drained in 1..=3 { rig.fill("trough", drained) }
   expect rig.up() == (1, 2)
 }
+
+test "a multiball takes the ball that an earlier rule has just locked" {
+  var rig = playing([
+    Rule { on: :entered("lock"), then: [:lock] },
+    Rule { on: :entered("lock"), nth: 2, then: [:multiball(2)] },
+    Rule { on: :filled("lock"), then: [:score(1)] },
+  ])
+
+  rig.fill("lock", 1)
+  rig.eject("trough", 1)
+  rig.fill("lock", 2)
+  expect rig.starts[1] == 2 and rig.score() == 1
+  rig.eject("lock", 1)
+  rig.eject("lock", 0)
+  expect rig.counts() == (1, 2, 0)
+}
