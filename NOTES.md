@@ -33,6 +33,7 @@
 ### Games
 - The start button is ignored until the balls have been counted, none is loose and the trough has one.
 - Locks are shared by all the players, and are emptied when the game ends.
+- A lock takes effect at once, so a multiball later in the same entry's rules lets that ball go again. The `filled` rules still run, after all of the `entered` ones.
 - If the trough is empty, a locked ball is served. If there's no ball at all, the game ends with a fault.
 - A multiball makes do with the balls that there are. A device sends them at least `eject_ms` apart while another ball is loose, even if it has an exit switch.
 - The ball save covers every drain until its time is up, and a saved ball doesn't restart it.

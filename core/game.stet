@@ -129,11 +129,7 @@ fn Game.follow_entry(edit self, device: Size, edit machine: Machine) {
     _ = @run(:ball_saved, 0, edit machine)
   }
 
-  if not @run(:entered, device, edit machine) { return }
-  machine.balls.lock(device)
-  if machine.balls.holders[device].kept == machine.switches.places_in(device) {
-    _ = @run(:filled, device, edit machine)
-  }
+  if @run(:entered, device, edit machine) { _ = @run(:filled, device, edit machine) }
 }
 
 pub fn Game.step(edit self, edit machine: Machine) {
@@ -199,17 +195,20 @@ fn Game.end(edit self, edit machine: Machine) {
   machine.balls.unlock_all()
 }
 
-// Runs a cue's rules, and returns whether any asked to lock the ball. No step gives another cue, so
-// rules can't set each other off for ever. It's only `pub` so that the claims of `tick` can name
-// it.
+// Runs a cue's rules, and returns whether they locked a ball in a device's last free place. No step
+// gives another cue, so rules can't set each other off for ever. It's only `pub` so that the claims
+// of `tick` can name it.
 pub fn Game.run(edit self, cue: Cue, subject: Size, edit machine: Machine) -> Bool {
   proved require @fits(machine) and subject < @rulebook.subjects
+  proved require if cue == :entered { subject < machine.kickers.size }
 
   claim never panics
   claim machine.balls.has_same_charges(old machine.balls)
 
   edit player = @players[@player]
-  var wants_lock = false
+
+  // An entry brings one ball to lock, however many rules ask for that.
+  var has_locked = false, has_filled = false
   for entry in @rulebook.entries_for(cue, subject) {
     if not player.triggers(entry) { continue }
     for step in entry.steps {
@@ -221,12 +220,16 @@ pub fn Game.run(edit self, cue: Cue, subject: Size, edit machine: Machine) -> Bo
         :pulse(coil, ms) => machine.coils.pulse_for(coil, ms)
         :hold(coil) => machine.coils.hold(coil)
         :release(coil) => machine.coils.release(mask_of(coil))
-        :lock => wants_lock = true
+        :lock => if cue == :entered and not has_locked {
+          has_locked = true
+          machine.balls.lock(subject)
+          has_filled = machine.balls.holders[subject].kept == machine.switches.places_in(subject)
+        }
         :multiball(count) => @turn.start_multiball(count, edit machine.balls)
         :save(ms) => @turn.save(ms)
       }
     }
   }
 
-  wants_lock
+  has_filled
 }
