@@ -52,3 +52,34 @@ test "nor does the kick for an earlier ball that got out by itself" {
   lock_and_release_magnet(edit rig)
   expect rig.score() == 1 and rig.starts[kicker] == 0
 }
+
+type Move = hold_magnet | release_magnet | light | ball_in | ball_out | wait_for_search
+
+test "whatever came before, a locked ball is never kicked and any other one is" (
+  moves: [Move; 16],
+) {
+  var rig = playing(), is_inside = false, is_locked = false
+  for move in moves {
+    kicks = rig.starts[kicker]
+    score = rig.score()
+    match move {
+      :hold_magnet => rig.hit("ramp")
+      :release_magnet => rig.hit("bumper")
+      :light => rig.hit("flipper")
+      :wait_for_search => rig.wait(600)
+      :ball_in | :ball_out => {
+        is_inside = move == :ball_in
+        is_locked = is_locked and is_inside
+        rig.fill("saucer", Int(is_inside))
+      }
+    }
+
+    if is_locked { expect rig.starts[kicker] == kicks }
+    if rig.score() > score { is_locked = true }
+  }
+
+  kicks = rig.starts[kicker]
+  rig.hit("bumper")
+  rig.wait(11_000)
+  if is_inside { expect (rig.starts[kicker] > kicks) == not is_locked }
+}
