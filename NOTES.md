@@ -17,7 +17,7 @@
 ## Other rules
 ### Coils
 - Pulses start oldest first. One that's short of power keeps its turn, unless it's waiting for a held coil. One whose coil is resting or hot lets the others pass.
-- A pulse waits until its coil is cool enough for all of it, and never expires.
+- A pulse waits until its coil is cool enough for all of it, and never expires. But a kicker's is called off if its ball has gone, or if it's a search's and the device no longer seems empty.
 - Asking for a pulse from a coil that's already waiting or on does nothing more.
 - A coil that's cut off stays off until a rule asks again. Holds are released when a turn ends.
 

@@ -167,6 +167,8 @@ pub fn Balls.give_up_search(edit self, edit faults: FaultLog) {
   for edit holder in @holders { holder.recount() }
 }
 
+pub fn Balls.call_off_kick(edit self, device: Size) { @holders[device].call_off_kick() }
+
 pub fn Balls.lock(edit self, device: Size) { @holders[device].keep_one() }
 
 // Each of these two starts a ball on its way into play, and returns false if it has none to send.

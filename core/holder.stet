@@ -86,6 +86,14 @@ pub fn Holder.may_be_short(self) -> Bool { @seen() < @held or (@held > 0 and @is
 
 pub fn Holder.to_eject(self) -> Size { max(0, @held - @kept) }
 
+pub fn Holder.seems_empty(self) -> Bool { @held == 0 and @is_counted() }
+
+// Whether a pulse that's waiting for its kicker is still wanted. It's either the device's own kick
+// or a search's.
+pub fn Holder.may_kick(self) -> Bool {
+  if @phase == :queued { @to_eject() > 0 } else { @seems_empty() }
+}
+
 // The balls in its care, from when they enter until they're known to be gone.
 pub spec fn Holder.charges(self) -> Int { @held + @away }
 
@@ -129,6 +137,10 @@ pub fn Holder.release_one(edit self) -> Bool {
 }
 
 pub fn Holder.release_all(edit self) { @kept = 0 }
+
+pub fn Holder.call_off_kick(edit self) {
+  if @phase == :queued { @phase = :idle }
+}
 
 // Lets the balls that were written off as extra be counted after all.
 pub fn Holder.recount(edit self) { @ignored = 0 }

@@ -140,7 +140,13 @@ pub inline fn Machine.step_device(edit self, device: Size) -> Event? {
     @balls.sense_stir(device)
   }
 
+  // A pulse can wait for a long time, and mustn't then throw out a ball that's being kept.
   kicker = @kickers[device]
+  if @coils.is_waiting(kicker) and not @balls.holders[device].may_kick() {
+    @coils.release(mask_of(kicker))
+    @balls.call_off_kick(device)
+  }
+
   event = try @balls.step(device, @coils.is_waiting(kicker), edit @faults)
   if event == :needs_kick { @coils.pulse(kicker) }
   if event is :entered | :ejected | :escaped { @search.restart() }
@@ -155,7 +161,7 @@ pub fn Machine.step_search(edit self) {
   if not @search.step(@switches.is_ball_parked(), edit @balls, edit @faults) { return }
   var coils = @search_coils
   for device, holder in @balls.holders {
-    if holder.held > 0 or not holder.is_counted() { coils &= ~mask_of(@kickers[device]) }
+    if not holder.seems_empty() { coils &= ~mask_of(@kickers[device]) }
   }
 
   while pop_bit(edit coils) is some(coil) { @coils.pulse(coil) }
