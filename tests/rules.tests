@@ -183,3 +183,22 @@ test "a multiball takes the ball that an earlier rule has just locked" {
   rig.eject("lock", 0)
   expect rig.counts() == (1, 2, 0)
 }
+
+test "emptying the lock after one game doesn't score in the next" {
+  rules: List<Rule> = [
+    Rule { on: :entered("lock"), then: [:lock] },
+    Rule { on: :ejected("lock"), then: [:score(500)] },
+  ]
+
+  var rig = Rig.playing(Design { ..small_design(), balls_per_game: 1, rules })
+  rig.fill("lock", 1)
+  rig.eject("trough", 1)
+  rig.fill("trough", 2)
+  expect rig.up() == (0, 0)
+
+  // The ball is home before its eject has been confirmed, and the player keeps pressing start.
+  rig.fill("lock", 0)
+  rig.fill("trough", 3)
+  for _ in 0..10 { rig.hit("start") }
+  expect rig.up() == (1, 1) and rig.score() == 0
+}
