@@ -102,6 +102,9 @@ fn Game.press_start(edit self, edit machine: Machine) {
 fn Game.start_turn(edit self, edit machine: Machine) {
   proved require @fits(machine)
 
+  // Otherwise this player would be awarded an eject from before their turn.
+  proved require not machine.balls.is_any_away()
+
   @turn = Turn.new(@ball_save_ms)
   @mode_changes +%= 1
   if @ball == 1 { _ = @run(:game_started, 0, edit machine) }
