@@ -31,7 +31,7 @@
 - The ball search waits while a flipper button or the shooter lane is closed, however long that is.
 
 ### Games
-- The start button is ignored until the balls have been counted, none is loose and the trough has one.
+- The start button is ignored until the balls have been counted, none is loose, no eject is waiting to be confirmed, and the trough has a ball.
 - Locks are shared by all the players, and are emptied when the game ends.
 - A lock takes effect at once, so a multiball later in the same entry's rules lets that ball go again. The `filled` rules still run, after all of the `entered` ones.
 - If the trough is empty, a locked ball is served. If there's no ball at all, the game ends with a fault.

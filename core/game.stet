@@ -88,9 +88,11 @@ fn Game.press_start(edit self, edit machine: Machine) {
     return
   }
 
-  // A ball that's still on its way home from the last game would be taken for the player's.
+  // A ball that's still on its way home from the last game would be taken for the player's, and
+  // so would an eject that's still to be confirmed.
   balls = machine.balls
   if not balls.has_counted or balls.expected() > 0 or balls.holders[trough].kept == 0 { return }
+  if balls.is_any_away() { return }
   for edit player in @players { player.reset(@modes) }
   @is_on = true
   @player_count = 1
@@ -174,7 +176,7 @@ fn Game.time_out_modes(edit self, edit machine: Machine) {
 }
 
 fn Game.end_turn(edit self, edit machine: Machine) {
-  proved require @fits(machine)
+  proved require @fits(machine) and not machine.balls.is_any_away()
 
   @players[@player].end_turn(@modes)
   machine.coils.release_holds()
