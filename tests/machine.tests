@@ -1,3 +1,4 @@
+import ../design { Design, Rule }
 import ../pinball { Controller }
 import ./rig { Rig }
 import ./small { small_design }
@@ -98,4 +99,25 @@ test "a ball that's cradled or waiting to be plunged isn't searched for" {
   rig.set(each("flipper", "lane"), true)
   rig.wait(60_000)
   expect rig.faults() == [] and rig.counts() == (2, 1, 0)
+}
+
+// The extra ball was in this device before the game, and the player's ball is in play.
+fn with_an_extra_ball(device: Str) -> Rig {
+  var design = Design { ..small_design(), balls: 1 }
+  design.rules = [Rule { on: :entered(device), then: [:score(1)] }]
+  var rig = Rig.new(design)
+  rig.fill(device, if device == "trough" { 2 } else { 1 })
+  rig.hit("start")
+  rig.eject("trough", if device == "trough" { 1 } else { 0 })
+  expect rig.faults() == ["{device} shows a ball that isn't one of those installed"]
+  rig
+}
+
+test "an extra ball that rattles on its switch doesn't score, or drain" {
+  device = each("saucer", "trough")
+  var rig = with_an_extra_ball(device)
+  rig.set("{device} 0", false)
+  rig.wait(5)
+  rig.fill(device, 1)
+  expect rig.score() == 0 and rig.up() == (1, 1) and rig.counts() == (0, 1, 0)
 }
