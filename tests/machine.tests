@@ -121,3 +121,30 @@ test "an extra ball that rattles on its switch doesn't score, or drain" {
   rig.fill(device, 1)
   expect rig.score() == 0 and rig.up() == (1, 1) and rig.counts() == (0, 1, 0)
 }
+
+// The small design's devices settle in 20 ms.
+type RattleMs = Int where 1 <= it < 20
+
+test "no rattle that's too brief to settle changes anything" (
+  rattles: List<([Bool; 3], RattleMs)>,
+) {
+  devices = small_design().all_devices()
+  device = devices[each(0..3)]
+  var rig = if each(true, false) {
+    with_an_extra_ball(device.name)
+  } else {
+    Rig.playing(small_design())
+  }
+
+  (rows, counts) = (rig.rows, rig.counts())
+
+  // Each rattle is followed by a rest, since a switch that's never still is reported.
+  for (closed, ms) in rattles.first_items(5) {
+    for at, switch in device.switches { rig.set(switch.name, closed[at]) }
+    rig.wait(ms)
+    rig.rows = rows
+    rig.wait(30)
+    expect rig.score() == 0 and rig.up() == (1, 1) and rig.counts() == counts
+    expect rig.faults() == []
+  }
+}
