@@ -65,7 +65,8 @@ pub type Holder {
   pub readonly has_passed_exit: Bool = false,
 }
   claim if @has_passed_exit { @phase == :watching }
-  claim @ignored <= @sensed and @held + @away <= 1 << 56
+  claim if @settle_left_ms == 0 { @ignored <= @sensed }
+  claim @held + @away <= 1 << 56
 
 pub fn Holder.new(timing: Timing) -> Holder {
   claim result.held == 0 and result.away == 0
@@ -73,7 +74,7 @@ pub fn Holder.new(timing: Timing) -> Holder {
   Holder { timing, settle_left_ms: timing.settle_ms, lag_left_ms: timing.lag_ms() }
 }
 
-pub fn Holder.seen(self) -> Int { @sensed - @ignored }
+pub fn Holder.seen(self) -> Int { max(0, @sensed - @ignored) }
 
 pub fn Holder.is_jammed(self) -> Bool { @failures >= @timing.max_tries }
 
@@ -108,7 +109,6 @@ pub fn Holder.unseated(self) -> Int { @away + max(0, @held - @seen()) }
 // Takes the number of closed switches, whenever any of them changes.
 pub fn Holder.sense(edit self, closed: Size) {
   @sensed = closed
-  @ignored = min(@ignored, closed)
   @settle_left_ms = @timing.settle_ms
   @has_moved = true
 }
@@ -194,6 +194,9 @@ pub fn Holder.step(edit self, source: Source, is_kick_waiting: Bool) -> Event? {
   if @settle_left_ms > 0 { @settle_left_ms -= 1 }
   if @phase_left_ms > 0 { @phase_left_ms -= 1 }
   if @lag_left_ms > 0 { @lag_left_ms -= 1 }
+
+  // An extra ball that only rattles is still written off.
+  if @settle_left_ms == 0 { @ignored = min(@ignored, @sensed) }
   if @phase == :queued and not is_kick_waiting {
     @phase = :watching
     @phase_left_ms = @timing.eject_ms
