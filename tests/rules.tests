@@ -202,3 +202,23 @@ test "emptying the lock after one game doesn't score in the next" {
   for _ in 0..10 { rig.hit("start") }
   expect rig.up() == (1, 1) and rig.score() == 0
 }
+
+test "a missing ball that comes in as another is being kicked scores once that one is counted out" {
+  var design = Design { ..small_design(), search_rounds: 0 }
+  design.rules = [Rule { on: :entered("lock"), then: [:score(1)] }]
+  var rig = Rig.playing(design)
+  rig.wait(9900)
+  rig.eject("trough", 1)
+  expect rig.counts() == (1, 1, 1)
+
+  // The saucer's ball is kicked just before the lock has settled.
+  rig.set("saucer 0", true)
+  rig.wait(each(5, 10, 20))
+  rig.set("lock 0", true)
+  while rig.starts[2] == 0 { rig.wait(1) }
+  rig.set("saucer 0", false)
+  rig.wait(22)
+  expect rig.score() == 0
+  rig.wait(3)
+  expect rig.score() == 1
+}
