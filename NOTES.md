@@ -4,7 +4,14 @@
 - **What is a coil's "limit"?** It's taken to be both the longest single stretch that the coil may be on and a heat budget, since a run of short pulses burns a coil as surely as one long one.
 - **What are an eject's "points"?** Rules can score when a ball enters a device and when it gets away. Neither is repeated by a retry.
 - **Did the ball fall back, or did another one come in?** A device's switches can't tell. A ball that arrives while an eject is unconfirmed is taken to be the same one, so a doubtful award is withheld and not doubled.
-- **Which ball closed the exit switch?** The switches can't tell that either. So it confirms a kick only when every other installed ball is at rest in a device, and no other device is waiting on a kick. In a multiball, or while a ball is missing, a kick is judged by `eject_ms` alone.
+- **Which ball closed the exit switch?** The switches can't tell that either. So it confirms a kick only when every other installed ball is at rest in a device, and no other device is waiting on a kick. In a multiball, or while a ball is missing, a kick is judged by `eject_ms` alone. So a drain that soon after a serve is served again.
+- **Should a very slow fall-back score?** One that takes longer than `eject_ms` scores again, which breaks rule 4. An entry could score only once the ball has been seen elsewhere, but then a direct shot back into a saucer wouldn't.
+- **Should a stuck shooter lane or flipper button be reported?** Neither is. Both stop the ball search, and the lane also stops the ball save's clock, so the game never ends. They could time out, which would hurry a player who waits.
+- **Whose is a jammed ball?** Its `ejected` rules score for whoever is up when it comes free, even in a later game. And a drain while a retry has it in the air is free, even if that retry fails. The award could be dropped, and the drain could wait for the verdict.
+- **Should a chattering device hold up the game?** If it starts before a kick is confirmed, it's reported, but no turn can end or start until it stops. The eject could be given up instead.
+- **Is a ball in the shooter lane at power-up missing?** It's reported so, and a game serves a second ball behind it. If it counted as in play, the start button would be ignored until it had drained.
+- **What if an extra ball is lifted out of the trough?** It's taken for an escape, so no game can start until the search has given up, which is 30 s by default. It could be taken for the extra ball, which would be wrong if that's really a stuck switch.
+- **Should a start button of kind `:contact` be refused?** That's the default kind, and it's accepted. While a ball is missing, each press is then taken for that ball, and no game starts.
 
 ## Rules that must always hold
 1. No coil stays on beyond its limit or gets hotter than it may, whatever the scoring rules ask.
@@ -36,7 +43,7 @@
 - A lock takes effect at once, so a multiball later in the same entry's rules lets that ball go again. The `filled` rules still run, after all of the `entered` ones.
 - If the trough is empty, a locked ball is served. If there's no ball at all, the game ends with a fault.
 - A multiball makes do with the balls that there are. A device sends them at least `eject_ms` apart while another ball is loose, even if it has an exit switch.
-- The ball save covers every drain until its time is up, and a saved ball doesn't restart it.
+- The ball save covers every drain until its time is up, and a saved ball doesn't restart it. Its time doesn't run while every ball is in a device, or any ball is in the shooter lane.
 - A rule's `nth` count belongs to the player, and lasts for the game.
 - A score stops at the largest Int.
 - Between games no rule runs and no lamp is lit.
