@@ -44,6 +44,9 @@ pub fn Row.wire(edit self, column: Bit, debounce_ms: DebounceMs, is_inverted: Bo
   require not has_bit(@wired, column)
 
   claim has_bit(@wired, column) and number_at(@limits, column) == debounce_ms
+  claim every other in 0..64 {
+    other == column or number_at(@limits, other) == number_at(old @limits, other)
+  }
 
   @wired |= mask_of(column)
   if is_inverted { @inverted |= mask_of(column) }
@@ -53,6 +56,7 @@ pub fn Row.wire(edit self, column: Bit, debounce_ms: DebounceMs, is_inverted: Bo
 // Takes one reading of the row, and returns the columns that have just opened or closed.
 pub fn Row.scan(edit self, reading: u64) -> u64 {
   claim @closed == old @closed ^ result
+  claim @limits == old @limits and @wired == old @wired and @inverted == old @inverted
 
   // A switch only ever changes to what was just read.
   claim (@closed ^ reading ^ @inverted) & result == 0
