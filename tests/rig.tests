@@ -14,10 +14,12 @@ pub data Rig {
 }
 
 // Powers up with every ball in the trough.
-pub fn Rig.new(design: Design) -> Rig {
+pub fn Rig.new(design: Design) -> Rig { Rig.powered_up(design, design.balls) }
+
+pub fn Rig.powered_up(design: Design, in_trough: Size, closed: [Str] = []) -> Rig {
   var rig = Rig { design, controller: Controller.new(design), rows: List.filled(design.rows(), 0) }
-  for switch in design.all_switches() { rig.set(switch.name, false) }
-  rig.fill("trough", design.balls)
+  for switch in design.all_switches() { rig.set(switch.name, closed.has(switch.name)) }
+  rig.fill("trough", in_trough)
   rig
 }
 

@@ -1,5 +1,5 @@
 // A small machine for tests, with three balls, a saucer and a lock for two.
-import ../design { Coil, Design, Device, Row, Switch }
+import ../design { Coil, Design, Device, Row, Rule, Switch }
 
 fn device(name: Str, row: Row, size: Size) -> Device {
   Device {
@@ -30,4 +30,24 @@ pub fn small_design() -> Design {
       Coil { name: "flipper", output: 63, draw_ma: 500, max_on_ms: 2000, duty_percent: 100 },
     ],
   }
+}
+
+// The same with four balls and the default timings. The lane is the trough's exit, and the saucer
+// scores 1 for an entry and 100 for an eject.
+pub fn standard_design() -> Design {
+  small = small_design()
+  Design {
+    ..small,
+    balls: 4,
+    trough: Device { ..with_default_timings(device("trough", 1, 4)), exit: "lane" },
+    devices: small.devices.map(with_default_timings),
+    rules: [
+      Rule { on: :entered("saucer"), then: [:score(1)] },
+      Rule { on: :ejected("saucer"), then: [:score(100)] },
+    ],
+  }
+}
+
+fn with_default_timings(quick: Device) -> Device {
+  Device { name: quick.name, switches: quick.switches, kicker: quick.kicker }
 }
