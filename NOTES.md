@@ -11,7 +11,6 @@
 - **Should a chattering device hold up the game?** If it starts before a kick is confirmed, it's reported, but no turn can end or start until it stops. The eject could be given up instead.
 - **Is a ball in the shooter lane at power-up missing?** It's reported so, and a game serves a second ball behind it. If it counted as in play, the start button would be ignored until it had drained.
 - **What if an extra ball is lifted out of the trough?** It's taken for an escape, so no game can start until the search has given up, which is 30 s by default. It could be taken for the extra ball, which would be wrong if that's really a stuck switch.
-- **Should a start button of kind `:contact` be refused?** That's the default kind, and it's accepted. While a ball is missing, each press is then taken for that ball, and no game starts.
 
 ## Rules that must always hold
 1. No coil stays on beyond its limit or gets hotter than it may, whatever the scoring rules ask.
@@ -39,6 +38,7 @@
 
 ### Games
 - The start button is ignored until the balls have been counted, none is loose, no eject is waiting to be confirmed, and the trough has a ball.
+- Whatever its kind, the start button is no sign of a ball: it finds none, restarts no search, confirms no eject, and is neither a shooter lane nor a hit.
 - Locks are shared by all the players, and are emptied when the game ends.
 - A lock takes effect at once, so a multiball later in the same entry's rules lets that ball go again. The `filled` rules still run, after all of the `entered` ones.
 - If the trough is empty, a locked ball is served. If there's no ball at all, the game ends with a fault.

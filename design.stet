@@ -32,8 +32,8 @@ pub data Design {
   modes: List<Mode> = [],
   rules: List<Rule> = [],
 
-  // This switch starts a game, and adds a player until everyone has had their first ball. Give it
-  // the kind :button, or a press is taken for a sign of a ball.
+  // This switch starts a game, and adds a player until everyone has had their first ball.
+  // Whatever its kind, it's never taken for a sign of a ball.
   start_button: Text = "start",
   max_players: Count = 4,
   balls_per_game: Count = 3,

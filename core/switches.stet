@@ -9,6 +9,7 @@ pub data Wire {
   row: Size,
   column: Bit,
   kind: SwitchKind,
+  is_brief: Bool,
 
   // The device whose balls it counts, and those whose ejects it confirms.
   device: Size? = none,
@@ -87,7 +88,16 @@ pub fn Switches.new(design: Design) -> Switches fails Problem {
 
     rows[switch.row].wire(switch.column, switch.debounce_ms, switch.is_inverted)
     numbers[switch.row][switch.column] = number
-    wires.push(Wire { row: switch.row, column: switch.column, kind: switch.kind })
+
+    // Whatever its kind, the start button is no sign of a ball.
+    is_start = switch.name == design.start_button
+    kind: SwitchKind = if is_start and switch.kind.shows_ball { :button } else { switch.kind }
+    wires.push(Wire {
+      row: switch.row,
+      column: switch.column,
+      kind,
+      is_brief: switch.kind.is_brief,
+    })
   }
 
   var counters = List<List<Size>>()
@@ -97,7 +107,9 @@ pub fn Switches.new(design: Design) -> Switches fails Problem {
     own = device.switches.map(switch => numbers[switch.row][switch.column])
     for number in own { wires[number].device = at }
     counters.push(own)
-    if device.exit is some(name) { wires[find_switch(design, name)].exit_of.push(at) }
+    if device.exit is some(name) and name != design.start_button {
+      wires[find_switch(design, name)].exit_of.push(at)
+    }
   }
 
   stuck_at_ms = List<Int?>.filled(wires.size, none)
@@ -117,7 +129,8 @@ pub fn Switches.accept(edit self, row: Size, column: Bit, now_ms: Size) -> Size 
     if @closed_kinds[number] is some(was) { @closed[Int(was)] -= 1 }
     @closed_kinds[number] = if is_closed { kind } else { none }
     if is_closed { @closed[Int(kind)] += 1 }
-    @stuck_at_ms[number] = if is_closed and kind.is_brief { now_ms + @stuck_ms } else { none }
+    can_stick = is_closed and @wires[number].is_brief
+    @stuck_at_ms[number] = if can_stick { now_ms + @stuck_ms } else { none }
   }
 
   number
