@@ -1,5 +1,5 @@
 // A controller whose switches a test works by hand.
-import ../design { Design }
+import ../design { Design, Switch }
 import ../pinball { Controller }
 
 pub data Rig {
@@ -23,9 +23,13 @@ pub fn Rig.powered_up(design: Design, in_trough: Size, closed: [Str] = []) -> Ri
   rig
 }
 
-pub fn Rig.set(edit self, name: Str, is_closed: Bool) {
+pub fn Rig.switch(self, name: Str) -> Switch {
   switches = @design.all_switches()
-  switch = switches.first_where(each => each.name == name) else panic("no switch {name}")
+  switches.first_where(each => each.name == name) else panic("no switch {name}")
+}
+
+pub fn Rig.set(edit self, name: Str, is_closed: Bool) {
+  switch = @switch(name)
   @rows[switch.row] &= ~(u64(1) << switch.column)
   if is_closed != switch.is_inverted { @rows[switch.row] |= u64(1) << switch.column }
 }

@@ -1,0 +1,57 @@
+// A controller on a simulated table, some of whose switches a test makes stick.
+import ../design { Design }
+import ../pinball { Controller }
+import ../simulator { Physics, Table }
+import ./rig { Rig }
+
+pub data Cabinet {
+  rig: Rig,
+  sim: Table,
+
+  // The columns of each row that are held closed, whatever the balls do.
+  stuck: List<u64>,
+}
+
+// Starts a game, and waits for its first serve to be confirmed.
+pub fn Cabinet.playing(design: Design, players: Int = 1, physics: Physics = Physics {}) -> Cabinet {
+  rows = List.filled(design.rows(), u64(0))
+  rig = Rig { design, controller: Controller.new(design), rows }
+  var cabinet = Cabinet { rig, sim: Table.new(design, physics), stuck: rows }
+  cabinet.wait(300)
+  for _ in 0..players { cabinet.press_start() }
+  cabinet.wait(1100)
+  cabinet
+}
+
+pub fn Cabinet.wait(edit self, ms: Size) {
+  for _ in 0..ms {
+    for row, reading in @sim.rows() { @rig.rows[row] = reading | @stuck[row] }
+    @rig.wait(1)
+    @sim.step(@rig.on)
+  }
+}
+
+// Has a ball hit the bumper at the start of each second, if one is rolling.
+pub fn Cabinet.play(edit self, seconds: Size) {
+  for _ in 0..seconds {
+    _ = @sim.send(:switch("bumper"))
+    @wait(1000)
+  }
+}
+
+pub fn Cabinet.press_start(edit self) {
+  @sim.press("start", 20)
+  @wait(40)
+}
+
+// Sends a ball into a device, for long enough that it settles.
+pub fn Cabinet.shoot(edit self, device: Str) {
+  expect @sim.send(:device(device))
+  @wait(170)
+}
+
+pub fn Cabinet.set_stuck(edit self, name: Str, is_stuck: Bool) {
+  switch = @rig.switch(name)
+  @stuck[switch.row] &= ~(u64(1) << switch.column)
+  if is_stuck { @stuck[switch.row] |= u64(1) << switch.column }
+}
