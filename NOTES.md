@@ -6,7 +6,7 @@
 - **Did the ball fall back, or did another one come in?** A device's switches can't tell. A ball that arrives while an eject is unconfirmed is taken to be the same one, so a doubtful award is withheld and not doubled.
 - **Which ball closed the exit switch?** The switches can't tell that either. So it confirms a kick only when every other installed ball is at rest in a device, and no other device is waiting on a kick. In a multiball, or while a ball is missing, a kick is judged by `eject_ms` alone. So a drain that soon after a serve is served again.
 - **Should a very slow fall-back score?** One that takes longer than `eject_ms` scores again, which breaks rule 4. An entry could score only once the ball has been seen elsewhere, but then a direct shot back into a saucer wouldn't.
-- **Should a stuck shooter lane or flipper button be reported?** Neither is. Both stop the ball search, and the lane also stops the ball save's clock, so the game never ends. They could time out, which would hurry a player who waits.
+- **Should a stuck flipper button be reported?** It isn't, and it stops the ball search. It could time out, which would hurry a player who waits.
 - **Whose is a jammed ball?** Its `ejected` rules score for whoever is up when it comes free, even in a later game. And a drain while a retry has it in the air is free, even if that retry fails. The award could be dropped, and the drain could wait for the verdict.
 - **Should a chattering device hold up the game?** If it starts before a kick is confirmed, it's reported, but no turn can end or start until it stops. The eject could be given up instead.
 - **Is a ball in the shooter lane at power-up missing?** It's reported so, and a game serves a second ball behind it. If it counted as in play, the start button would be ignored until it had drained.
@@ -34,7 +34,8 @@
 - A ball comes in at the first reading that shows it, whatever the switch's debounce. It then has `settle_ms` to stop bouncing, and so has one that leaves. So any new reading near the end of `eject_ms` puts off the verdict on the kick by up to `settle_ms` and the debounce.
 - A jammed device is retried for ever, and the jam ends as soon as its ball is out, by a kick or otherwise. The game serves another ball in place of one that's jammed in a lock or a saucer, and waits for one that's jammed in the trough.
 - A missing ball is replaced at no cost to the player. If a replaced ball comes back into play, the next drain is free.
-- The ball search waits while a flipper button or the shooter lane is closed, however long that is.
+- The ball search waits while a flipper button is closed, or a shooter lane that isn't stuck, however long that is.
+- A shooter lane is stuck when it has been closed for `stuck_ms` without a break, exactly one ball is in play, and a contact or a drop target is then hit. It's reported once, and is stuck until it opens. A hit doesn't count while that lane reads open, or while a second ball has been kicked and isn't yet counted out.
 
 ### Games
 - The start button is ignored until the balls have been counted, none is loose, no eject is waiting to be confirmed, and the trough has a ball.
@@ -43,7 +44,7 @@
 - A lock takes effect at once, so a multiball later in the same entry's rules lets that ball go again. The `filled` rules still run, after all of the `entered` ones.
 - If the trough is empty, a locked ball is served. If there's no ball at all, the game ends with a fault.
 - A multiball makes do with the balls that there are. A device sends them at least `eject_ms` apart while another ball is loose, even if it has an exit switch.
-- The ball save covers every drain until its time is up, and a saved ball doesn't restart it. Its time doesn't run while every ball is in a device, or any ball is in the shooter lane.
+- The ball save covers every drain until its time is up, and a saved ball doesn't restart it. Its time doesn't run while every ball is in a device, or a shooter lane is closed and isn't stuck.
 - A rule's `nth` count belongs to the player, and lasts for the game.
 - A score stops at the largest Int.
 - Between games no rule runs and no lamp is lit.

@@ -39,7 +39,7 @@ pub data Design {
   balls_per_game: Count = 3,
 
   // A ball that drains this early in a turn is served again. Time in the shooter lane isn't
-  // counted.
+  // counted, unless that lane has been reported stuck.
   ball_save_ms: Size = 8000,
   save_lamp: Text? = none,
 
@@ -52,20 +52,21 @@ pub data Design {
   search_rounds: Size = 2,
 
   // A switch that should only close briefly, or a device that won't settle, is reported after this
-  // long.
+  // long. So is a closed shooter lane, but not until the only ball in play hits something.
   stuck_ms: Millis = 10_000,
 
   // How many faults can wait to be collected.
   max_reports: Capacity = 256,
 }
 
-// While a ball waits in the shooter lane or on a raised flipper, nobody needs to search for it.
-pub table SwitchKind | shows_ball: Bool | parks_ball: Bool | is_brief: Bool {
-  contact            | true             | false            | true
-  drop_target        | true             | false            | false
-  shooter_lane       | true             | true             | false
-  flipper_button     | false            | true             | false
-  button             | false            | false            | true
+// While a ball waits in the shooter lane or on a raised flipper, nobody needs to search for it. A
+// hit shows that a ball is out on the playfield, and so not in a lane.
+pub table SwitchKind | shows_ball: Bool | parks_ball: Bool | is_brief: Bool | is_hit: Bool {
+  contact            | true             | false            | true           | true
+  drop_target        | true             | false            | false          | true
+  shooter_lane       | true             | true             | false          | false
+  flipper_button     | false            | true             | false          | false
+  button             | false            | false            | true           | false
 }
 
 pub data Switch {

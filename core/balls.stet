@@ -137,6 +137,11 @@ fn Balls.source(self) -> Source {
 
 fn Balls.is_any_short(self) -> Bool { @holders.any(holder => holder.may_be_short()) }
 
+// A second ball that has just been kicked can hit something before it's counted out.
+pub fn Balls.has_one_in_play(self) -> Bool {
+  @in_play == 1 and not @holders.any(holder => holder.may_be_leaving())
+}
+
 pub fn Balls.is_steady(self) -> Bool { @holders.all(holder => holder.is_counted()) }
 
 pub fn Balls.is_any_away(self) -> Bool { @holders.any(holder => holder.away > 0) }

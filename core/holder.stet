@@ -82,6 +82,11 @@ pub fn Holder.is_counted(self) -> Bool { @settle_left_ms == 0 and @seen() == @he
 
 pub fn Holder.is_lagging(self) -> Bool { @lag_left_ms > 0 }
 
+// Whether a kick has stirred the switches, which haven't yet settled to show if its ball has gone.
+pub fn Holder.may_be_leaving(self) -> Bool {
+  @phase == :watching and @held > 0 and @away == 0 and (@settle_left_ms > 0 or @is_lagging())
+}
+
 // Whether a ball that's still counted here may already be somewhere else.
 pub fn Holder.may_be_short(self) -> Bool { @seen() < @held or (@held > 0 and @is_lagging()) }
 

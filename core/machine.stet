@@ -121,6 +121,10 @@ pub fn Machine.follow_switch(edit self, row: Size, column: Bit) -> Size? {
 
   if @switches.is_closed(number) {
     for device in wire.exit_of { @balls.sense_exit(device) }
+    if wire.kind.is_hit and @balls.has_one_in_play() {
+      @switches.check_for_stuck_lanes(@now_ms, edit @faults)
+    }
+
     if wire.kind.shows_ball {
       @balls.sense_playfield(edit @faults)
       @search.restart()

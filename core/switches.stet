@@ -26,11 +26,15 @@ pub type Switches {
   // The numbers of each device's switches.
   counters: List<List<Size>>,
 
-  // The kind of each closed switch outside the devices, and how many there are of each kind.
+  // The numbers of the shooter lanes.
+  lanes: List<Size>,
+
+  // The kind of each closed switch outside the devices, and how many there are of each kind. A lane
+  // is left out while it's stuck.
   closed_kinds: List<SwitchKind?>,
   closed: [Int; SwitchKind.all.size] = [0; SwitchKind.all.size],
 
-  // When each closed switch will count as stuck. It's none once that has been reported.
+  // When each closed switch can first count as stuck. It's none once that has been reported.
   stuck_at_ms: List<Int?>,
   stuck_ms: Millis,
   next_to_check: Size = 0,
@@ -45,6 +49,7 @@ pub type Switches {
   claim every own in @counters {
     every number in own { number < @wires.size }
   }
+  claim every number in @lanes { number < @wires.size }
   claim every kind: SwitchKind {
     @closed[Int(kind)] == @closed_kinds.count(each => each == kind)
   }
@@ -112,9 +117,23 @@ pub fn Switches.new(design: Design) -> Switches fails Problem {
     }
   }
 
+  var lanes = List<Size>()
+  for number, wire in wires {
+    if wire.kind == :shooter_lane and wire.device is none { lanes.push(number) }
+  }
+
   stuck_at_ms = List<Int?>.filled(wires.size, none)
   closed_kinds = List<SwitchKind?>.filled(wires.size, none)
-  Switches { rows, wires, numbers, counters, closed_kinds, stuck_at_ms, stuck_ms: design.stuck_ms }
+  Switches {
+    rows,
+    wires,
+    numbers,
+    counters,
+    lanes,
+    closed_kinds,
+    stuck_at_ms,
+    stuck_ms: design.stuck_ms,
+  }
 }
 
 // Returns the columns that have changed. Each has to be passed to `accept`.
@@ -126,14 +145,18 @@ pub fn Switches.accept(edit self, row: Size, column: Bit, now_ms: Size) -> Size 
   kind = @wires[number].kind
   if @wires[number].device is none {
     is_closed = @is_closed(number)
-    if @closed_kinds[number] is some(was) { @closed[Int(was)] -= 1 }
-    @closed_kinds[number] = if is_closed { kind } else { none }
-    if is_closed { @closed[Int(kind)] += 1 }
-    can_stick = is_closed and @wires[number].is_brief
+    @count_as(number, if is_closed { kind } else { none })
+    can_stick = is_closed and (@wires[number].is_brief or kind == :shooter_lane)
     @stuck_at_ms[number] = if can_stick { now_ms + @stuck_ms } else { none }
   }
 
   number
+}
+
+fn Switches.count_as(edit self, number: Size, closed_kind: SwitchKind?) {
+  if @closed_kinds[number] is some(was) { @closed[Int(was)] -= 1 }
+  @closed_kinds[number] = closed_kind
+  if closed_kind is some(kind) { @closed[Int(kind)] += 1 }
 }
 
 pub fn Switches.is_closed(self, number: Size) -> Bool {
@@ -152,19 +175,37 @@ pub fn Switches.balls_in(self, device: Size) -> Size {
   @counters[device].count(number => @is_closed(number))
 }
 
-// Whether one of a device's switches has a new reading that hasn't lasted long enough to believe.
+// Whether a switch has a new reading that hasn't lasted long enough to believe.
+fn Switches.is_changing(self, number: Size) -> Bool {
+  has_bit(@rows[@wires[number].row].counting, @wires[number].column)
+}
+
 pub fn Switches.is_stirring(self, device: Size) -> Bool {
-  @counters[device].any(
-    number => has_bit(@rows[@wires[number].row].counting, @wires[number].column)
-  )
+  @counters[device].any(number => @is_changing(number))
 }
 
 // This looks at one switch in each call, so that a tick doesn't cost more for each that's added.
 pub fn Switches.check_for_stuck(edit self, now_ms: Size, edit faults: FaultLog) {
   number = @next_to_check
   @next_to_check = if number + 1 < @wires.size { number + 1 } else { 0 }
-  if @stuck_at_ms[number] is some(stuck_at_ms) and now_ms >= stuck_at_ms {
-    @stuck_at_ms[number] = none
-    faults.add(:stuck_switch(number))
+  if @wires[number].is_brief { _ = @report_if_stuck(number, now_ms, edit faults) }
+}
+
+// The only ball in play has hit something, so it isn't what has kept a lane closed for so long. But
+// a plunged ball can get there before its lane has been debounced, or passed to `accept`.
+pub fn Switches.check_for_stuck_lanes(edit self, now_ms: Size, edit faults: FaultLog) {
+  if not @any_closed(:shooter_lane) { return }
+  for at in 0..@lanes.size {
+    lane = @lanes[at]
+    if not @is_closed(lane) or @is_changing(lane) { continue }
+    if @report_if_stuck(lane, now_ms, edit faults) { @count_as(lane, none) }
   }
+}
+
+fn Switches.report_if_stuck(edit self, number: Size, now_ms: Size, edit faults: FaultLog) -> Bool {
+  stuck_at_ms = @stuck_at_ms[number] else return false
+  if now_ms < stuck_at_ms { return false }
+  @stuck_at_ms[number] = none
+  faults.add(:stuck_switch(number))
+  true
 }
