@@ -96,6 +96,10 @@ pub fn Rig.up(self) -> (Int, Int) {
 
 pub fn Rig.score(self) -> Int { @controller.score(1) }
 
+pub fn Rig.scores(self) -> List<Int> {
+  List.filled_by(@controller.players(), at => @controller.score(at + 1))
+}
+
 pub fn Rig.counts(self) -> (Int, Int, Int) {
   balls = @controller.balls()
   (balls.held, balls.in_play, balls.missing)
