@@ -1,7 +1,8 @@
 // Who's awarded an eject, when its ball gets away in a later turn than it came in.
 import ../design { Design, Rule }
+import ../simulator { Physics }
 import ./cabinet { Cabinet }
-import ./small { standard_design }
+import ./small { small_design, standard_design }
 
 // The saucer's first three kicks fail, and the replacement ball is served.
 fn jammed(design: Design, players: Int) -> Cabinet {
@@ -76,4 +77,54 @@ test "a ball that jams as it's let go from a lock doesn't score in the next turn
   cabinet.play(12)
   expect cabinet.rig.up() == (players, 1) and cabinet.sim.ejects("lock") == 1
   expect cabinet.rig.scores().sum() == 0
+}
+
+table Pocket | points: Int {
+  saucer     | 1
+  lock       | 100
+}
+
+type Move = shoot(Pocket) | shoot_and_jam(Pocket) | free(Pocket) | drain
+
+test "through any jams, an eject scores exactly if its ball came in during the same turn" (
+  moves: [Move; 20],
+) {
+  var design = Design { ..small_design(), balls_per_game: 2, search_after_ms: 600_000 }
+  for edit device in design.devices { device.jam_pause_ms = 500 }
+  for pocket in Pocket.all {
+    design.rules.push(Rule { on: :ejected(pocket.name), then: [:score(pocket.points)] })
+  }
+
+  var cabinet = Cabinet.playing(design, 2, Physics { fall_back_ms: 100 })
+
+  // For each ball in each pocket, oldest first, whether it came in during this turn.
+  var inside = [List<Bool>(), List<Bool>()], scores: List<Int> = [0, 0]
+  for move in moves {
+    up = cabinet.rig.up()
+    if move is :shoot_and_jam(pocket) { cabinet.sim.weaken(pocket.name, 9999) }
+    match move {
+      :shoot(pocket) | :shoot_and_jam(pocket) => if cabinet.sim.send(:device(pocket.name)) {
+        inside[Int(pocket)].push(up != (0, 0))
+      }
+      :free(pocket) => cabinet.sim.weaken(pocket.name, 0)
+      :drain => _ = cabinet.sim.send(:device("trough"))
+    }
+
+    cabinet.wait(1300)
+    for at, edit balls in inside {
+      pocket = Pocket.all[at]
+      while balls.size > cabinet.sim.hits(:device(pocket.name)) - cabinet.sim.ejects(pocket.name) {
+        if balls.remove(0) { scores[up.0 - 1] += pocket.points }
+      }
+
+      if cabinet.rig.up() != up { balls.fill(false) }
+    }
+
+    expect cabinet.rig.scores() == scores
+    if cabinet.rig.up() == (0, 0) {
+      cabinet.press_start()
+      cabinet.wait(300)
+      if cabinet.rig.up() != (0, 0) { scores = [0] }
+    }
+  }
 }
