@@ -7,7 +7,7 @@
 - **Which ball closed the exit switch?** The switches can't tell that either. So it confirms a kick only when every other installed ball is at rest in a device, and no other device is waiting on a kick. In a multiball, or while a ball is missing, a kick is judged by `eject_ms` alone. So a drain that soon after a serve is served again.
 - **Should a very slow fall-back score?** One that takes longer than `eject_ms` scores again, which breaks rule 4. An entry could score only once the ball has been seen elsewhere, but then a direct shot back into a saucer wouldn't.
 - **Should a stuck flipper button be reported?** It isn't, and it stops the ball search. It could time out, which would hurry a player who waits.
-- **Whose is a jammed ball?** Its `ejected` rules score for whoever is up when it comes free, even in a later game. And a drain while a retry has it in the air is free, even if that retry fails. The award could be dropped, and the drain could wait for the verdict.
+- **Should a drain during a jammed ball's retry be free?** It is, even if that retry fails. The drain could wait for the verdict.
 - **Should a chattering device hold up the game?** If it starts before a kick is confirmed, it's reported, but no turn can end or start until it stops. The eject could be given up instead.
 - **Is a ball in the shooter lane at power-up missing?** It's reported so, and a game serves a second ball behind it. If it counted as in play, the start button would be ignored until it had drained.
 - **What if an extra ball is lifted out of the trough?** It's taken for an escape, so no game can start until the search has given up, which is 30 s by default. It could be taken for the extra ball, which would be wrong if that's really a stuck switch.
@@ -16,9 +16,10 @@
 1. No coil stays on beyond its limit or gets hotter than it may, whatever the scoring rules ask.
 2. The coils that are on never draw more than the power supply gives.
 3. Balls held, in play and reported missing always add up to the number installed.
-4. A failed eject is retried without awarding its points again.
+4. A failed eject is retried without awarding its points again, also across turns.
 5. A contact that bounces counts as one hit.
 6. A millisecond of play never allocates or panics, and always comes to an end.
+7. No player is ever awarded an eject from another turn.
 
 ## Other rules
 ### Coils
@@ -40,6 +41,8 @@
 ### Games
 - The start button is ignored until the balls have been counted, none is loose, no eject is waiting to be confirmed, and the trough has a ball.
 - Whatever its kind, the start button is no sign of a ball: it finds none, restarts no search, confirms no eject, and is neither a shooter lane nor a hit.
+- A device's `ejected` rules run only in the turn in which that ball became due to leave: when it came in without being locked, was let go from a lock, or was served. After that turn they run for nobody.
+- If a device has balls due from this turn and an earlier one, the earlier ones are taken to be ejected first, and this turn's to be any that escape.
 - Locks are shared by all the players, and are emptied when the game ends.
 - A lock takes effect at once, so a multiball later in the same entry's rules lets that ball go again. The `filled` rules still run, after all of the `entered` ones.
 - If the trough is empty, a locked ball is served. If there's no ball at all, the game ends with a fault.

@@ -191,7 +191,8 @@ pub type Trigger =
   | opened(Text)
   // A ball has come into this device. A ball that falls back after a kick doesn't count.
   | entered(Text)
-  // A ball has got away from this device, however many kicks it took.
+  // A ball has got away from this device, however many kicks it took. This only comes in the turn
+  // in which the ball became due to leave.
   | ejected(Text)
   // A ball has been locked in this device's last free place.
   | filled(Text)

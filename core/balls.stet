@@ -94,7 +94,7 @@ pub fn Balls.step(edit self, device: Size, is_kick_waiting: Bool, edit faults: F
 
   claim @holders[device].charges() - (old @holders[device]).charges() == match result {
     some(:entered) => 1
-    some(:ejected) | some(:escaped) => -1
+    some(:ejected) | some(:ejected_late) | some(:escaped) => -1
     else => 0
   }
 
@@ -120,7 +120,7 @@ pub fn Balls.step(edit self, device: Size, is_kick_waiting: Bool, edit faults: F
     :chattering => faults.add(:chattering(device))
     :kick_failed => faults.add(:eject_failed(device))
     :jammed => faults.add(:jammed(device))
-    :ejected | :needs_kick => {}
+    :ejected | :ejected_late | :needs_kick => {}
   }
 
   event
@@ -170,6 +170,11 @@ pub fn Balls.give_up_search(edit self, edit faults: FaultLog) {
 
   // If an extra ball was taken out by hand, the one that's missed may still be in that device.
   for edit holder in @holders { holder.recount() }
+}
+
+// The balls that are already due to leave aren't this turn's, so their ejects won't score.
+pub fn Balls.start_turn(edit self) {
+  for edit holder in @holders { holder.start_turn() }
 }
 
 pub fn Balls.call_off_kick(edit self, device: Size) { @holders[device].call_off_kick() }

@@ -104,9 +104,10 @@ fn Game.press_start(edit self, edit machine: Machine) {
 fn Game.start_turn(edit self, edit machine: Machine) {
   proved require @fits(machine)
 
-  // Otherwise this player would be awarded an eject from before their turn.
+  // The last turn has had its chance to be awarded the ejects that it saw begin.
   proved require not machine.balls.is_any_away()
 
+  machine.balls.start_turn()
   @turn = Turn.new(@ball_save_ms)
   @mode_changes +%= 1
   if @ball == 1 { _ = @run(:game_started, 0, edit machine) }

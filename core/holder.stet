@@ -24,6 +24,8 @@ pub type Event =
   | left
   | fell_back
   | ejected
+  // A ball has got away that was already due to leave before this turn.
+  | ejected_late
   // A ball has gone without being kicked.
   | escaped
   // The switches show a ball that can't be one of those installed.
@@ -58,6 +60,10 @@ pub type Holder {
   // The balls that have left and aren't yet known to have got away. They count as in play.
   pub readonly away: Size = 0,
   pub readonly kept: Size = 0,
+
+  // How many of the balls that are due to leave, or are away, were so before this turn. The
+  // switches can't tell balls apart, so these are taken to be the first that are ejected.
+  pub readonly overdue: Size = 0,
   failures: Size = 0,
 
   // What the switches have shown since the latest kick was asked for.
@@ -66,7 +72,7 @@ pub type Holder {
 }
   claim if @has_passed_exit { @phase == :watching }
   claim if @settle_left_ms == 0 { @ignored <= @sensed }
-  claim @held + @away <= 1 << 56
+  claim @kept + @overdue <= @held + @away <= 1 << 56
 
 pub fn Holder.new(timing: Timing) -> Holder {
   claim result.held == 0 and result.away == 0
@@ -131,7 +137,7 @@ pub fn Holder.sense_exit(edit self) {
 }
 
 pub fn Holder.keep_one(edit self) {
-  if @kept < @held + @away { @kept += 1 }
+  if @kept + @overdue < @held + @away { @kept += 1 }
 }
 
 // Lets go of a ball that was being kept, and returns false if there's none.
@@ -142,6 +148,8 @@ pub fn Holder.release_one(edit self) -> Bool {
 }
 
 pub fn Holder.release_all(edit self) { @kept = 0 }
+
+pub fn Holder.start_turn(edit self) { @overdue = @held + @away - @kept }
 
 pub fn Holder.call_off_kick(edit self) {
   if @phase == :queued { @phase = :idle }
@@ -167,14 +175,14 @@ pub fn Holder.step(edit self, source: Source, is_kick_waiting: Bool) -> Event? {
   claim @held + @away
     == old @held + old @away + match result {
       some(:entered) => 1
-      some(:ejected) | some(:escaped) => -1
+      some(:ejected) | some(:ejected_late) | some(:escaped) => -1
       else => 0
     }
 
   claim if result == :entered { old @away == 0 }
 
   // A ball that has left isn't given up while it still has time to fall back, or may be landing.
-  claim if result == :ejected and not old @has_passed_exit {
+  claim if (result == :ejected or result == :ejected_late) and not old @has_passed_exit {
     old @phase_left_ms <= 1 and old @lag_left_ms <= 1 and old @settle_left_ms <= 1
   }
 
@@ -272,7 +280,9 @@ fn Holder.judge_kick(edit self) -> Event? {
   @phase = :idle
   if @away > 0 {
     @failures = 0
-    return @give_up(:ejected)
+    if @overdue == 0 { return @give_up(:ejected) }
+    @overdue -= 1
+    return @give_up(:ejected_late)
   }
 
   if @to_eject() == 0 { return none }
@@ -289,6 +299,7 @@ fn Holder.give_up(edit self, event: Event) -> Event {
 
   @away -= 1
   @kept = min(@kept, @held + @away)
+  @overdue = min(@overdue, @held + @away - @kept)
 
   // With no ball left to get rid of, the next one starts afresh.
   if @kept == @held + @away {

@@ -153,7 +153,7 @@ pub inline fn Machine.step_device(edit self, device: Size) -> Event? {
 
   event = try @balls.step(device, @coils.is_waiting(kicker), edit @faults)
   if event == :needs_kick { @coils.pulse(kicker) }
-  if event is :entered | :ejected | :escaped { @search.restart() }
+  if event is :entered | :ejected | :ejected_late | :escaped { @search.restart() }
   event
 }
 

@@ -58,11 +58,13 @@ fn play(design: Design, physics: Physics, edit controller: Controller) -> Table 
   while controller.players() == 0 or controller.up() is not none {
     expect controller.now_ms() < 900_000
     score = controller.score(1)
+    up = controller.up()
     on = controller.tick(sim.rows())
     sim.step(on)
     for at, edit referee in referees {
       awards = (controller.score(1) - score) / 100.pow(at) % 100
       referee.check_awards(awards % 10, awards / 10)
+      if controller.up() != up { referee.end_turn() }
       referee.watch(sim, ((on & ~was_on) >> referee.device.kicker.output) & 1 == 1)
     }
 

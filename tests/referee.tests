@@ -23,6 +23,10 @@ pub data Referee {
 
   // How long a new ball could still be taken for the one that was last kicked.
   doubt_left_ms: Int = 0,
+
+  // The kicks since a ball last got clean away, and the balls that were jammed as a turn ended.
+  tries: Int = 0,
+  leftovers: Int = 0,
 }
 
 // The time that a contact takes to stop bouncing and be debounced, with a little to spare.
@@ -33,6 +37,15 @@ pub fn Referee.check_awards(edit self, entries: Int, ejects: Int) {
   @owed_entries -= entries
   @owed_ejects -= ejects
   expect @owed_entries >= 0 and @owed_ejects >= 0
+  if ejects > 0 {
+    @tries = 0
+    @leftovers = 0
+  }
+}
+
+// A turn waits for every eject but those of a jammed lock or saucer, which then needn't score.
+pub fn Referee.end_turn(edit self) {
+  if @number > 0 and @tries >= @device.max_tries { @leftovers = @inside + @falling + @owed_ejects }
 }
 
 // Takes the table after a step, and whether the device's kicker came on for that step.
@@ -60,8 +73,7 @@ pub fn Referee.watch(edit self, sim: Table, is_kicked: Bool) {
   }
 
   if @doubt_left_ms == 0 and @quiet_ms > 2 * (@device.settle_ms + contact_ms) {
-    expect @owed_ejects <= @doubts
-    @owed_ejects = 0
+    @write_off_eject()
     @doubts = 0
   }
 }
@@ -69,8 +81,20 @@ pub fn Referee.watch(edit self, sim: Table, is_kicked: Bool) {
 // Only the latest kick can score. A ball that hasn't been counted yet is as doubtful as a later
 // one.
 fn Referee.follow_kick(edit self, ejected: Int) {
-  expect @owed_ejects <= @doubts and @falling + ejected <= 1
+  expect @falling + ejected <= 1
+  @write_off_eject()
+  @tries += 1
   @owed_ejects = ejected
   @doubts = @owed_entries
   @doubt_left_ms = @device.eject_ms + @device.settle_ms + contact_ms
+}
+
+fn Referee.write_off_eject(edit self) {
+  if @owed_ejects > @doubts {
+    expect @leftovers > 0
+    @leftovers -= 1
+    @tries = 0
+  }
+
+  @owed_ejects = 0
 }
