@@ -1,22 +1,23 @@
-// A controller on a simulated table, some of whose switches a test makes stick.
+// A controller on a simulated table, some of whose switches a test makes stick or chatter.
 import ../design { Design }
 import ../pinball { Controller }
 import ../simulator { Physics, Table }
-import ./rig { Rig }
+import ./rig { Rig, set_column }
 
 pub data Cabinet {
   rig: Rig,
   sim: Table,
 
-  // The columns of each row that are held closed, whatever the balls do.
+  // The columns of each row that are held closed, or change every 50 ms, whatever the balls do.
   stuck: List<u64>,
+  chattering: List<u64>,
 }
 
 // Starts a game, and waits for its first serve to be confirmed.
 pub fn Cabinet.playing(design: Design, players: Int = 1, physics: Physics = Physics {}) -> Cabinet {
   rows = List.filled(design.rows(), u64(0))
   rig = Rig { design, controller: Controller.new(design), rows }
-  var cabinet = Cabinet { rig, sim: Table.new(design, physics), stuck: rows }
+  var cabinet = Cabinet { rig, sim: Table.new(design, physics), stuck: rows, chattering: rows }
   cabinet.wait(300)
   for _ in 0..players { cabinet.press_start() }
   cabinet.wait(1100)
@@ -25,7 +26,11 @@ pub fn Cabinet.playing(design: Design, players: Int = 1, physics: Physics = Phys
 
 pub fn Cabinet.wait(edit self, ms: Size) {
   for _ in 0..ms {
-    for row, reading in @sim.rows() { @rig.rows[row] = reading | @stuck[row] }
+    for row, reading in @sim.rows() {
+      @rig.rows[row] = (reading | @stuck[row]) & ~@chattering[row]
+      if @rig.controller.now_ms() % 100 < 50 { @rig.rows[row] |= @chattering[row] }
+    }
+
     @rig.wait(1)
     @sim.step(@rig.on)
   }
@@ -51,7 +56,9 @@ pub fn Cabinet.shoot(edit self, device: Str) {
 }
 
 pub fn Cabinet.set_stuck(edit self, name: Str, is_stuck: Bool) {
-  switch = @rig.switch(name)
-  @stuck[switch.row] &= ~(u64(1) << switch.column)
-  if is_stuck { @stuck[switch.row] |= u64(1) << switch.column }
+  set_column(edit @stuck, @rig.switch(name), is_stuck)
+}
+
+pub fn Cabinet.set_chattering(edit self, name: Str, is_chattering: Bool) {
+  set_column(edit @chattering, @rig.switch(name), is_chattering)
 }

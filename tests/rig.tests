@@ -30,8 +30,12 @@ pub fn Rig.switch(self, name: Str) -> Switch {
 
 pub fn Rig.set(edit self, name: Str, is_closed: Bool) {
   switch = @switch(name)
-  @rows[switch.row] &= ~(u64(1) << switch.column)
-  if is_closed != switch.is_inverted { @rows[switch.row] |= u64(1) << switch.column }
+  set_column(edit @rows, switch, is_closed != switch.is_inverted)
+}
+
+pub fn set_column(edit rows: [u64], switch: Switch, is_one: Bool) {
+  rows[switch.row] &= ~(u64(1) << switch.column)
+  if is_one { rows[switch.row] |= u64(1) << switch.column }
 }
 
 pub fn Rig.wait(edit self, ms: Size) {
