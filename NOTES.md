@@ -8,7 +8,6 @@
 - **Should a very slow fall-back score?** One that takes longer than `eject_ms` scores again, which breaks rule 4. An entry could score only once the ball has been seen elsewhere, but then a direct shot back into a saucer wouldn't.
 - **Should a stuck flipper button be reported?** It isn't, and it stops the ball search. It could time out, which would hurry a player who waits.
 - **Should a drain during a jammed ball's retry be free?** It is, even if that retry fails. The drain could wait for the verdict.
-- **Should a chattering device hold up the game?** If it starts before a kick is confirmed, it's reported, but no turn can end or start until it stops. The eject could be given up instead.
 - **Is a ball in the shooter lane at power-up missing?** It's reported so, and a game serves a second ball behind it. If it counted as in play, the start button would be ignored until it had drained.
 - **What if an extra ball is lifted out of the trough?** It's taken for an escape, so no game can start until the search has given up, which is 30 s by default. It could be taken for the extra ball, which would be wrong if that's really a stuck switch.
 
@@ -16,7 +15,7 @@
 1. No coil stays on beyond its limit or gets hotter than it may, whatever the scoring rules ask.
 2. The coils that are on never draw more than the power supply gives.
 3. Balls held, in play and reported missing always add up to the number installed.
-4. A failed eject is retried without awarding its points again, also across turns.
+4. A failed eject is retried without awarding its points again, also across turns and through chatter.
 5. A contact that bounces counts as one hit.
 6. A millisecond of play never allocates or panics, and always comes to an end.
 7. No player is ever awarded an eject from another turn.
@@ -34,6 +33,7 @@
 - A ball that comes into a device within `eject_ms` of its kick counts as a failed eject, unless the exit switch has confirmed that kick. It doesn't score, and in the trough it isn't a drain.
 - A ball comes in at the first reading that shows it, whatever the switch's debounce. It then has `settle_ms` to stop bouncing, and so has one that leaves. So any new reading near the end of `eject_ms` puts off the verdict on the kick by up to `settle_ms` and the debounce.
 - A jammed device is retried for ever, and the jam ends as soon as its ball is out, by a kick or otherwise. The game serves another ball in place of one that's jammed in a lock or a saucer, and waits for one that's jammed in the trough.
+- Once a device other than the trough has been reported as chattering, its unconfirmed eject holds up neither the end of a turn, the start button nor the ball search. If the chatter hid a kicked ball's leaving, that ball counts as in play from the report. Balls that it has yet to kick are replaced, like jammed ones, and its locked balls aren't called on.
 - A missing ball is replaced at no cost to the player. If a replaced ball comes back into play, the next drain is free.
 - The ball search waits while a flipper button is closed, or a shooter lane that isn't stuck, however long that is.
 - A shooter lane is stuck when it has been closed for `stuck_ms` without a break, exactly one ball is in play, and a contact or a drop target is then hit. It's reported once, and is stuck until it opens. A hit doesn't count while that lane reads open, or while a second ball has been kicked and isn't yet counted out.

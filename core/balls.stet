@@ -38,8 +38,8 @@ pub fn Balls.held(self) -> Int {
   @holders.sum(holder => holder.held)
 }
 
-// The balls that are in play, or will be once they've been ejected. One that's jammed in a lock
-// isn't waited for, but nothing could stand in for the trough.
+// The balls that are in play, or will be once they've been ejected. One in a jammed or chattering
+// lock isn't waited for, but nothing could stand in for the trough.
 pub fn Balls.expected(self) -> Size {
   claim never panics
 
@@ -47,7 +47,7 @@ pub fn Balls.expected(self) -> Size {
   for device, holder in @holders {
     invariant count <= @in_play + @holders[..device].sum(each => each.held)
 
-    if device == trough or not holder.is_jammed() { count += holder.to_eject() }
+    if device == trough or not holder.is_blocked() { count += holder.to_eject() }
   }
 
   count
@@ -117,7 +117,10 @@ pub fn Balls.step(edit self, device: Size, is_kick_waiting: Bool, edit faults: F
     :left => @in_play += 1
     :escaped => faults.add(:ball_escaped(device))
     :extra => faults.add(:extra_ball(device))
-    :chattering => faults.add(:chattering(device))
+    :chattering => {
+      faults.add(:chattering(device))
+      if device != trough { holder.set_aside() }
+    }
     :kick_failed => faults.add(:eject_failed(device))
     :jammed => faults.add(:jammed(device))
     :ejected | :ejected_late | :needs_kick => {}
@@ -144,7 +147,13 @@ pub fn Balls.has_one_in_play(self) -> Bool {
 
 pub fn Balls.is_steady(self) -> Bool { @holders.all(holder => holder.is_counted()) }
 
-pub fn Balls.is_any_away(self) -> Bool { @holders.any(holder => holder.away > 0) }
+pub fn Balls.awaits_count(self) -> Bool {
+  @holders.any(holder => not holder.is_counted() and not holder.is_set_aside)
+}
+
+pub fn Balls.awaits_eject(self) -> Bool {
+  @holders.any(holder => holder.away > 0 and not holder.is_set_aside)
+}
 
 pub fn Balls.finish_first_count(edit self, edit faults: FaultLog) {
   if @has_counted or not @is_steady() or @holders.any(holder => holder.is_lagging()) { return }
@@ -186,7 +195,7 @@ pub fn Balls.serve(edit self) -> Bool { @holders[trough].release_one() }
 
 pub fn Balls.unlock_one(edit self) -> Bool {
   for device in trough + 1..@holders.size {
-    if not @holders[device].is_jammed() and @holders[device].release_one() { return true }
+    if not @holders[device].is_blocked() and @holders[device].release_one() { return true }
   }
 
   false

@@ -92,7 +92,7 @@ fn Game.press_start(edit self, edit machine: Machine) {
   // so would an eject that's still to be confirmed.
   balls = machine.balls
   if not balls.has_counted or balls.expected() > 0 or balls.holders[trough].kept == 0 { return }
-  if balls.is_any_away() { return }
+  if balls.awaits_eject() { return }
   for edit player in @players { player.reset(@modes) }
   @is_on = true
   @player_count = 1
@@ -105,7 +105,7 @@ fn Game.start_turn(edit self, edit machine: Machine) {
   proved require @fits(machine)
 
   // The last turn has had its chance to be awarded the ejects that it saw begin.
-  proved require not machine.balls.is_any_away()
+  proved require not machine.balls.awaits_eject()
 
   machine.balls.start_turn()
   @turn = Turn.new(@ball_save_ms)
@@ -160,7 +160,7 @@ pub fn Game.step(edit self, edit machine: Machine) {
   if @turn.end_multiball() { _ = @run(:multiball_ended, 0, edit machine) }
 
   // An eject that's still to be confirmed belongs to this turn.
-  if @turn.live == 0 and not machine.balls.is_any_away() { @end_turn(edit machine) }
+  if @turn.live == 0 and not machine.balls.awaits_eject() { @end_turn(edit machine) }
 }
 
 fn Game.time_out_modes(edit self, edit machine: Machine) {
@@ -177,7 +177,7 @@ fn Game.time_out_modes(edit self, edit machine: Machine) {
 }
 
 fn Game.end_turn(edit self, edit machine: Machine) {
-  proved require @fits(machine) and not machine.balls.is_any_away()
+  proved require @fits(machine) and not machine.balls.awaits_eject()
 
   @players[@player].end_turn(@modes)
   machine.coils.release_holds()

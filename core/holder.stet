@@ -66,6 +66,10 @@ pub type Holder {
   pub readonly overdue: Size = 0,
   failures: Size = 0,
 
+  // It has been reported as chattering, so nothing waits for it. That lasts until it has settled
+  // with no ball away.
+  pub readonly is_set_aside: Bool = false,
+
   // What the switches have shown since the latest kick was asked for.
   has_moved: Bool = false,
   pub readonly has_passed_exit: Bool = false,
@@ -84,6 +88,11 @@ pub fn Holder.seen(self) -> Int { max(0, @sensed - @ignored) }
 
 pub fn Holder.is_jammed(self) -> Bool { @failures >= @timing.max_tries }
 
+// Whether the balls that it has to eject can't be relied on to come.
+pub fn Holder.is_blocked(self) -> Bool {
+  @is_jammed() or (@is_set_aside and @settle_left_ms > 0 and not @may_be_leaving())
+}
+
 pub fn Holder.is_counted(self) -> Bool { @settle_left_ms == 0 and @seen() == @held }
 
 pub fn Holder.is_lagging(self) -> Bool { @lag_left_ms > 0 }
@@ -94,7 +103,9 @@ pub fn Holder.may_be_leaving(self) -> Bool {
 }
 
 // Whether a ball that's still counted here may already be somewhere else.
-pub fn Holder.may_be_short(self) -> Bool { @seen() < @held or (@held > 0 and @is_lagging()) }
+pub fn Holder.may_be_short(self) -> Bool {
+  @seen() < @held or (@held > 0 and @is_lagging()) or @may_be_leaving()
+}
 
 pub fn Holder.to_eject(self) -> Size { max(0, @held - @kept) }
 
@@ -150,6 +161,8 @@ pub fn Holder.release_one(edit self) -> Bool {
 pub fn Holder.release_all(edit self) { @kept = 0 }
 
 pub fn Holder.start_turn(edit self) { @overdue = @held + @away - @kept }
+
+pub fn Holder.set_aside(edit self) { @is_set_aside = true }
 
 pub fn Holder.call_off_kick(edit self) {
   if @phase == :queued { @phase = :idle }
@@ -217,6 +230,9 @@ pub fn Holder.step(edit self, source: Source, is_kick_waiting: Bool) -> Event? {
 
   if @has_passed_exit { return @follow_exit() }
   if @settle_left_ms > 0 {
+    // The switches may never show whether the kick worked. It most likely did, and the ball can't
+    // be counted anywhere else until it has been counted out here.
+    if @is_set_aside and @may_be_leaving() { return @count_out() }
     too_long_ms = @timing.settle_ms + @timing.stuck_ms
     if @unsettled_ms >= too_long_ms { return none }
     @unsettled_ms += 1
@@ -224,6 +240,7 @@ pub fn Holder.step(edit self, source: Source, is_kick_waiting: Bool) -> Event? {
   }
 
   @unsettled_ms = 0
+  if @away == 0 { @is_set_aside = false }
   if @seen() < @held { return @count_out() }
   if @seen() > @held { return @count_in(source) }
   if @phase == :watching {

@@ -23,7 +23,7 @@ pub fn Search.step(edit self, is_parked: Bool, edit balls: Balls, edit faults: F
   if @quiet_ms < @after_ms { @quiet_ms += 1 }
 
   // A ball that has just been kicked isn't lost, however long the others have been quiet.
-  if @quiet_ms < @after_ms or balls.is_any_away() { return false }
+  if @quiet_ms < @after_ms or balls.awaits_eject() { return false }
   if @rounds_done == @rounds {
     balls.give_up_search(edit faults)
     @restart()

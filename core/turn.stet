@@ -50,7 +50,7 @@ pub fn Turn.step(edit self, is_in_lane: Bool, edit balls: Balls) -> Bool {
   if expected >= @live or balls.serve() or balls.unlock_one() { return true }
 
   // A ball may be about to be counted.
-  if not balls.is_steady() { return true }
+  if balls.awaits_count() { return true }
   @live = expected
   expected > 0
 }
