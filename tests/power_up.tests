@@ -52,3 +52,53 @@ test "a closed lane only accounts for one ball" {
   var rig = with_lane_closed(standard_design(), 2)
   expect rig.counts() == (2, 1, 1) and rig.faults() == ["1 ball went missing"]
 }
+
+test "wherever the balls are at power-up, they're counted there, and a game starts with just one" {
+  in_lane = each(0, 1)
+  in_saucer = each(0, 1)
+  lost = each(0..3)
+  var in_trough = 4 - in_lane - in_saucer - lost, design = standard_design()
+  design.switches[2].debounce_ms = each(4, 255)
+  var rig = Rig.powered_up(design, in_trough, if in_lane == 1 { ["lane"] } else { [] })
+  rig.fill("saucer", in_saucer)
+  rig.wait(300)
+  expect rig.counts() == (in_trough + in_saucer, in_lane, lost)
+  expect rig.faults().size == Int(lost > 0)
+
+  // The saucer's ball is loose from before its kick until it has drained.
+  if in_saucer == 1 {
+    rig.hit("start")
+    rig.fill("saucer", 0)
+    rig.wait(1200)
+    rig.hit("start")
+    expect rig.up() == (0, 0)
+    in_trough += 1
+    settle(edit rig, "trough", in_trough)
+  }
+
+  // The builder may put lost balls back.
+  found = each(0..=lost)
+  in_trough += found
+  settle(edit rig, "trough", in_trough)
+  expect rig.counts() == (in_trough, in_lane, lost - found)
+  rig.hit("start")
+  expect rig.up() == if in_trough + in_lane > 0 { (1, 1) } else { (0, 0) }
+  expect rig.starts[1] == Int(in_lane == 0 and in_trough > 0)
+}
+
+test "a lane that turns out to be stuck has no ball for the first player" {
+  var rig = with_lane_closed(standard_design(), 3)
+  if each(true, false) {
+    rig.wait(10_000)
+    rig.hit("bumper")
+    expect rig.faults() == ["lane is stuck closed"]
+  } else {
+    for in_trough in [4, 3] { settle(edit rig, "trough", in_trough) }
+  }
+
+  rig.hit("start")
+  expect rig.up() == (0, 0) and rig.counts() == (3, 1, 0)
+  settle(edit rig, "trough", 4)
+  rig.hit("start")
+  expect rig.up() == (1, 1) and rig.starts[1] == 1
+}
