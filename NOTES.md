@@ -8,7 +8,6 @@
 - **Should a very slow fall-back score?** One that takes longer than `eject_ms` scores again, which breaks rule 4. An entry could score only once the ball has been seen elsewhere, but then a direct shot back into a saucer wouldn't.
 - **Should a stuck flipper button be reported?** It isn't, and it stops the ball search. It could time out, which would hurry a player who waits.
 - **Should a drain during a jammed ball's retry be free?** It is, even if that retry fails. The drain could wait for the verdict.
-- **Is a ball in the shooter lane at power-up missing?** It's reported so, and a game serves a second ball behind it. If it counted as in play, the start button would be ignored until it had drained.
 - **What if an extra ball is lifted out of the trough?** It's taken for an escape, so no game can start until the search has given up, which is 30 s by default. It could be taken for the extra ball, which would be wrong if that's really a stuck switch.
 
 ## Rules that must always hold
@@ -28,7 +27,8 @@
 - A coil that's cut off stays off until a rule asks again. Holds are released when a turn ends.
 
 ### Balls
-- At power-up, the devices get `settle_ms` and their debounce to show their balls. The rest are reported missing, and balls in locks are ejected.
+- At power-up, the devices get `settle_ms` and their debounce to show their balls, and the shooter lanes get their debounce. If the count is short and a lane is closed, one ball is waiting there, in play. The rest are reported missing, and balls in locks are ejected.
+- That ball is waiting until a game takes it, no lane is closed but stuck ones, or every ball has turned up in a device. Meanwhile an arrival is taken for a missing ball sooner than for it. Once it has been plunged it has to drain, even if it rolls back.
 - An arrival is taken to be a ball in play if there is one, and otherwise a missing one. So a missing ball that rolls unseen into the trough counts as the player's drain. With no ball in play, an arrival isn't counted, and doesn't score, until any ball that's leaving another device has been counted out.
 - A ball that comes into a device within `eject_ms` of its kick counts as a failed eject, unless the exit switch has confirmed that kick. It doesn't score, and in the trough it isn't a drain.
 - A ball comes in at the first reading that shows it, whatever the switch's debounce. It then has `settle_ms` to stop bouncing, and so has one that leaves. So any new reading near the end of `eject_ms` puts off the verdict on the kick by up to `settle_ms` and the debounce.
@@ -39,7 +39,7 @@
 - A shooter lane is stuck when it has been closed for `stuck_ms` without a break, exactly one ball is in play, and a contact or a drop target is then hit. It's reported once, and is stuck until it opens. A hit doesn't count while that lane reads open, or while a second ball has been kicked and isn't yet counted out.
 
 ### Games
-- The start button is ignored until the balls have been counted, none is loose, no eject is waiting to be confirmed, and the trough has a ball.
+- The start button is ignored until the balls have been counted, none is loose, no eject is waiting to be confirmed, and the trough has a ball. A ball that has waited in a lane since power-up doesn't count as loose, and does for the trough's: it becomes the first player's, and none is served.
 - Whatever its kind, the start button is no sign of a ball: it finds none, restarts no search, confirms no eject, and is neither a shooter lane nor a hit.
 - A device's `ejected` rules run only in the turn in which that ball became due to leave: when it came in without being locked, was let go from a lock, or was served. After that turn they run for nobody.
 - If a device has balls due from this turn and an earlier one, the earlier ones are taken to be ejected first, and this turn's to be any that escape.

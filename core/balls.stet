@@ -15,8 +15,12 @@ pub type Balls {
 
   // Every ball is missing at power-up, which isn't a fault until the devices have been counted.
   pub readonly has_counted: Bool = false,
+
+  // One of the balls in play has been in a shooter lane since power-up, and no game has taken it.
+  pub readonly has_ball_waiting: Bool = false,
 }
   claim @holders.sum(holder => holder.held) + @in_play + @missing == @installed
+  claim if @has_ball_waiting { @in_play > 0 }
   claim every method except [step] { @has_same_charges(old self) }
 
 // No device has taken in a new ball, or seen the last of one.
@@ -37,6 +41,9 @@ pub fn Balls.held(self) -> Int {
 
   @holders.sum(holder => holder.held)
 }
+
+// The balls in play that could turn up in a device.
+fn Balls.rolling(self) -> Int { @in_play - Int(@has_ball_waiting) }
 
 // The balls that are in play, or will be once they've been ejected. One in a jammed or chattering
 // lock isn't waited for, but nothing could stand in for the trough.
@@ -99,16 +106,18 @@ pub fn Balls.step(edit self, device: Size, is_kick_waiting: Bool, edit faults: F
   }
 
   // No device loses a ball, and one is only found when none in play could explain it.
-  claim @missing == old @missing or (@missing == old @missing - 1 and old @in_play == 0)
+  claim @missing == old @missing or (@missing == old @missing - 1 and (old self).rolling() == 0)
 
   source = if @holders[device].seen() > @holders[device].held { @source() } else { :unsure }
+  rolling = @rolling()
   edit holder = @holders[device]
   event = try holder.step(source, is_kick_waiting)
   match event {
     :entered | :fell_back => {
       if device == trough and event == :entered { holder.keep_one() }
-      if @in_play > 0 {
+      if rolling > 0 or @missing == 0 {
         @in_play -= 1
+        if @in_play == 0 { @has_ball_waiting = false }
       } else {
         @missing -= 1
         if @has_counted { faults.add(:ball_found) }
@@ -133,9 +142,9 @@ pub fn Balls.step(edit self, device: Size, is_kick_waiting: Bool, edit faults: F
 fn Balls.source(self) -> Source {
   claim if result == :available { @in_play + @missing > 0 }
 
-  if @in_play > 0 { return :available }
+  if @rolling() > 0 { return :available }
   if @is_any_short() { return :unsure }
-  if @missing > 0 { :available } else { :exhausted }
+  if @in_play + @missing > 0 { :available } else { :exhausted }
 }
 
 fn Balls.is_any_short(self) -> Bool { @holders.any(holder => holder.may_be_short()) }
@@ -155,10 +164,25 @@ pub fn Balls.awaits_eject(self) -> Bool {
   @holders.any(holder => holder.away > 0 and not holder.is_set_aside)
 }
 
-pub fn Balls.finish_first_count(edit self, edit faults: FaultLog) {
+pub fn Balls.finish_first_count(edit self, is_lane_closed: Bool, edit faults: FaultLog) {
   if @has_counted or not @is_steady() or @holders.any(holder => holder.is_lagging()) { return }
   @has_counted = true
+  if @missing > 0 and is_lane_closed {
+    @missing -= 1
+    @in_play += 1
+    @has_ball_waiting = true
+  }
+
   if @missing > 0 { faults.add(:balls_missing(@missing)) }
+}
+
+pub fn Balls.sense_empty_lanes(edit self) { @has_ball_waiting = false }
+
+// A ball that's still on its way home from the last game would be taken for the player's, and so
+// would an eject that's still to be confirmed.
+pub fn Balls.is_ready_for_game(self) -> Bool {
+  if not @has_counted or @awaits_eject() { return false }
+  if @has_ball_waiting { @expected() == 1 } else { @expected() == 0 and @holders[trough].kept > 0 }
 }
 
 // Something has hit a switch. If no ball that's known of could have, a missing one is back.
@@ -176,13 +200,16 @@ pub fn Balls.give_up_search(edit self, edit faults: FaultLog) {
   faults.add(:balls_missing(@in_play))
   @missing += @in_play
   @in_play = 0
+  @has_ball_waiting = false
 
   // If an extra ball was taken out by hand, the one that's missed may still be in that device.
   for edit holder in @holders { holder.recount() }
 }
 
-// The balls that are already due to leave aren't this turn's, so their ejects won't score.
+// A waiting ball becomes the player's. Those that are already due to leave a device aren't this
+// turn's, so their ejects won't score.
 pub fn Balls.start_turn(edit self) {
+  @has_ball_waiting = false
   for edit holder in @holders { holder.start_turn() }
 }
 

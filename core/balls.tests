@@ -29,7 +29,7 @@ fn Bench.show(edit self, device: Size, balls: Size, ms: Size) {
 fn Bench.wait(edit self, ms: Size) {
   for _ in 0..ms {
     for each in 0..2 { _ = @balls.step(each, false, edit @faults) }
-    @balls.finish_first_count(edit @faults)
+    @balls.finish_first_count(false, edit @faults)
   }
 }
 

@@ -88,11 +88,7 @@ fn Game.press_start(edit self, edit machine: Machine) {
     return
   }
 
-  // A ball that's still on its way home from the last game would be taken for the player's, and
-  // so would an eject that's still to be confirmed.
-  balls = machine.balls
-  if not balls.has_counted or balls.expected() > 0 or balls.holders[trough].kept == 0 { return }
-  if balls.awaits_eject() { return }
+  if not machine.balls.is_ready_for_game() { return }
   for edit player in @players { player.reset(@modes) }
   @is_on = true
   @player_count = 1

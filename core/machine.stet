@@ -102,7 +102,9 @@ pub fn Machine.start_tick(edit self) {
   @now_ms += 1
   @faults.set_time(@now_ms)
   @switches.check_for_stuck(@now_ms, edit @faults)
-  @balls.finish_first_count(edit @faults)
+  if @now_ms > @switches.lane_debounce_ms {
+    @balls.finish_first_count(@switches.any_closed(:shooter_lane), edit @faults)
+  }
 }
 
 // Follows a switch that has changed, and returns its number unless it belongs to a device.
@@ -131,6 +133,7 @@ pub fn Machine.follow_switch(edit self, row: Size, column: Bit) -> Size? {
     }
   }
 
+  if not @switches.any_closed(:shooter_lane) { @balls.sense_empty_lanes() }
   number
 }
 

@@ -26,8 +26,9 @@ pub type Switches {
   // The numbers of each device's switches.
   counters: List<List<Size>>,
 
-  // The numbers of the shooter lanes.
+  // The numbers of the shooter lanes, and how long the slowest takes to show a ball.
   lanes: List<Size>,
+  pub readonly lane_debounce_ms: Int,
 
   // The kind of each closed switch outside the devices, and how many there are of each kind. A lane
   // is left out while it's stuck.
@@ -130,6 +131,7 @@ pub fn Switches.new(design: Design) -> Switches fails Problem {
     numbers,
     counters,
     lanes,
+    lane_debounce_ms: lanes.map(lane => Int(switches[lane].debounce_ms)).max() else 0,
     closed_kinds,
     stuck_at_ms,
     stuck_ms: design.stuck_ms,
