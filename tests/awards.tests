@@ -95,3 +95,9 @@ test "in a multiball, no award is doubled, and only a doubtful one is withheld" 
   physics = Physics { ..worn, roll_ms: each(30, 150), stick_percent: 5, seed: each(0..6) }
   _ = play(design, physics, edit controller)
 }
+
+test "an entry that waits for another device's ball to be counted out isn't taken for lost" {
+  design = scoring_design(:own_exits, true)
+  var controller = Controller.new(design)
+  _ = play(design, Physics { ..worn, roll_ms: 30, stick_percent: 5, seed: 287 }, edit controller)
+}
