@@ -2,7 +2,7 @@
 import ../design { Design, Rule, Switch }
 import ../pinball { Controller }
 import ../simulator { Physics, Shot, Table }
-import ./referee { Referee }
+import ./referee { Foul, Referee }
 import ./small { small_design }
 
 type Exits = no_exits | own_exits | shared_exit
@@ -46,8 +46,16 @@ const shots: List<Shot> = [
 // A weak kick's ball can take all of eject_ms to show through its contact's noise.
 const worn = Physics { shots, weak_kick_percent: 40, fall_back_ms: 194 }
 
+// To try the referees, the first award of these points from this time on is doubled or lost.
+data Slip { foul: Foul, points: Int, from_ms: Int }
+
 // Plays a game to its end, and returns the table.
-fn play(design: Design, physics: Physics, edit controller: Controller) -> Table {
+fn play(
+  design: Design,
+  physics: Physics,
+  edit controller: Controller,
+  take slip: Slip? = none,
+) -> Table {
   var sim = Table.new(design, physics), referees = List<Referee>(), was_on: u64 = 0
   for number, device in design.all_devices() {
     referees.push(Referee { number, device, inside: sim.balls_in(number) })
@@ -59,13 +67,23 @@ fn play(design: Design, physics: Physics, edit controller: Controller) -> Table 
     expect controller.now_ms() < 900_000
     score = controller.score(1)
     up = controller.up()
+    is_none_in_play = controller.balls().in_play == 0
+    leaving = referees.count(referee => referee.leaving_ms > 0)
     on = controller.tick(sim.rows())
     sim.step(on)
+    var points = controller.score(1) - score
+    if slip is some(due) and points == due.points and controller.now_ms() >= due.from_ms {
+      points = if due.foul == :doubled { 2 * points } else { 0 }
+      slip = none
+    }
+
     for at, edit referee in referees {
-      awards = (controller.score(1) - score) / 100.pow(at) % 100
+      awards = points / 100.pow(at) % 100
       referee.check_awards(awards % 10, awards / 10)
       if controller.up() != up { referee.end_turn() }
-      referee.watch(sim, ((on & ~was_on) >> referee.device.kicker.output) & 1 == 1)
+      may_wait = is_none_in_play and leaving > Int(referee.leaving_ms > 0)
+      is_kicked = ((on & ~was_on) >> referee.device.kicker.output) & 1 == 1
+      referee.watch(sim, controller, is_kicked, may_wait)
     }
 
     was_on = on
@@ -96,8 +114,29 @@ test "in a multiball, no award is doubled, and only a doubtful one is withheld" 
   _ = play(design, physics, edit controller)
 }
 
-test "an entry that waits for another device's ball to be counted out isn't taken for lost" {
+// At 14,113 ms a missing ball comes into the lock, and has to wait for the saucer's to leave.
+fn play_late_entry(slip: Slip?) {
   design = scoring_design(:own_exits, true)
   var controller = Controller.new(design)
-  _ = play(design, Physics { ..worn, roll_ms: 30, stick_percent: 5, seed: 287 }, edit controller)
+  physics = Physics { ..worn, roll_ms: 30, stick_percent: 5, seed: 287 }
+  _ = play(design, physics, edit controller, slip)
+}
+
+test "an entry that waits for another device's ball to be counted out isn't taken for lost" {
+  expect play_late_entry(none) succeeds
+}
+
+test "the referee notices if that entry is lost or doubled" {
+  expect play_late_entry(Slip { foul: :lost, points: 10_000, from_ms: 14_113 }) fails Foul.lost
+  expect play_late_entry(Slip {
+    foul: :doubled,
+    points: 10_000,
+    from_ms: 14_113,
+  }) fails Foul.doubled
+}
+
+test "the referee notices any kind of award that's lost or doubled" {
+  points = 10.pow(each(0..6))
+  expect play_late_entry(Slip { foul: :lost, points, from_ms: 0 }) fails Foul.lost
+  expect play_late_entry(Slip { foul: :doubled, points, from_ms: 0 }) fails Foul.doubled
 }

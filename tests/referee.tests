@@ -1,7 +1,10 @@
 // Matches each of a device's awards with what really happened on the simulated table, so that one
 // which is doubled can't hide behind one that's withheld.
 import ../design { Device }
+import ../pinball { Controller }
 import ../simulator { Table }
+
+pub type Foul = doubled | lost
 
 pub data Referee {
   number: Size,
@@ -24,6 +27,9 @@ pub data Referee {
   // How long a new ball could still be taken for the one that was last kicked.
   doubt_left_ms: Int = 0,
 
+  // How long the ball that was last kicked could still take to be counted out.
+  leaving_ms: Int = 0,
+
   // The kicks since a ball last got clean away, and the balls that were jammed as a turn ended.
   tries: Int = 0,
   leftovers: Int = 0,
@@ -36,7 +42,7 @@ const contact_ms = 15
 pub fn Referee.check_awards(edit self, entries: Int, ejects: Int) {
   @owed_entries -= entries
   @owed_ejects -= ejects
-  expect @owed_entries >= 0 and @owed_ejects >= 0
+  if @owed_entries < 0 or @owed_ejects < 0 { fail Foul.doubled }
   if ejects > 0 {
     @tries = 0
     @leftovers = 0
@@ -48,8 +54,15 @@ pub fn Referee.end_turn(edit self) {
   if @number > 0 and @tries >= @device.max_tries { @leftovers = @inside + @falling + @owed_ejects }
 }
 
-// Takes the table after a step, and whether the device's kicker came on for that step.
-pub fn Referee.watch(edit self, sim: Table, is_kicked: Bool) {
+// Takes the table after a step, and whether the device's kicker came on for that step. An
+// entry may wait while no ball is in play and one is leaving another device.
+pub fn Referee.watch(
+  edit self,
+  sim: Table,
+  controller: Controller,
+  is_kicked: Bool,
+  may_wait: Bool,
+) {
   entered = sim.hits(:device(@device.name)) - @entries
   ejected = sim.ejects(@device.name) - @ejects
   has_left = is_kicked and @inside > 0
@@ -58,17 +71,22 @@ pub fn Referee.watch(edit self, sim: Table, is_kicked: Bool) {
   @inside = sim.balls_in(@number)
   @entries += entered
   @ejects += ejected
-  if is_kicked { @follow_kick(ejected) }
+  if is_kicked {
+    @follow_kick(ejected, @inside + Int(has_left) - controller.balls_in(@number))
+  }
 
   @owed_entries += entered
   if @doubt_left_ms > 0 { @doubts += entered }
   @doubt_left_ms = max(0, @doubt_left_ms - 1)
   is_busy = is_kicked or entered > 0 or @falling > 0 or fell_back > 0
   @quiet_ms = if is_busy { 0 } else { @quiet_ms + 1 }
+  is_stirred = has_left or (@leaving_ms > 0 and entered + fell_back > 0)
+  @leaving_ms = if is_stirred { @device.settle_ms + contact_ms } else { max(0, @leaving_ms - 1) }
+  if may_wait and @owed_entries > 0 { return }
 
   // What hasn't scored in good time never may.
-  if @quiet_ms == @device.settle_ms + 2 * contact_ms {
-    expect @owed_entries <= @doubts
+  if @quiet_ms >= @device.settle_ms + 2 * contact_ms {
+    if @owed_entries > @doubts { fail Foul.lost }
     @owed_entries = 0
   }
 
@@ -80,8 +98,9 @@ pub fn Referee.watch(edit self, sim: Table, is_kicked: Bool) {
 
 // Only the latest kick can score. A ball that hasn't been counted yet is as doubtful as a later
 // one.
-fn Referee.follow_kick(edit self, ejected: Int) {
+fn Referee.follow_kick(edit self, ejected: Int, uncounted: Int) {
   expect @falling + ejected <= 1
+  if @owed_entries > @doubts + uncounted { fail Foul.lost }
   @write_off_eject()
   @tries += 1
   @owed_ejects = ejected
@@ -91,7 +110,7 @@ fn Referee.follow_kick(edit self, ejected: Int) {
 
 fn Referee.write_off_eject(edit self) {
   if @owed_ejects > @doubts {
-    expect @leftovers > 0
+    if @leftovers == 0 { fail Foul.lost }
     @leftovers -= 1
     @tries = 0
   }
