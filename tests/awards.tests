@@ -79,8 +79,7 @@ fn play(
 
     for at, edit referee in referees {
       awards = points / 100.pow(at) % 100
-      referee.check_awards(awards % 10, awards / 10)
-      if controller.up() != up { referee.end_turn() }
+      referee.check_awards(awards % 10, awards / 10, controller.up() != up)
       may_wait = is_none_in_play and leaving > Int(referee.leaving_ms > 0)
       is_kicked = ((on & ~was_on) >> referee.device.kicker.output) & 1 == 1
       referee.watch(sim, controller, is_kicked, may_wait)
@@ -112,6 +111,18 @@ test "in a multiball, no award is doubled, and only a doubtful one is withheld" 
   var controller = Controller.new(design)
   physics = Physics { ..worn, roll_ms: each(30, 150), stick_percent: 5, seed: each(0..6) }
   _ = play(design, physics, edit controller)
+}
+
+// In the first game, a missing ball drains while the saucer's ball is falling back. In the second,
+// a turn ends just as the first of two balls gets out of a jammed lock.
+test "the referee doesn't ask for an eject that has outlasted its turn" {
+  design = scoring_design(:no_exits, true)
+  var controller = Controller.new(design)
+  _ = play(
+    design,
+    Physics { ..worn, roll_ms: 30, stick_percent: 5, seed: each(255, 273) },
+    edit controller,
+  )
 }
 
 // At 14,113 ms a missing ball comes into the lock, and has to wait for the saucer's to leave.

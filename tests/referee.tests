@@ -30,7 +30,7 @@ pub data Referee {
   // How long the ball that was last kicked could still take to be counted out.
   leaving_ms: Int = 0,
 
-  // The kicks since a ball last got clean away, and the balls that were jammed as a turn ended.
+  // The kicks since a ball last got clean away, and the balls that were left as a turn ended.
   tries: Int = 0,
   leftovers: Int = 0,
 }
@@ -38,8 +38,9 @@ pub data Referee {
 // The time that a contact takes to stop bouncing and be debounced, with a little to spare.
 const contact_ms = 15
 
-// Takes the awards that a tick gave.
-pub fn Referee.check_awards(edit self, entries: Int, ejects: Int) {
+// Takes the awards that a tick gave, and whether it then ended the turn.
+pub fn Referee.check_awards(edit self, entries: Int, ejects: Int, has_turn_ended: Bool) {
+  has_failed = @tries > @owed_ejects
   @owed_entries -= entries
   @owed_ejects -= ejects
   if @owed_entries < 0 or @owed_ejects < 0 { fail Foul.doubled }
@@ -47,11 +48,12 @@ pub fn Referee.check_awards(edit self, entries: Int, ejects: Int) {
     @tries = 0
     @leftovers = 0
   }
-}
 
-// A turn waits for every eject but those of a jammed lock or saucer, which then needn't score.
-pub fn Referee.end_turn(edit self) {
-  if @number > 0 and @tries >= @device.max_tries { @leftovers = @inside + @falling + @owed_ejects }
+  // A turn can end with balls still due from a lock or a saucer whose kick has failed. Their ejects
+  // then don't score.
+  if has_turn_ended and has_failed and @number > 0 {
+    @leftovers = @inside + @falling + @owed_ejects
+  }
 }
 
 // Takes the table after a step, and whether the device's kicker came on for that step. An
