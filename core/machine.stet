@@ -94,7 +94,7 @@ pub fn Machine.new(design: Design) -> Machine fails Problem {
   }
 }
 
-pub fn Machine.start_tick(edit self) {
+pub inline fn Machine.start_tick(edit self) {
   proved require @now_ms < 1 << 56
 
   claim never panics
@@ -102,7 +102,7 @@ pub fn Machine.start_tick(edit self) {
   @now_ms += 1
   @faults.set_time(@now_ms)
   @switches.check_for_stuck(@now_ms, edit @faults)
-  if @now_ms > @switches.lane_debounce_ms {
+  if not @balls.has_counted and @now_ms > @switches.lane_debounce_ms {
     @balls.finish_first_count(@switches.any_closed(:shooter_lane), edit @faults)
   }
 }
@@ -123,7 +123,7 @@ pub fn Machine.follow_switch(edit self, row: Size, column: Bit) -> Size? {
 
   if @switches.is_closed(number) {
     for device in wire.exit_of { @balls.sense_exit(device) }
-    if wire.kind.is_hit and @balls.has_one_in_play() {
+    if wire.kind.is_hit and @switches.any_closed(:shooter_lane) and @balls.has_one_in_play() {
       @switches.check_for_stuck_lanes(@now_ms, edit @faults)
     }
 

@@ -190,24 +190,28 @@ pub fn Switches.is_stirring(self, device: Size) -> Bool {
 pub fn Switches.check_for_stuck(edit self, now_ms: Size, edit faults: FaultLog) {
   number = @next_to_check
   @next_to_check = if number + 1 < @wires.size { number + 1 } else { 0 }
-  if @wires[number].is_brief { _ = @report_if_stuck(number, now_ms, edit faults) }
+  if @is_closed_too_long(number, now_ms) and @wires[number].is_brief {
+    @report_stuck(number, edit faults)
+  }
 }
 
 // The only ball in play has hit something, so it isn't what has kept a lane closed for so long. But
 // a plunged ball can get there before its lane has been debounced, or passed to `accept`.
 pub fn Switches.check_for_stuck_lanes(edit self, now_ms: Size, edit faults: FaultLog) {
-  if not @any_closed(:shooter_lane) { return }
   for at in 0..@lanes.size {
     lane = @lanes[at]
-    if not @is_closed(lane) or @is_changing(lane) { continue }
-    if @report_if_stuck(lane, now_ms, edit faults) { @count_as(lane, none) }
+    if @is_closed_too_long(lane, now_ms) and @is_closed(lane) and not @is_changing(lane) {
+      @report_stuck(lane, edit faults)
+      @count_as(lane, none)
+    }
   }
 }
 
-fn Switches.report_if_stuck(edit self, number: Size, now_ms: Size, edit faults: FaultLog) -> Bool {
-  stuck_at_ms = @stuck_at_ms[number] else return false
-  if now_ms < stuck_at_ms { return false }
+fn Switches.is_closed_too_long(self, number: Size, now_ms: Size) -> Bool {
+  @stuck_at_ms[number] is some(stuck_at_ms) and now_ms >= stuck_at_ms
+}
+
+fn Switches.report_stuck(edit self, number: Size, edit faults: FaultLog) {
   @stuck_at_ms[number] = none
   faults.add(:stuck_switch(number))
-  true
 }
