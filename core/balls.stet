@@ -105,6 +105,8 @@ pub fn Balls.step(edit self, device: Size, is_kick_waiting: Bool, edit faults: F
     else => 0
   }
 
+  claim if result == :ejected { old @holders[device].overdue == 0 }
+
   // No device loses a ball, and one is only found when none in play could explain it.
   claim @missing == old @missing or (@missing == old @missing - 1 and (old self).rolling() == 0)
 
@@ -165,6 +167,11 @@ pub fn Balls.awaits_eject(self) -> Bool {
 }
 
 pub fn Balls.finish_first_count(edit self, is_lane_closed: Bool, edit faults: FaultLog) {
+  // A closed lane accounts for just one ball, and only if the count is short.
+  claim if @has_counted and not old @has_counted {
+    @in_play == old @in_play + Int(is_lane_closed and old @missing > 0)
+  }
+
   if @has_counted or not @is_steady() or @holders.any(holder => holder.is_lagging()) { return }
   @has_counted = true
   if @missing > 0 and is_lane_closed {
@@ -209,6 +216,8 @@ pub fn Balls.give_up_search(edit self, edit faults: FaultLog) {
 // A waiting ball becomes the player's. Those that are already due to leave a device aren't this
 // turn's, so their ejects won't score.
 pub fn Balls.start_turn(edit self) {
+  claim every holder in @holders { holder.overdue + holder.kept == holder.charges() }
+
   @has_ball_waiting = false
   for edit holder in @holders { holder.start_turn() }
 }

@@ -1,6 +1,6 @@
 // Whose turn it is, and what the rules make of it, from the start button to the last ball.
 import ../design { Design, Mode }
-import ./balls { trough }
+import ./balls { Balls, trough }
 import ./bits { mask_of }
 import ./checks { Problem, find_switch }
 import ./holder { Event }
@@ -102,6 +102,10 @@ fn Game.start_turn(edit self, edit machine: Machine) {
 
   // The last turn has had its chance to be awarded the ejects that it saw begin.
   proved require not machine.balls.awaits_eject()
+
+  // The balls that were already due are told apart before any rule can let more go.
+  claim Balls.start_turn returned _
+  claim before Game.run(_, _, _, _) { Balls.start_turn returned _ }
 
   machine.balls.start_turn()
   @turn = Turn.new(@ball_save_ms)

@@ -77,6 +77,7 @@ pub type Holder {
   claim if @has_passed_exit { @phase == :watching }
   claim if @settle_left_ms == 0 { @ignored <= @sensed }
   claim @kept + @overdue <= @held + @away <= 1 << 56
+  claim every pub method except [step, start_turn] { @overdue == old @overdue }
 
 pub fn Holder.new(timing: Timing) -> Holder {
   claim result.held == 0 and result.away == 0
@@ -193,6 +194,14 @@ pub fn Holder.step(edit self, source: Source, is_kick_waiting: Bool) -> Event? {
     }
 
   claim if result == :entered { old @away == 0 }
+
+  // No eject scores until every ball from an earlier turn has gone, and after that each one does.
+  claim if result == :ejected { old @overdue == 0 }
+  claim @overdue == match result {
+    some(:ejected_late) => old @overdue - 1
+    some(:escaped) => min(old @overdue, @charges() - @kept)
+    else => old @overdue
+  }
 
   // A ball that has left isn't given up while it still has time to fall back, or may be landing.
   claim if (result == :ejected or result == :ejected_late) and not old @has_passed_exit {

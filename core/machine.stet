@@ -123,11 +123,14 @@ pub fn Machine.follow_switch(edit self, row: Size, column: Bit) -> Size? {
 
   if @switches.is_closed(number) {
     for device in wire.exit_of { @balls.sense_exit(device) }
-    if wire.kind.is_hit and @switches.any_closed(:shooter_lane) and @balls.has_one_in_play() {
+
+    // Reading `wire` after the switches are edited would copy it, which allocates.
+    kind = wire.kind
+    if kind.is_hit and @switches.any_closed(:shooter_lane) and @balls.has_one_in_play() {
       @switches.check_for_stuck_lanes(@now_ms, edit @faults)
     }
 
-    if wire.kind.shows_ball {
+    if kind.shows_ball {
       @balls.sense_playfield(edit @faults)
       @search.restart()
     }
