@@ -3,6 +3,7 @@ import random
 import ../design { Design, Rule }
 import ../simulator { Physics, Shot }
 import ./cabinet { Cabinet }
+import ./rig { Rig }
 import ./small { small_design, standard_design }
 
 const chatters = "saucer can't count its balls while a switch chatters"
@@ -83,6 +84,25 @@ test "a chattering trough's serve is waited for, however long that takes" {
 
   expect cabinet.rig.faults() == ["trough can't count its balls while a switch chatters"]
   expect cabinet.rig.up() == (1, 2) and cabinet.rig.counts() == (2, 1, 0)
+}
+
+test "a game can start if a saucer chatters as it's emptied at power-up, or from the outset" {
+  in_saucer = each(1, 0)
+
+  // A slower device puts off the first count until after the saucer's kick.
+  var design = standard_design()
+  design.devices[1].settle_ms = 200
+  var rig = Rig.powered_up(design, 4 - in_saucer, ["saucer 0"][..in_saucer])
+  while rig.starts[2] < in_saucer { rig.wait(1) }
+  for step in 0..220 {
+    rig.set("saucer 0", step % 2 == 1)
+    if step == 60 { rig.set("trough 3", true) }
+    rig.wait(50)
+  }
+
+  expect rig.faults() == [chatters] and rig.counts() == (4, 0, 0)
+  rig.hit("start")
+  expect rig.up() == (1, 1)
 }
 
 const shots: List<Shot> = [
