@@ -33,7 +33,7 @@
 - A ball that comes into a device within `eject_ms` of its kick counts as a failed eject, unless the exit switch has confirmed that kick. It doesn't score, and in the trough it isn't a drain.
 - A ball comes in at the first reading that shows it, whatever the switch's debounce. It then has `settle_ms` to stop bouncing, and so has one that leaves. So any new reading near the end of `eject_ms` puts off the verdict on the kick by up to `settle_ms` and the debounce.
 - A jammed device is retried for ever, and the jam ends as soon as its ball is out, by a kick or otherwise. The game serves another ball in place of one that's jammed in a lock or a saucer, and waits for one that's jammed in the trough.
-- Once a device other than the trough has been reported as chattering, its unconfirmed eject holds up neither the end of a turn, the start button nor the ball search. If the chatter hid a kicked ball's leaving, that ball counts as in play from the report. Balls that it has yet to kick are replaced, like jammed ones, and its locked balls aren't called on.
+- Once a device other than the trough has been reported as chattering, its unconfirmed eject holds up neither the end of a turn, the start button nor the ball search, and the first count goes on without it. If the chatter hid a kicked ball's leaving, that ball counts as in play from the report. Balls that it has yet to kick are replaced, like jammed ones, and its locked balls aren't called on.
 - A missing ball is replaced at no cost to the player. If a replaced ball comes back into play, the next drain is free.
 - The ball search waits while a flipper button is closed, or a shooter lane that isn't stuck, however long that is.
 - A shooter lane is stuck when it has been closed for `stuck_ms` without a break, exactly one ball is in play, and a contact or a drop target is then hit. It's reported once, and is stuck until it opens. A hit doesn't count while that lane reads open, or while a second ball has been kicked and isn't yet counted out.

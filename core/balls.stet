@@ -172,7 +172,7 @@ pub fn Balls.finish_first_count(edit self, is_lane_closed: Bool, edit faults: Fa
     @in_play == old @in_play + Int(is_lane_closed and old @missing > 0)
   }
 
-  if @has_counted or not @is_steady() or @holders.any(holder => holder.is_lagging()) { return }
+  if @has_counted or @awaits_count() or @holders.any(holder => holder.is_lagging()) { return }
   @has_counted = true
   if @missing > 0 and is_lane_closed {
     @missing -= 1
