@@ -1,26 +1,20 @@
 # Notes
 
 ## Open questions about the spec
-- **What is a coil's "limit"?** It's taken to be both the longest single stretch that the coil may be on and a heat budget, since a run of short pulses burns a coil as surely as one long one.
-- **What are an eject's "points"?** Rules can score when a ball enters a device and when it gets away. Neither is repeated by a retry.
-- **Did the ball fall back, or did another one come in?** A device's switches can't tell. A ball that arrives while an eject is unconfirmed is taken to be the same one, so a doubtful award is withheld and not doubled.
-- **Which ball closed the exit switch?** The switches can't tell that either. So it confirms a kick only when every other installed ball is at rest in a device, and no other device is waiting on a kick. In a multiball, or while a ball is missing, a kick is judged by `eject_ms` alone. So a drain that soon after a serve is served again.
-- **Should a very slow fall-back score?** One that takes longer than `eject_ms` scores again, which breaks rule 4. An entry could score only once the ball has been seen elsewhere, but then a direct shot back into a saucer wouldn't.
-- **Should a stuck flipper button be reported?** It isn't, and it stops the ball search. It could time out, which would hurry a player who waits.
-- **Should a drain during a jammed ball's retry be free?** It is, even if that retry fails. The drain could wait for the verdict.
-- **What if an extra ball is lifted out of the trough?** It's taken for an escape, so no game can start until the search has given up, which is 30 s by default. It could be taken for the extra ball, which would be wrong if that's really a stuck switch.
+- **Did a kick work, if chatter hides it?** It's taken to have, once the chatter is reported. If the ball is really still inside, the turn or the start button waits for the search to give up on it, which is 30 s by default. It could be replaced at once, but then a good kick would give the player a free ball.
 
 ## Rules that must always hold
 1. No coil stays on beyond its limit or gets hotter than it may, whatever the scoring rules ask.
 2. The coils that are on never draw more than the power supply gives.
 3. Balls held, in play and reported missing always add up to the number installed.
-4. A failed eject is retried without awarding its points again, also across turns and through chatter.
+4. A failed eject is retried without awarding its points again, also across turns and through chatter. A kick has failed if its ball stays, or is back within `eject_ms`.
 5. A contact that bounces counts as one hit.
 6. A millisecond of play never allocates or panics, and always comes to an end.
 7. No player is ever awarded an eject from another turn.
 
 ## Other rules
 ### Coils
+- A coil's limit is both the longest stretch that it may be on and a heat budget.
 - Pulses start oldest first. One that's short of power keeps its turn, unless it's waiting for a held coil. One whose coil is resting or hot lets the others pass.
 - A pulse waits until its coil is cool enough for all of it, and never expires. But a kicker's is called off if its ball has gone, or if it's a search's and the device no longer seems empty.
 - Asking for a pulse from a coil that's already waiting or on does nothing more.
@@ -28,9 +22,11 @@
 
 ### Balls
 - At power-up, the devices get `settle_ms` and their debounce to show their balls, and the shooter lanes get their debounce. If the count is short and a lane is closed, one ball is waiting there, in play. The rest are reported missing, and balls in locks are ejected.
-- That ball is waiting until a game takes it, no lane is closed but stuck ones, or every ball has turned up in a device. Meanwhile an arrival is taken for a missing ball sooner than for it. Once it has been plunged it has to drain, even if it rolls back.
+- A ball found in a lane at power-up waits until a game takes it, every lane is open or stuck, or every ball has turned up in a device. Meanwhile a missing ball that's put in a device is found, and isn't taken for it. Once it has been plunged it has to drain, even if it rolls back.
 - An arrival is taken to be a ball in play if there is one, and otherwise a missing one. So a missing ball that rolls unseen into the trough counts as the player's drain. With no ball in play, an arrival isn't counted, and doesn't score, until any ball that's leaving another device has been counted out.
 - A ball that comes into a device within `eject_ms` of its kick counts as a failed eject, unless the exit switch has confirmed that kick. It doesn't score, and in the trough it isn't a drain.
+- An eject's points are those for entering and those for getting away. A retry repeats neither.
+- An exit switch confirms a kick only when every other installed ball is at rest in a device, and no other device is waiting on a kick.
 - A ball comes in at the first reading that shows it, whatever the switch's debounce. It then has `settle_ms` to stop bouncing, and so has one that leaves. So any new reading near the end of `eject_ms` puts off the verdict on the kick by up to `settle_ms` and the debounce.
 - A jammed device is retried for ever, and the jam ends as soon as its ball is out, by a kick or otherwise. The game serves another ball in place of one that's jammed in a lock or a saucer, and waits for one that's jammed in the trough.
 - Once a device other than the trough has been reported as chattering, its unconfirmed eject holds up neither the end of a turn, the start button nor the ball search, and the first count goes on without it. If the chatter hid a kicked ball's leaving, that ball counts as in play from the report. Balls that it has yet to kick are replaced, like jammed ones, and its locked balls aren't called on.
@@ -39,7 +35,7 @@
 - A shooter lane is stuck when it has been closed for `stuck_ms` without a break, exactly one ball is in play, and a contact or a drop target is then hit. It's reported once, and is stuck until it opens. A hit doesn't count while that lane reads open, or while a second ball has been kicked and isn't yet counted out.
 
 ### Games
-- The start button is ignored until the balls have been counted, none is loose, no eject is waiting to be confirmed, and the trough has a ball. A ball that has waited in a lane since power-up doesn't count as loose, and does for the trough's: it becomes the first player's, and none is served.
+- The start button is ignored until the balls have been counted, none is loose, no eject is waiting to be confirmed, and the trough has a ball. A ball that has waited in a lane since power-up doesn't count as loose, and the trough may then be empty. That ball becomes the first player's, and none is served.
 - Whatever its kind, the start button is no sign of a ball: it finds none, restarts no search, confirms no eject, and is neither a shooter lane nor a hit.
 - A device's `ejected` rules run only in the turn in which that ball became due to leave: when it came in without being locked, was let go from a lock, or was served. After that turn they run for nobody.
 - If a device has balls due from this turn and an earlier one, the earlier ones are taken to be ejected first, and this turn's to be any that escape.

@@ -24,7 +24,7 @@ pub type Fault =
   // This many more balls are now counted as missing.
   | balls_missing(Size)
   | ball_found
-  // A game was ended, since every ball is missing or jammed.
+  // A game was ended, since every ball is missing, jammed or in a device that chatters.
   | out_of_balls
   // This many later faults were dropped, because the host didn't collect the earlier ones. Like a
   // score, it stops at the largest Int.
