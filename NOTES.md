@@ -1,22 +1,24 @@
 # Notes
 
 ## Open questions about the spec
-- **Did a kick work, if chatter hides it?** It's taken to have, once the chatter is reported. If the ball is really still inside, the turn or the start button waits for the search to give up on it, which is 30 s by default. It could be replaced at once, but then a good kick would give the player a free ball.
+- **Should a launcher's lane that chatters be reported?** It's never open for `clear_ms` or closed for `stuck_ms`, so it stays busy and is never stuck. The trough then serves nothing until the chatter stops, and no report says why. Giving up on it would mean kicking into a busy lane.
 
 ## Rules that must always hold
-1. No coil stays on beyond its limit or gets hotter than it may, whatever the scoring rules ask.
+1. No coil stays on beyond its limit or gets hotter than it may, whatever the scoring rules ask. That includes the launcher's.
 2. The coils that are on never draw more than the power supply gives.
 3. Balls held, in play and reported missing always add up to the number installed.
 4. A failed eject is retried without awarding its points again, also across turns and through chatter. A kick has failed if its ball stays, or is back within `eject_ms`.
 5. A contact that bounces counts as one hit.
 6. A millisecond of play never allocates or panics, and always comes to an end.
 7. No player is ever awarded an eject from another turn.
+8. The trough never begins a kick while the launcher's lane is busy.
+9. A failed launch is retried without awarding any points again.
 
 ## Other rules
 ### Coils
 - A coil's limit is both the longest stretch that it may be on and a heat budget.
 - Pulses start oldest first. One that's short of power keeps its turn, unless it's waiting for a held coil. One whose coil is resting or hot lets the others pass.
-- A pulse waits until its coil is cool enough for all of it, and never expires. But a kicker's is called off if its ball has gone, or if it's a search's and the device no longer seems empty.
+- A pulse waits until its coil is cool enough for all of it, and never expires. But a kicker's is called off if its ball has gone, or if it's a search's and the device no longer seems empty. The trough's is called off if the launcher's lane is busy: a serve is asked for again, and a search's kick is dropped. The launcher's is called off if its lane opens, closes or becomes stuck, whoever asked for it.
 - Asking for a pulse from a coil that's already waiting or on does nothing more.
 - A coil that's cut off stays off until a rule asks again. Holds are released when a turn ends.
 
@@ -29,10 +31,24 @@
 - An exit switch confirms a kick only when every other installed ball is at rest in a device, and no other device is waiting on a kick.
 - A ball comes in at the first reading that shows it, whatever the switch's debounce. It then has `settle_ms` to stop bouncing, and so has one that leaves. So any new reading near the end of `eject_ms` puts off the verdict on the kick by up to `settle_ms` and the debounce.
 - A jammed device is retried for ever, and the jam ends as soon as its ball is out, by a kick or otherwise. The game serves another ball in place of one that's jammed in a lock or a saucer, and waits for one that's jammed in the trough.
-- Once a device other than the trough has been reported as chattering, its unconfirmed eject holds up neither the end of a turn, the start button nor the ball search, and the first count goes on without it. If the chatter hid a kicked ball's leaving, that ball counts as in play from the report. Balls that it has yet to kick are replaced, like jammed ones, and its locked balls aren't called on.
+- Once a device other than the trough has been reported as chattering, its unconfirmed eject holds up neither the end of a turn, the start button nor the ball search, and the first count goes on without it. A kick that the chatter hid is taken to have worked, and its ball counts as in play from the report. Balls that it has yet to kick are replaced, like jammed ones, and its locked balls aren't called on.
 - A missing ball is replaced at no cost to the player. If a replaced ball comes back into play, the next drain is free.
 - The ball search waits while a flipper button is closed, or a shooter lane that isn't stuck, however long that is.
 - A shooter lane is stuck when it has been closed for `stuck_ms` without a break, exactly one ball is in play, and a contact or a drop target is then hit. It's reported once, and is stuck until it opens. A hit doesn't count while that lane reads open, or while a second ball has been kicked and isn't yet counted out.
+
+### The launcher
+- Its lane is busy from when it closes until it has been open for `clear_ms` without a break, and is otherwise clear. A serve waits for a clear lane. Its ball is still owed, and the wait isn't a failure.
+- A ball is launched if it replaces a saved ball, if a multiball is on at any time while it's owed or in the lane, or if the button is pressed while it closes the lane, even between games. Any other ball waits.
+- The first ball to close the lane after a serve's kick is taken to be the one that was served. One that rolls in at another time isn't taken for a ball that's owed.
+- A press is the moment that the button closes, so holding it down doesn't launch the next ball. A press doesn't hurry a retry, or cut a jam's pause short.
+- Whatever its kind, the launch button is no sign of a ball, like the start button. If it's the lane's own switch, it's still a lane, and each closing is a press.
+- The coil is pulsed once the lane has been closed for `launch_after_ms` without a break, and any earlier pulse is over.
+- A launch has worked once the lane is clear. It has failed if the lane hasn't opened `clear_ms` after the pulse began, or closes again before it's clear. It's retried, reported and jammed like an eject, but its ball isn't replaced. The jam ends when the lane is clear.
+- A plunge by hand that rolls back isn't a failed launch. That ball is then launched only if it was already due to be.
+- Each time that the lane is busy, only its first closing and its first opening run rules. A stuck lane's opening runs them unless it had opened already while it was last busy.
+- Besides the rule for any lane, it's stuck when it has been closed for `stuck_ms` without a break and no ball is in play. That waits for the first count, and for a kicked ball to be counted out. It then counts as clear until it next closes.
+- While it's stuck, nothing is launched automatically, and each press gives one pulse that's never reported as failed. The search still fires the coil, if it's marked for that.
+- The launcher can't have a device's name.
 
 ### Games
 - The start button is ignored until the balls have been counted, none is loose, no eject is waiting to be confirmed, and the trough has a ball. A ball that has waited in a lane since power-up doesn't count as loose, and the trough may then be empty. That ball becomes the first player's, and none is served.
@@ -43,7 +59,7 @@
 - A lock takes effect at once, so a multiball later in the same entry's rules lets that ball go again. The `filled` rules still run, after all of the `entered` ones.
 - If the trough is empty, a locked ball is served. If there's no ball at all, the game ends with a fault.
 - A multiball makes do with the balls that there are. A device sends them at least `eject_ms` apart while another ball is loose, even if it has an exit switch.
-- The ball save covers every drain until its time is up, and a saved ball doesn't restart it. Its time doesn't run while every ball is in a device, or a shooter lane is closed and isn't stuck.
+- The ball save covers every drain until its time is up, and a saved ball doesn't restart it. Its time doesn't run while every ball is in a device, or a shooter lane is closed and isn't stuck. The launcher's lane only stops it while at most one ball is in play.
 - A rule's `nth` count belongs to the player, and lasts for the game.
 - A score stops at the largest Int.
 - Between games no rule runs and no lamp is lit.
