@@ -26,6 +26,7 @@ pub data Design {
 
   // Locks, saucers and scoops. Like the trough, each ejects onto the playfield.
   devices: List<Device> = [],
+  launcher: Launcher? = none,
   switches: List<Switch> = [],
   coils: List<Coil> = [],
   lamps: List<Lamp> = [],
@@ -130,6 +131,32 @@ pub data Device {
   jam_pause_ms: Millis = 10_000,
 }
 
+// Has the trough serve one ball at a time into a shooter lane, and launches it from there.
+pub data Launcher {
+  name: Text,
+
+  // One of the design's switches, whose kind is shooter_lane. The trough serves into it.
+  lane: Text,
+
+  // Rules can't use it. Without one, every ball has to be plunged by hand.
+  coil: Coil? = none,
+
+  // One of the design's switches, which launches the ball that's in the lane. Whatever its kind,
+  // it's never taken for a sign of a ball.
+  button: Text? = none,
+
+  // A ball isn't launched until it has closed the lane for this long.
+  launch_after_ms: Millis = 500,
+
+  // The lane is busy from when it closes until it has been open for this long. A launch has failed
+  // if its ball stays for this long, or is back while the lane is busy.
+  clear_ms: Millis = 1500,
+
+  // After this many failed launches in a row it's jammed, and pauses before each further try.
+  max_tries: Tries = 3,
+  jam_pause_ms: Millis = 10_000,
+}
+
 // Every device, in the order that faults number them.
 pub fn Design.all_devices(self) -> List<Device> {
   var all: List<Device> = [@trough]
@@ -137,15 +164,21 @@ pub fn Design.all_devices(self) -> List<Device> {
   all
 }
 
-// These two include the parts of devices.
+// These two include the parts of the devices and the launcher.
 pub fn Design.all_switches(self) -> List<Switch> {
   @switches + @all_devices().flat_map(device => device.switches)
 }
 
 pub fn Design.all_coils(self) -> List<Coil> {
-  claim result == @coils + [@trough.kicker] + @devices.map(device => device.kicker)
+  claim result
+    == @coils
+      + [@trough.kicker]
+      + @devices.map(device => device.kicker)
+      + if @launcher?.coil is some(coil) { [coil] } else { [] }
 
-  @coils + @all_devices().map(device => device.kicker)
+  var all = @coils + @all_devices().map(device => device.kicker)
+  if @launcher?.coil is some(coil) { all.push(coil) }
+  all
 }
 
 // How many rows of the matrix have to be read for each tick.

@@ -293,7 +293,10 @@ fn Controller.device_name(self, device: Size) -> Text { @design.all_devices()[de
 spec fn Controller.drivers(self) -> Drivers { @machine.coils.drivers }
 
 spec fn coils_of(design: Design) -> [Coil] {
-  design.coils + [design.trough.kicker] + design.devices.map(device => device.kicker)
+  design.coils
+    + [design.trough.kicker]
+    + design.devices.map(device => device.kicker)
+    + if design.launcher?.coil is some(coil) { [coil] } else { [] }
 }
 
 spec fn is_earned(cue: Cue, device: Size, before: Balls, after: Balls) -> Bool {

@@ -1,5 +1,5 @@
 // Finds the mistakes in a design before play starts.
-import ../design { Coil, Design, Device }
+import ../design { Coil, Design, Device, Launcher }
 
 // The Text is the name of the part at fault.
 pub type Problem =
@@ -17,6 +17,9 @@ pub type Problem =
   | settles_too_soon(Text)
   | judged_too_soon(Text)
   | trough_too_small
+  | not_a_lane(Text)
+  | button_without_coil(Text)
+  | start_in_launcher(Text)
   // This holds the rule's position.
   | nothing_to_lock(Size)
 
@@ -38,6 +41,9 @@ Problem is Shown {
       :judged_too_soon(name) =>
         "the eject_ms of \"{name}\" has to be over its settle_ms and its pulse"
       :trough_too_small => "the trough has fewer switches than there are balls"
+      :not_a_lane(name) => "\"{name}\" isn't a shooter lane, so it can't be the launcher's"
+      :button_without_coil(name) => "\"{name}\" has a button, but no coil for it to fire"
+      :start_in_launcher(name) => "\"{name}\" is the start button, so the launcher can't use it"
       :nothing_to_lock(at) => "rule {at + 1} locks a ball, but isn't about one entering a lock"
     }
   }
@@ -57,6 +63,7 @@ pub fn check_hardware(design: Design) fails Problem {
   for coil in coils { check_coil(coil, design.supply_ma) }
   for device in devices { check_device(device) }
   if design.trough.switches.size < design.balls { fail :trough_too_small }
+  if design.launcher is some(launcher) { check_launcher(design, launcher) }
 }
 
 pub fn check_names(names: [Text]) fails Problem {
@@ -95,6 +102,24 @@ fn check_device(device: Device) fails Problem {
 
   if device.eject_ms <= max(device.settle_ms, device.kicker.pulse_ms) {
     fail :judged_too_soon(device.name)
+  }
+}
+
+fn check_launcher(design: Design, launcher: Launcher) fails Problem {
+  // Its faults are reported in the same words as a device's.
+  if design.all_devices().any(device => device.name == launcher.name) {
+    fail :same_name(launcher.name)
+  }
+
+  if launcher.lane == design.start_button or launcher.button == design.start_button {
+    fail :start_in_launcher(design.start_button)
+  }
+
+  lane = design.switches[find_switch(design, launcher.lane)]
+  if lane.kind != :shooter_lane { fail :not_a_lane(lane.name) }
+  if launcher.button is some(name) {
+    _ = find_switch(design, name)
+    if launcher.coil is none { fail :button_without_coil(launcher.name) }
   }
 }
 

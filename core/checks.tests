@@ -1,4 +1,4 @@
-import ../tests/small { small_design }
+import ../tests/small { hand_plunger, launching_design, small_design, standard_launcher }
 
 fn problem_with(change: fn(edit Design)) -> Text {
   var design = small_design()
@@ -48,4 +48,42 @@ test "a device's own parts can't be looked up" {
   expect find_coil(design, "lock kicker") fails :belongs_to_device("lock kicker")
   expect find_switch(design, "bumpr") fails :unknown_switch("bumpr")
   expect find_coil(design, "bumpr") fails :unknown_coil("bumpr")
+}
+
+fn problem_with_launcher(change: fn(edit Launcher)) -> Text {
+  var launcher = standard_launcher()
+  change(edit launcher)
+  check_hardware(launching_design(1, launcher)) catch problem { return "{problem}" }
+  "none"
+}
+
+expect problem_with_launcher((edit _) => {}) == "none"
+expect check_hardware(launching_design(1, hand_plunger())) succeeds
+
+test "a launcher needs a shooter lane, a coil for its button and a name of its own" {
+  expect problem_with_launcher((edit l) => { l.lane = "bumper" })
+    == `"bumper" isn't a shooter lane, so it can't be the launcher's`
+  expect problem_with_launcher((edit l) => { l.lane = "lain" }) == `no switch is named "lain"`
+  expect problem_with_launcher((edit l) => { l.button = "lunch" }) == `no switch is named "lunch"`
+  expect problem_with_launcher((edit l) => { l.button = "lock 0" })
+    == `"lock 0" is part of a device, so only that device can use it`
+  expect problem_with_launcher((edit l) => { l.coil = none })
+    == `"launcher" has a button, but no coil for it to fire`
+  expect problem_with_launcher((edit l) => { l.name = "saucer" })
+    == `two parts of one kind are named "saucer"`
+}
+
+test "the start button can't be a launcher's lane or its button" {
+  expect problem_with_launcher((edit l) => { l.button = "start" })
+    == `"start" is the start button, so the launcher can't use it`
+  design = Design { ..launching_design(), start_button: "lane" }
+  expect check_hardware(design) fails :start_in_launcher("lane")
+}
+
+test "a launcher's coil is checked like any other" {
+  coil = Coil { name: "plunger", output: 9, draw_ma: 6000 }
+  expect problem_with_launcher((edit l) => { l.coil = Coil { ..coil, output: 1 } })
+    == `"plunger" is wired to the same place as another part`
+  expect problem_with_launcher((edit l) => { l.coil = Coil { ..coil, draw_ma: 10_001 } })
+    == `"plunger" draws more than the supply gives`
 }

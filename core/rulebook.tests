@@ -1,5 +1,5 @@
 import ../design { Mode }
-import ../tests/small { small_design }
+import ../tests/small { launching_design, small_design }
 
 fn with_rules(rules: [Rule]) -> Rulebook {
   Rulebook.new(Design { ..small_design(), modes: [Mode { name: "lit" }], rules: copy rules })
@@ -30,6 +30,14 @@ test "a rule can't score from a device's switch, or fire its kicker" {
   expect with_rules([
     Rule { on: :ball_saved, then: [:pulse("lock kicker")] },
   ]) fails :belongs_to_device(_)
+}
+
+test "nor can it use the launcher's coil" {
+  name = "launch coil"
+  action =
+    each(Action.pulse(name), Action.pulse_for(name, 5), Action.hold(name), Action.release(name))
+  design = Design { ..launching_design(), rules: [Rule { on: :ball_saved, then: [action] }] }
+  expect Rulebook.new(design) fails :belongs_to_device("launch coil")
 }
 
 test "only a ball that has just entered a lock can be locked" {

@@ -1,5 +1,5 @@
 // A small machine for tests, with three balls, a saucer and a lock for two.
-import ../design { Coil, Design, Device, Row, Rule, Switch }
+import ../design { Coil, Design, Device, Launcher, Row, Rule, Switch }
 
 fn device(name: Str, row: Row, size: Size) -> Device {
   Device {
@@ -46,6 +46,38 @@ pub fn standard_design() -> Design {
       Rule { on: :ejected("saucer"), then: [:score(100)] },
     ],
   }
+}
+
+// The outputs of the trough's kicker and the launcher's coil.
+pub const trough_kicker = 1
+pub const launch_coil = 4
+
+pub fn standard_launcher() -> Launcher {
+  Launcher {
+    name: "launcher",
+    lane: "lane",
+    coil: Coil { name: "launch coil", output: launch_coil, draw_ma: 6000 },
+    button: "launch",
+  }
+}
+
+pub fn hand_plunger() -> Launcher { Launcher { name: "launcher", lane: "lane" } }
+
+// The standard design with a launcher, whose lane scores 1 as it closes and 10 as it opens. Nothing
+// else scores. A turn starts with this many balls.
+pub fn launching_design(balls: Int = 1, launcher: Launcher = standard_launcher()) -> Design {
+  var design = Design { ..standard_design(), launcher }
+  design.switches.push(Switch { name: "launch", row: 0, column: 4, kind: :button })
+  design.rules = [
+    Rule { on: :closed("lane"), then: [:score(1)] },
+    Rule { on: :opened("lane"), then: [:score(10)] },
+  ]
+
+  if balls > 1 {
+    design.rules.push(Rule { on: :turn_started, then: [:multiball(balls)] })
+  }
+
+  design
 }
 
 fn with_default_timings(quick: Device) -> Device {
