@@ -4,13 +4,13 @@ pub module
 
 import random { Rng }
 import ./core/balls { trough }
-import ./core/bits { Bit, has_bit, mask_of }
+import ./core/bits { mask_of }
 import ./core/checks { check_hardware, find_device, find_switch }
 import ./core/contacts { Contacts }
 import ./design { Count, Design, Millis }
 import ./pinball { Controller, Problem }
 
-// A ball that's sent to the trough has drained.
+// A ball that's sent to the trough has drained. One that's sent to a launcher's lane rests there.
 pub type Target = switch(Text) | device(Text)
 pub data Shot { target: Target, weight: Count = 1 }
 pub type Chance = Int where 0 <= it <= 100
@@ -29,27 +29,32 @@ pub data Physics {
   contact_ms: Millis = 25,
   bounce_ms: Size = 6,
 
-  // A weak kick's ball falls back within fall_back_ms.
+  // The ball of a weak kick or a weak launch falls back within fall_back_ms.
   weak_kick_percent: Chance = 0,
   fall_back_ms: Millis = 500,
 
   // The chance that a ball sticks after a hit, and that a pulse of a search coil frees it.
   stick_percent: Chance = 0,
   free_percent: Chance = 50,
+
+  // A simulated player plunges any ball that has rested in the launcher's lane for this long.
+  plunge_after_ms: Size? = none,
 }
 
-// A kicked ball passes its device's exit switch this long after the kick.
+// A kicked ball passes its device's exit switch, or reaches the launcher's lane, this long after
+// the kick.
 const exit_ms = 80
 
 type Goal = switch(Size) | device(Size)
 type Place = inside(Size) | falling_back(Size) | leaving(Size) | rolling | stuck
 data Ball { place: Place, moves_at_ms: Int = 0 }
 
+// A device, or the launcher's lane. Its kicker is a mask, which is 0 if it has none.
 data Pocket {
   first_contact: Size,
   places: Size,
-  kicker: Bit,
-  exit: Size?,
+  kicker: u64,
+  exit: Size? = none,
   weak_kicks: Size = 0,
   entries: Int = 0,
   ejects: Int = 0,
@@ -62,6 +67,9 @@ pub type Table {
   contacts: Contacts,
   balls: List<Ball>,
   pockets: List<Pocket>,
+
+  // The pocket that's the launcher's lane, which follows those of the devices.
+  lane: Size?,
   goals: List<Goal>,
   switch_hits: List<Int>,
   search_coils: u64,
@@ -76,8 +84,15 @@ pub fn Table.new(design: Design, physics: Physics = Physics {}) -> Table fails P
   for device in design.all_devices() {
     exit: Size? = if device.exit is some(name) { find_switch(design, name) } else { none }
     places = device.switches.size
-    pockets.push(Pocket { first_contact, places, kicker: device.kicker.output, exit })
+    pockets.push(Pocket { first_contact, places, kicker: mask_of(device.kicker.output), exit })
     first_contact += places
+  }
+
+  var lane: Size? = none
+  if design.launcher is some(launcher) {
+    lane = pockets.size
+    kicker = launcher.coil.map(coil => mask_of(coil.output)) else 0
+    pockets.push(Pocket { first_contact: find_switch(design, launcher.lane), places: 1, kicker })
   }
 
   for coil in design.coils {
@@ -91,6 +106,7 @@ pub fn Table.new(design: Design, physics: Physics = Physics {}) -> Table fails P
     contacts: Contacts.new(design, physics.bounce_ms),
     balls: List.filled(design.balls, Ball { place: :inside(trough) }),
     pockets,
+    lane,
     goals: physics.shots.map(shot => goal_of(design, shot.target)),
     switch_hits: List.filled(design.switches.size, 0),
     search_coils,
@@ -116,7 +132,7 @@ pub fn Table.step(edit self, coils: u64) {
   @coils = coils
   @now_ms += 1
   for device in 0..@pockets.size {
-    if has_bit(fired, @pockets[device].kicker) { @kick(device) }
+    if fired & @pockets[device].kicker != 0 { @kick(device) }
   }
 
   for ball in 0..@balls.size { @move(ball, fired & @search_coils != 0) }
@@ -135,9 +151,18 @@ pub fn Table.send(edit self, target: Target) -> Bool fails Problem {
   @balls.find_where(ball => ball.place == :rolling) is some(ball) and @reach(ball, goal)
 }
 
-// Makes a device's next few kicks too weak.
+// Plunges a ball out of the launcher's lane by hand, which is never too weak. Returns false if none
+// is resting there.
+pub fn Table.plunge(edit self) -> Bool {
+  lane = @lane else return false
+  ball = @balls.find_where(ball => ball.place == :inside(lane)) else return false
+  @plunge_from(lane, ball)
+  true
+}
+
+// Makes a device's next few kicks too weak, or the launcher's next few launches.
 pub fn Table.weaken(edit self, device: Str, kicks: Size) fails Problem {
-  @pockets[find_device(@design, device)].weak_kicks = kicks
+  @pockets[@find_pocket(device)].weak_kicks = kicks
 }
 
 // How many times a ball has really reached a target, to compare with what was scored.
@@ -148,14 +173,27 @@ pub fn Table.hits(self, target: Target) -> Int fails Problem {
   }
 }
 
-// How many of a device's kicks were strong enough to get a ball away.
+// How many of a device's kicks, or of the launcher's, were strong enough to get a ball away.
 pub fn Table.ejects(self, device: Str) -> Int fails Problem {
-  @pockets[find_device(@design, device)].ejects
+  @pockets[@find_pocket(device)].ejects
 }
 
 // How many balls are really in a device, which is numbered as for Controller.balls_in.
 pub fn Table.balls_in(self, device: Size) -> Size {
   @balls.count(ball => ball.place == :inside(device))
+}
+
+// How many balls are really resting in the launcher's lane.
+pub fn Table.balls_in_lane(self) -> Size {
+  if @lane is some(lane) { @balls_in(lane) } else { 0 }
+}
+
+fn Table.find_pocket(self, name: Str) -> Size fails Problem {
+  if @lane is some(lane) and @design.launcher is some(launcher) and launcher.name == name {
+    return lane
+  }
+
+  find_device(@design, name)
 }
 
 fn goal_of(design: Design, target: Target) -> Goal fails Problem {
@@ -182,19 +220,33 @@ fn Table.kick(edit self, device: Size) {
 fn Table.move(edit self, ball: Size, is_shaken: Bool) {
   if @now_ms < @balls[ball].moves_at_ms { return }
   match @balls[ball].place {
-    :inside(_) => {}
+    :inside(pocket) => if @lane == pocket and @physics.plunge_after_ms is not none {
+      @plunge_from(pocket, ball)
+    }
     :stuck => if is_shaken and @happens(@physics.free_percent) { @roll(ball) }
     :rolling => if not @goals.is_empty() and not @reach(ball, @pick_goal()) { @roll(ball) }
-    :falling_back(device) => {
-      @put(ball, :inside(device), 0)
-      @show_balls(device)
-    }
-    :leaving(device) => if @pockets[device].exit is some(number) {
+    :falling_back(device) => @rest(ball, device)
+    :leaving(device) => if device == trough and @lane is some(lane) {
+      @serve(ball, lane)
+    } else if @pockets[device].exit is some(number) {
       _ = @reach(ball, :switch(number))
     } else {
       @roll(ball)
     }
   }
+}
+
+// Nothing stops a served ball from piling onto one that's already in the lane.
+fn Table.serve(edit self, ball: Size, lane: Size) {
+  lane_switch = @pockets[lane].first_contact
+  if @pockets[trough].exit is some(number) and number != lane_switch { @hit(number) }
+  @switch_hits[lane_switch] += 1
+  @rest(ball, lane)
+}
+
+fn Table.plunge_from(edit self, lane: Size, ball: Size) {
+  @roll(ball)
+  @show_balls(lane)
 }
 
 fn Table.pick_goal(edit self) -> Goal {
@@ -212,20 +264,39 @@ fn Table.reach(edit self, ball: Size, goal: Goal) -> Bool {
   match goal {
     :switch(number) => {
       if not @contacts.has_been_open_for(number, @physics.contact_ms) { return false }
-      @contacts.close_for(number, @physics.contact_ms)
-      @switch_hits[number] += 1
-      if @happens(@physics.stick_percent) { @put(ball, :stuck, 0) } else { @roll(ball) }
+      if @lane is some(lane) and @pockets[lane].first_contact == number {
+        if @is_full(lane) { return false }
+        @switch_hits[number] += 1
+        @rest(ball, lane)
+      } else {
+        @hit(number)
+        if @happens(@physics.stick_percent) { @put(ball, :stuck, 0) } else { @roll(ball) }
+      }
     }
     :device(device) => {
-      returning = @balls.count(other => other.place == :falling_back(device))
-      if @balls_in(device) + returning == @pockets[device].places { return false }
+      if @is_full(device) { return false }
       @pockets[device].entries += 1
-      @put(ball, :inside(device), 0)
-      @show_balls(device)
+      @rest(ball, device)
     }
   }
 
   true
+}
+
+fn Table.is_full(self, pocket: Size) -> Bool {
+  returning = @balls.count(ball => ball.place == :falling_back(pocket))
+  @balls_in(pocket) + returning >= @pockets[pocket].places
+}
+
+fn Table.hit(edit self, number: Size) {
+  @contacts.close_for(number, @physics.contact_ms)
+  @switch_hits[number] += 1
+}
+
+// Only a ball in the lane moves when its wait is over.
+fn Table.rest(edit self, ball: Size, pocket: Size) {
+  @put(ball, :inside(pocket), @physics.plunge_after_ms else 0)
+  @show_balls(pocket)
 }
 
 fn Table.roll(edit self, ball: Size) {

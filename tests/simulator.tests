@@ -1,7 +1,7 @@
 import ../design { Design, Rule }
 import ../pinball { Controller }
 import ../simulator { Physics, Shot, Table }
-import ./small { small_design }
+import ./small { launch_coil, launching_design, small_design, trough_kicker }
 
 fn started(physics: Physics) -> (Table, Controller) {
   var design = small_design()
@@ -58,3 +58,72 @@ test "shots are picked by weight, and a seed always plays the same way" {
 expect Table.new(small_design(), Physics {
   shots: [Shot { target: :device("ramp") }],
 }) fails :unknown_device("ramp")
+
+// Lets time pass with no controller, after firing these coils.
+fn fire(edit sim: Table, outputs: [Int], ms: Size) {
+  var coils: u64 = 0
+  for output in outputs { coils |= u64(1) << output }
+  sim.step(coils)
+  for _ in 1..ms { sim.step(0) }
+}
+
+fn is_lane_closed(sim: Table) -> Bool { sim.rows()[0] & 0b100 != 0 }
+
+test "with a launcher, a served ball rests in the lane until it's launched or plunged" {
+  var design = launching_design()
+  design.trough.exit = each(some("lane"), some("ramp"), none)
+  var sim = Table.new(design)
+  fire(edit sim, [trough_kicker], 80)
+  expect sim.balls_in_lane() == 0 and not sim.plunge()
+  fire(edit sim, [], 1)
+  expect sim.balls_in_lane() == 1 and sim.hits(:switch("lane")) == 1
+  expect sim.hits(:switch("ramp")) == Int(design.trough.exit == "ramp")
+  fire(edit sim, [], 5000)
+  expect is_lane_closed(sim) and not sim.send(:switch("bumper"))
+  if each(true, false) { expect sim.plunge() } else { fire(edit sim, [launch_coil], 1) }
+  fire(edit sim, [], 100)
+  expect sim.balls_in_lane() == 0 and not is_lane_closed(sim) and sim.send(:switch("bumper"))
+}
+
+test "served balls pile up in the lane, and a ball in play only rolls into an empty one" {
+  var sim = Table.new(launching_design())
+  for _ in 0..2 { fire(edit sim, [trough_kicker], 100) }
+  expect sim.balls_in_lane() == 2
+  fire(edit sim, [launch_coil], 100)
+  expect sim.balls_in_lane() == 1 and is_lane_closed(sim) and not sim.send(:switch("lane"))
+  expect sim.plunge()
+  fire(edit sim, [], 100)
+  expect sim.send(:switch("lane"))
+  fire(edit sim, [], 5000)
+  expect sim.balls_in_lane() == 1 and is_lane_closed(sim) and sim.hits(:switch("lane")) == 3
+}
+
+test "a weak launch's ball rolls back" {
+  var sim = Table.new(launching_design(), Physics { seed: each(0..10) })
+  sim.weaken("launcher", 2)
+  fire(edit sim, [trough_kicker], 100)
+  for left in [1, 1, 0] {
+    fire(edit sim, [launch_coil], 1)
+    expect sim.balls_in_lane() == 0
+    fire(edit sim, [], 500)
+    expect sim.balls_in_lane() == left and sim.ejects("launcher") == 1 - left
+  }
+
+  expect sim.hits(:switch("lane")) == 1
+}
+
+test "a simulated player plunges after a set wait, and leaves the devices alone" {
+  var sim = Table.new(launching_design(), Physics { plunge_after_ms: 2000 })
+  fire(edit sim, [trough_kicker], 2080)
+  expect sim.balls_in_lane() == 1
+  fire(edit sim, [], 1)
+  expect sim.balls_in_lane() == 0 and sim.send(:device("saucer"))
+  fire(edit sim, [], 5000)
+  expect sim.balls_in(0) == 3 and sim.balls_in(1) == 1
+}
+
+test "without a launcher, no ball rests in a lane" {
+  var (sim, _) = started(Physics {})
+  expect sim.balls_in_lane() == 0 and not sim.plunge()
+  expect sim.weaken("launcher", 1) fails :unknown_device("launcher")
+}
