@@ -1,12 +1,13 @@
 // The hardware's side of the controller, which knows nothing of games.
 import ../design { Coil, Design }
-import ./balls { Balls }
+import ./balls { Balls, trough }
 import ./bits { Bit, mask_of, pop_bit }
 import ./checks { Problem, check_hardware }
 import ./coils { Coils }
 import ./drivers { Drivers, Limits, Millis }
 import ./faults { FaultLog }
 import ./holder { Event, Timing }
+import ./launcher { Launcher }
 import ./search { Search }
 import ./switches { Switches }
 
@@ -16,14 +17,17 @@ pub data Machine {
   coils: Coils,
   balls: Balls,
   kickers: List<Bit>,
+  launcher: Launcher?,
   search: Search,
   search_coils: u64,
   faults: FaultLog,
 }
 
-// Its parts agree on how many devices there are.
+// Its parts agree on how many devices there are, and the launcher's lane is one of its switches.
 pub spec fn Machine.is_sound(self) -> Bool {
-  @kickers.size > 0 and @kickers.size == @balls.holders.size == @switches.devices()
+  @kickers.size > 0
+    and @kickers.size == @balls.holders.size == @switches.devices()
+    and if @launcher is some(launcher) { launcher.switch < @switches.wires.size }
 }
 
 // Each coil has an output of its own, whose driver has the coil's limits.
@@ -88,6 +92,7 @@ pub fn Machine.new(design: Design) -> Machine fails Problem {
     coils: Coils.new(limits, usual_ms, design.supply_ma),
     balls: Balls.new(design.balls, timings),
     kickers: devices.map(device => device.kicker.output),
+    launcher: design.launcher.map(settings => Launcher.new(design, settings)),
     search: Search.new(design.search_after_ms, design.search_rounds),
     search_coils,
     faults: FaultLog.new(design.max_reports),
@@ -107,7 +112,7 @@ pub inline fn Machine.start_tick(edit self) {
   }
 }
 
-// Follows a switch that has changed, and returns its number unless it belongs to a device.
+// Follows a switch that has changed, and returns its number if the rules are to hear of it.
 pub fn Machine.follow_switch(edit self, row: Size, column: Bit) -> Size? {
   proved require @is_sound() and row < @switches.rows.size
 
@@ -137,6 +142,12 @@ pub fn Machine.follow_switch(edit self, row: Size, column: Bit) -> Size? {
   }
 
   if not @switches.any_closed(:shooter_lane) { @balls.sense_empty_lanes() }
+  if @launcher is some(launcher)
+      and number == launcher.switch
+      and not launcher.lane.is_first(@switches.is_closed(number)) {
+    return none
+  }
+
   number
 }
 
@@ -175,4 +186,21 @@ pub fn Machine.step_search(edit self) {
   }
 
   while pop_bit(edit coils) is some(coil) { @coils.pulse(coil) }
+}
+
+// This comes after all else that can ask for a pulse, so that no kick slips into a busy lane.
+pub fn Machine.step_launcher(edit self) {
+  proved require @is_sound()
+
+  claim never panics
+
+  edit launcher = @launcher else return
+  launcher.step(@switches.read_lane(launcher.switch), @now_ms)
+
+  // The trough still has its ball to eject, so it asks again in the next tick.
+  kicker = @kickers[trough]
+  if launcher.lane.is_busy and @coils.is_waiting(kicker) {
+    @coils.release(mask_of(kicker))
+    @balls.call_off_kick(trough)
+  }
 }

@@ -16,6 +16,9 @@ pub data Wire {
   exit_of: List<Size> = [],
 }
 
+// What a shooter lane shows.
+pub type Reading = open | closed | stuck
+
 pub type Switches {
   pub readonly rows: List<Row>,
   pub readonly wires: List<Wire>,
@@ -163,6 +166,10 @@ fn Switches.count_as(edit self, number: Size, closed_kind: SwitchKind?) {
 
 pub fn Switches.is_closed(self, number: Size) -> Bool {
   has_bit(@rows[@wires[number].row].closed, @wires[number].column)
+}
+
+pub fn Switches.read_lane(self, lane: Size) -> Reading {
+  if @closed_kinds[lane] is not none { :closed } else if @is_closed(lane) { :stuck } else { :open }
 }
 
 pub fn Switches.any_closed(self, kind: SwitchKind) -> Bool { @closed[Int(kind)] > 0 }

@@ -13,12 +13,18 @@ pub data Cabinet {
   chattering: List<u64>,
 }
 
-// Starts a game, and waits for its first serve to be confirmed.
-pub fn Cabinet.playing(design: Design, players: Int = 1, physics: Physics = Physics {}) -> Cabinet {
+// Powers up, and waits for the balls to be counted.
+pub fn Cabinet.new(design: Design, physics: Physics = Physics {}) -> Cabinet {
   rows = List.filled(design.rows(), u64(0))
   rig = Rig { design, controller: Controller.new(design), rows }
   var cabinet = Cabinet { rig, sim: Table.new(design, physics), stuck: rows, chattering: rows }
   cabinet.wait(300)
+  cabinet
+}
+
+// Starts a game, and waits for its first serve to be confirmed.
+pub fn Cabinet.playing(design: Design, players: Int = 1, physics: Physics = Physics {}) -> Cabinet {
+  var cabinet = Cabinet.new(design, physics)
   for _ in 0..players { cabinet.press_start() }
   cabinet.wait(1100)
   cabinet
@@ -34,6 +40,17 @@ pub fn Cabinet.wait(edit self, ms: Size) {
     @rig.wait(1)
     @sim.step(@rig.on)
   }
+}
+
+// Waits for an output's next pulse to begin, and returns how long that took.
+pub fn Cabinet.wait_for_pulse(edit self, output: Int) -> Int {
+  starts = @rig.starts[output]
+  for ms in 1..20_000 {
+    @wait(1)
+    if @rig.starts[output] > starts { return ms }
+  }
+
+  panic("output {output} wasn't pulsed")
 }
 
 // Has a ball hit the bumper at the start of each second, if one is rolling.

@@ -52,6 +52,9 @@ pub fn Rig.wait(edit self, ms: Size) {
   }
 }
 
+// The launcher's times are given to within 20 ms, which allows for bouncing and debouncing.
+pub fn is_about(ms: Int, expected_ms: Int) -> Bool { (ms - expected_ms).abs() <= 20 }
+
 pub fn Rig.hit(edit self, name: Str) {
   for is_closed in [true, false] {
     @set(name, is_closed)

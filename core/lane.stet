@@ -1,0 +1,39 @@
+// The launcher's shooter lane. A ball that leaves it may roll back, so it stays busy for a while.
+import ./drivers { Millis }
+import ./switches { Reading }
+
+pub type Lane {
+  pub readonly clear_ms: Millis,
+  pub readonly is_closed: Bool = false,
+  pub readonly changed_at_ms: Size = 0,
+  pub readonly is_busy: Bool = false,
+
+  // Whether it has opened since it last became busy.
+  has_opened: Bool = false,
+}
+
+pub fn Lane.new(clear_ms: Millis) -> Lane { Lane { clear_ms } }
+
+// Whether a change that `step` hasn't seen yet is to run rules. Only a ball's first closing and
+// first opening do, however often it rolls back.
+pub fn Lane.is_first(self, is_closed: Bool) -> Bool {
+  if is_closed { not @is_busy } else { not @has_opened }
+}
+
+// Takes what its switch shows in each millisecond, and returns whether it has opened or closed.
+pub fn Lane.step(edit self, reading: Reading, now_ms: Size) -> Bool {
+  has_changed = @is_closed != (reading != :open)
+  if has_changed {
+    @is_closed = not @is_closed
+    @changed_at_ms = now_ms
+    if @is_first(@is_closed) { @has_opened = not @is_closed }
+  }
+
+  @is_busy = match reading {
+    :open => @is_busy and now_ms - @changed_at_ms < @clear_ms
+    :closed => true
+    :stuck => false
+  }
+
+  has_changed
+}

@@ -1,0 +1,86 @@
+// A trough that serves one ball at a time into a launcher's lane, from which it's plunged by hand.
+import ../design { Coil, Design, Rule }
+import ./cabinet { Cabinet }
+import ./rig { Rig, is_about }
+import ./small { hand_plunger, launching_design, trough_kicker }
+
+test "a multiball's balls are served one at a time, for as long as the player takes" {
+  var cabinet = Cabinet.playing(launching_design(3, hand_plunger()))
+  cabinet.wait(300_000)
+  expect cabinet.rig.starts[trough_kicker] == 1
+  expect cabinet.rig.counts() == (3, 1, 0) and cabinet.rig.faults() == []
+  for _ in 0..2 {
+    expect cabinet.sim.balls_in_lane() == 1 and cabinet.sim.plunge()
+    expect is_about(cabinet.wait_for_pulse(trough_kicker), 1500)
+    cabinet.wait(2000)
+  }
+
+  expect cabinet.rig.counts() == (1, 3, 0) and cabinet.rig.faults() == []
+  expect cabinet.rig.score() == 23
+}
+
+test "a plunged ball that rolls back keeps the lane busy, and doesn't score again" {
+  var cabinet = Cabinet.playing(launching_design(2, hand_plunger()))
+  for _ in 0..3 {
+    expect cabinet.sim.plunge()
+    cabinet.wait(1450)
+    expect cabinet.sim.send(:switch("lane"))
+    cabinet.wait(100)
+  }
+
+  expect cabinet.rig.score() == 11 and cabinet.sim.plunge()
+  expect is_about(cabinet.wait_for_pulse(trough_kicker), 1500)
+  expect cabinet.rig.score() == 11 and cabinet.rig.faults() == []
+}
+
+test "a ball that rolls back once the lane is clear is taken for a new one" {
+  var cabinet = Cabinet.playing(launching_design(1, hand_plunger()))
+  expect cabinet.sim.plunge()
+  cabinet.wait(1550)
+  expect cabinet.sim.send(:switch("lane"))
+  cabinet.wait(100)
+  expect cabinet.rig.score() == 12
+}
+
+test "the next turn's serve waits for the lane too" {
+  var cabinet = Cabinet.playing(launching_design(1, hand_plunger()))
+  expect cabinet.sim.plunge()
+  cabinet.shoot("trough")
+  expect cabinet.rig.up() == (1, 2)
+  expect is_about(cabinet.wait_for_pulse(trough_kicker), 1500 - 170)
+}
+
+test "a kick that's waiting for power is held back if a ball rolls into the lane" {
+  var design = launching_design(1, hand_plunger())
+  design.coils.push(Coil {
+    name: "magnet",
+    output: 9,
+    draw_ma: 8000,
+    max_on_ms: 60_000,
+    duty_percent: 100,
+  })
+
+  design.rules.extend([
+    Rule { on: :closed("flipper"), then: [:hold("magnet"), :multiball(2)] },
+    Rule { on: :opened("flipper"), then: [:release("magnet")] },
+  ])
+
+  var cabinet = Cabinet.playing(design)
+  expect cabinet.sim.plunge()
+  cabinet.wait(2000)
+  cabinet.sim.press("flipper", 300)
+  cabinet.wait(100)
+  expect cabinet.sim.send(:switch("lane"))
+  cabinet.wait(5000)
+  expect cabinet.rig.starts[trough_kicker] == 1 and cabinet.sim.plunge()
+  expect is_about(cabinet.wait_for_pulse(trough_kicker), 1500) and cabinet.rig.faults() == []
+}
+
+test "the search doesn't fire an empty trough while the lane is busy" {
+  var design = Design { ..launching_design(1, hand_plunger()), balls: 1, search_after_ms: 1000 }
+  design.trough.kicker.is_searched = true
+  var cabinet = Cabinet.playing(design)
+  expect cabinet.sim.plunge()
+  expect is_about(cabinet.wait_for_pulse(trough_kicker), 2000)
+  expect cabinet.rig.faults() == ["searching for a ball", "searching for a ball"]
+}
