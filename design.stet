@@ -53,7 +53,8 @@ pub data Design {
   search_rounds: Size = 2,
 
   // A switch that should only close briefly, or a device that won't settle, is reported after this
-  // long. So is a closed shooter lane, but not until the only ball in play hits something.
+  // long. So is a closed shooter lane, but not until the only ball in play hits something or, if
+  // it's the launcher's, no ball is in play.
   stuck_ms: Millis = 10_000,
 
   // How many faults can wait to be collected.

@@ -151,9 +151,9 @@ fn Balls.source(self) -> Source {
 
 fn Balls.is_any_short(self) -> Bool { @holders.any(holder => holder.may_be_short()) }
 
-// A second ball that has just been kicked can hit something before it's counted out.
-pub fn Balls.has_one_in_play(self) -> Bool {
-  @in_play == 1 and not @holders.any(holder => holder.may_be_leaving())
+// Another ball that has just been kicked can close a switch before it's counted out.
+pub fn Balls.has_in_play(self, count: Size) -> Bool {
+  @in_play == count and not @holders.any(holder => holder.may_be_leaving())
 }
 
 pub fn Balls.is_steady(self) -> Bool { @holders.all(holder => holder.is_counted()) }

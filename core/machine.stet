@@ -131,7 +131,7 @@ pub fn Machine.follow_switch(edit self, row: Size, column: Bit) -> Size? {
 
     // Reading `wire` after the switches are edited would copy it, which allocates.
     kind = wire.kind
-    if kind.is_hit and @switches.any_closed(:shooter_lane) and @balls.has_one_in_play() {
+    if kind.is_hit and @switches.any_closed(:shooter_lane) and @balls.has_in_play(1) {
       @switches.check_for_stuck_lanes(@now_ms, edit @faults)
     }
 
@@ -195,6 +195,10 @@ pub fn Machine.step_launcher(edit self) {
   claim never panics
 
   edit launcher = @launcher else return
+  if launcher.lane.is_closed and @balls.has_counted and @balls.has_in_play(0) {
+    @switches.check_for_stuck_lane(launcher.switch, @now_ms, edit @faults)
+  }
+
   launcher.step(@switches.read_lane(launcher.switch), @now_ms)
 
   // The trough still has its ball to eject, so it asks again in the next tick.

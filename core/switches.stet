@@ -172,7 +172,9 @@ pub fn Switches.read_lane(self, lane: Size) -> Reading {
   if @closed_kinds[lane] is not none { :closed } else if @is_closed(lane) { :stuck } else { :open }
 }
 
-pub fn Switches.any_closed(self, kind: SwitchKind) -> Bool { @closed[Int(kind)] > 0 }
+pub fn Switches.count_closed(self, kind: SwitchKind) -> Int { @closed[Int(kind)] }
+
+pub fn Switches.any_closed(self, kind: SwitchKind) -> Bool { @count_closed(kind) > 0 }
 
 pub fn Switches.is_ball_parked(self) -> Bool {
   SwitchKind.all.any(kind => kind.parks_ball and @any_closed(kind))
@@ -202,15 +204,17 @@ pub fn Switches.check_for_stuck(edit self, now_ms: Size, edit faults: FaultLog) 
   }
 }
 
-// The only ball in play has hit something, so it isn't what has kept a lane closed for so long. But
-// a plunged ball can get there before its lane has been debounced, or passed to `accept`.
+// The only ball in play has hit something, so it isn't what has kept a lane closed for so long.
 pub fn Switches.check_for_stuck_lanes(edit self, now_ms: Size, edit faults: FaultLog) {
-  for at in 0..@lanes.size {
-    lane = @lanes[at]
-    if @is_closed_too_long(lane, now_ms) and @is_closed(lane) and not @is_changing(lane) {
-      @report_stuck(lane, edit faults)
-      @count_as(lane, none)
-    }
+  for at in 0..@lanes.size { @check_for_stuck_lane(@lanes[at], now_ms, edit faults) }
+}
+
+// Takes a lane that no ball seems to be in. But a plunged ball can hit something before its lane
+// has been debounced, or passed to `accept`.
+pub fn Switches.check_for_stuck_lane(edit self, lane: Size, now_ms: Size, edit faults: FaultLog) {
+  if @is_closed_too_long(lane, now_ms) and @is_closed(lane) and not @is_changing(lane) {
+    @report_stuck(lane, edit faults)
+    @count_as(lane, none)
   }
 }
 

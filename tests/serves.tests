@@ -1,5 +1,5 @@
 // A trough that serves one ball at a time into a launcher's lane, from which it's plunged by hand.
-import ../design { Coil, Design, Rule }
+import ../design { Coil, Design, Device, Rule }
 import ./cabinet { Cabinet }
 import ./rig { Rig, is_about }
 import ./small { hand_plunger, launching_design, trough_kicker }
@@ -83,4 +83,55 @@ test "the search doesn't fire an empty trough while the lane is busy" {
   expect cabinet.sim.plunge()
   expect is_about(cabinet.wait_for_pulse(trough_kicker), 2000)
   expect cabinet.rig.faults() == ["searching for a ball", "searching for a ball"]
+}
+
+const stuck = "lane is stuck closed"
+
+test "a lane that's closed with no ball in play is stuck, and only then is a ball served" {
+  var rig = Rig.powered_up(launching_design(), 4, ["lane"])
+  rig.wait(970)
+  rig.hit("start")
+  rig.wait(8970)
+  expect rig.up() == (1, 1) and rig.starts[trough_kicker] == 0 and rig.faults() == []
+  rig.wait(20)
+  expect rig.starts[trough_kicker] == 1 and rig.faults() == [stuck]
+  rig.eject("trough", 3)
+  rig.wait(9000)
+  expect rig.counts() == (3, 1, 0) and rig.faults() == []
+}
+
+test "a stuck lane counts as clear until it next closes" {
+  var cabinet = Cabinet.playing(launching_design(1, hand_plunger()))
+  cabinet.set_stuck("lane", true)
+  expect cabinet.sim.plunge()
+
+  // It's found out by a hit, or by the drain.
+  if each(true, false) { cabinet.play(11) } else { cabinet.wait(10_000) }
+  expect cabinet.sim.send(:device("trough"))
+  expect is_about(cabinet.wait_for_pulse(trough_kicker), 160) and cabinet.rig.faults() == [stuck]
+  cabinet.wait(1100)
+  expect cabinet.sim.plunge()
+  cabinet.set_stuck("lane", false)
+  cabinet.shoot("trough")
+  expect cabinet.rig.starts[trough_kicker] == 3
+
+  // The third ball closes it again, so the next game has to wait.
+  cabinet.wait(1100)
+  expect cabinet.sim.plunge()
+  cabinet.shoot("trough")
+  cabinet.press_start()
+  expect is_about(cabinet.wait_for_pulse(trough_kicker), 1500 - 210)
+}
+
+test "a ball that's really in the lane isn't missed while it has yet to be counted" {
+  design = Design { ..launching_design(), stuck_ms: 30 }
+  var rig = Rig.powered_up(design, 3, ["lane"])
+  rig.wait(1000)
+  expect rig.counts() == (3, 1, 0) and rig.faults() == []
+
+  // With no exit switch, a served ball is in the lane before it's counted out.
+  var cabinet = Cabinet.new(Design { ..design, trough: Device { ..design.trough, exit: none } })
+  cabinet.press_start()
+  cabinet.wait(2000)
+  expect cabinet.rig.counts() == (3, 1, 0) and cabinet.rig.faults() == []
 }
