@@ -151,7 +151,7 @@ pub fn Game.step(edit self, edit machine: Machine) {
 
   if not @is_on { return }
   if @has_timeouts(machine.now_ms) { @time_out_modes(edit machine) }
-  if not @turn.step(machine.switches.any_closed(:shooter_lane), edit machine.balls) {
+  if not @turn.step(machine.is_save_paused(), edit machine.balls) {
     machine.faults.add(:out_of_balls)
     @end(edit machine)
     return

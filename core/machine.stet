@@ -174,6 +174,17 @@ pub inline fn Machine.step_device(edit self, device: Size) -> Event? {
   event
 }
 
+// Whether a shooter lane stops the ball save's clock. A ball can wait in the launcher's while the
+// others play, so that one only counts if there are no others.
+pub fn Machine.is_save_paused(self) -> Bool {
+  proved require @is_sound()
+
+  is_left_out = @balls.in_play > 1
+    and @launcher is some(launcher)
+    and @switches.read_lane(launcher.switch) == :closed
+  @switches.count_closed(:shooter_lane) > Int(is_left_out)
+}
+
 pub fn Machine.step_search(edit self) {
   proved require @is_sound()
 

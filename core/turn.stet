@@ -44,8 +44,8 @@ pub fn Turn.start_multiball(edit self, count: Size, edit balls: Balls) {
 pub fn Turn.end_multiball(edit self) -> Bool { @live <= 1 and replace(edit @is_multiball, false) }
 
 // Lets a millisecond pass, and returns false if the machine has no ball left to play with.
-pub fn Turn.step(edit self, is_in_lane: Bool, edit balls: Balls) -> Bool {
-  if @save_left_ms > 0 and balls.in_play > 0 and not is_in_lane { @save_left_ms -= 1 }
+pub fn Turn.step(edit self, is_save_paused: Bool, edit balls: Balls) -> Bool {
+  if @save_left_ms > 0 and balls.in_play > 0 and not is_save_paused { @save_left_ms -= 1 }
   expected = balls.expected()
   if expected >= @live or balls.serve() or balls.unlock_one() { return true }
 

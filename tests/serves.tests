@@ -1,5 +1,5 @@
 // A trough that serves one ball at a time into a launcher's lane, from which it's plunged by hand.
-import ../design { Coil, Design, Device, Rule }
+import ../design { Coil, Design, Device, Rule, Switch }
 import ./cabinet { Cabinet }
 import ./rig { Rig, is_about }
 import ./small { hand_plunger, launching_design, trough_kicker }
@@ -134,4 +134,45 @@ test "a ball that's really in the lane isn't missed while it has yet to be count
   cabinet.press_start()
   cabinet.wait(2000)
   expect cabinet.rig.counts() == (3, 1, 0) and cabinet.rig.faults() == []
+}
+
+fn saving_design(balls: Int) -> Design {
+  Design { ..launching_design(balls, hand_plunger()), ball_save_ms: 8000 }
+}
+
+test "a second ball that's left in the lane doesn't keep the ball save on" {
+  var design = saving_design(2)
+  design.rules.push(Rule { on: :multiball_ended, then: [:score(1000)] })
+  var cabinet = Cabinet.playing(design)
+  expect cabinet.sim.plunge()
+  cabinet.play(20)
+  cabinet.shoot("trough")
+  expect cabinet.rig.score() == 1012 and cabinet.rig.up() == (1, 1)
+  cabinet.wait(60_000)
+  expect cabinet.rig.counts() == (3, 1, 0) and cabinet.rig.faults() == []
+  expect cabinet.sim.balls_in_lane() == 1 and cabinet.sim.ejects("trough") == 2
+}
+
+test "the only ball in play still stops the ball save's clock while it's in the lane" {
+  var cabinet = Cabinet.playing(saving_design(1))
+  cabinet.wait(20_000)
+  expect cabinet.sim.plunge()
+  seconds = each(7, 8)
+  cabinet.play(seconds)
+  cabinet.shoot("trough")
+  expect cabinet.rig.up() == if seconds == 7 { (1, 1) } else { (1, 2) }
+}
+
+test "another lane stops it however many balls are in play" {
+  var design = saving_design(2)
+  design.switches.push(Switch { name: "other lane", row: 0, column: 5, kind: :shooter_lane })
+  design.rules.push(Rule { on: :ball_saved, then: [:score(1000)] })
+  var cabinet = Cabinet.playing(design)
+  expect cabinet.sim.plunge()
+  cabinet.wait(3000)
+  if each(true, false) { expect cabinet.sim.plunge() }
+  cabinet.set_stuck("other lane", true)
+  cabinet.play(20)
+  cabinet.shoot("trough")
+  expect cabinet.rig.score() / 1000 == 1
 }
