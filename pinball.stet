@@ -275,6 +275,8 @@ pub fn Controller.describe(self, fault: Fault) -> Text {
     :ball_escaped(device) => "a ball left {@device_name(device)} without being kicked"
     :extra_ball(device) => "{@device_name(device)} shows a ball that isn't one of those installed"
     :chattering(device) => "{@device_name(device)} can't count its balls while a switch chatters"
+    :launch_failed => "{@launcher_name()} failed to eject, and will try again"
+    :launcher_jammed => "{@launcher_name()} is jammed"
     :ball_search => "searching for a ball"
     :balls_missing(count) => "{count.with_noun("ball", "balls")} went missing"
     :ball_found => "a missing ball was found"
@@ -290,6 +292,10 @@ fn Controller.coil_name(self, output: Int) -> Text {
 }
 
 fn Controller.device_name(self, device: Size) -> Text { @design.all_devices()[device].name }
+
+fn Controller.launcher_name(self) -> Text {
+  @design.launcher?.name else panic("another controller's fault")
+}
 
 spec fn Controller.drivers(self) -> Drivers { @machine.coils.drivers }
 

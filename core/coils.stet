@@ -53,6 +53,8 @@ pub fn Coils.release_holds(edit self) { @release(@queue.held) }
 
 pub fn Coils.is_waiting(self, coil: Bit) -> Bool { has_bit(@queue.waiting, coil) }
 
+pub fn Coils.is_running(self, coil: Bit) -> Bool { has_bit(@queue.running, coil) }
+
 // Lets a millisecond pass, and returns the coils that are on for it.
 pub fn Coils.step(edit self, edit faults: FaultLog) -> u64 {
   claim never panics

@@ -19,6 +19,10 @@ pub type Fault =
   | extra_ball(Size)
   // A device's switches keep changing, so it can't count or eject its balls until they stop.
   | chattering(Size)
+  // A launch didn't get its ball away, and will be repeated.
+  | launch_failed
+  // The launcher has used up its tries. It's still retried now and then.
+  | launcher_jammed
   // No ball in play has hit anything for a while, so coils were fired to free it.
   | ball_search
   // This many more balls are now counted as missing.

@@ -4,7 +4,7 @@ import ./switches { Reading }
 
 pub type Lane {
   pub readonly clear_ms: Millis,
-  pub readonly is_closed: Bool = false,
+  pub readonly reading: Reading = :open,
   pub readonly changed_at_ms: Size = 0,
   pub readonly is_busy: Bool = false,
 
@@ -20,15 +20,12 @@ pub fn Lane.is_first(self, is_closed: Bool) -> Bool {
   if is_closed { not @is_busy } else { not @has_opened }
 }
 
-// Takes what its switch shows in each millisecond, and returns whether it has opened or closed.
+// Takes what its switch shows in each millisecond, and returns whether that has changed.
 pub fn Lane.step(edit self, reading: Reading, now_ms: Size) -> Bool {
-  has_changed = @is_closed != (reading != :open)
-  if has_changed {
-    @is_closed = not @is_closed
-    @changed_at_ms = now_ms
-    if @is_first(@is_closed) { @has_opened = not @is_closed }
-  }
-
+  has_changed = replace(edit @reading, reading) != reading
+  if has_changed { @changed_at_ms = now_ms }
+  if reading == :open { @has_opened = true }
+  if reading == :closed and not @is_busy { @has_opened = false }
   @is_busy = match reading {
     :open => @is_busy and now_ms - @changed_at_ms < @clear_ms
     :closed => true

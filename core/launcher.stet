@@ -1,18 +1,102 @@
-// Follows the ball in the launcher's lane.
-import ../design as designs { Design }
+// Follows the ball in the launcher's lane, and if it's to be launched, pulses the coil until it has
+// really gone.
+import ../design as designs { Design, Millis, Tries }
+import ./bits { Bit, mask_of }
 import ./checks { Problem, find_switch }
+import ./coils { Coils }
+import ./faults { FaultLog }
+import ./holder { Phase }
 import ./lane { Lane }
 import ./switches { Reading }
 
 pub type Launcher {
-  // The number of the lane's switch.
+  // The numbers of the lane's switch and the button, and the coil's output.
   pub readonly switch: Size,
+  pub readonly button: Size?,
+  coil: Bit?,
+  launch_after_ms: Millis,
+  max_tries: Tries,
+  jam_pause_ms: Millis,
   pub readonly lane: Lane,
+
+  // The button has been pressed in this tick.
+  is_pressed: Bool = false,
+
+  // These are about the ball that has made the lane busy, and start afresh when it's clear.
+  is_due: Bool = false,
+  phase: Phase = :idle,
+  phase_ends_at_ms: Int = 0,
+  failures: Size = 0,
 }
 
 pub fn Launcher.new(design: Design, settings: designs.Launcher) -> Launcher fails Problem {
-  Launcher { switch: find_switch(design, settings.lane), lane: Lane.new(settings.clear_ms) }
+  Launcher {
+    switch: find_switch(design, settings.lane),
+    button: settings.button.map(name => find_switch(design, name)),
+    coil: settings.coil?.output,
+    launch_after_ms: settings.launch_after_ms,
+    max_tries: settings.max_tries,
+    jam_pause_ms: settings.jam_pause_ms,
+    lane: Lane.new(settings.clear_ms),
+  }
 }
 
-// Lets a millisecond pass.
-pub fn Launcher.step(edit self, reading: Reading, now_ms: Size) { _ = @lane.step(reading, now_ms) }
+pub fn Launcher.sense_press(edit self) { @is_pressed = true }
+
+// Lets a millisecond pass, before the coils do.
+pub fn Launcher.step(
+  edit self,
+  reading: Reading,
+  now_ms: Size,
+  edit coils: Coils,
+  edit faults: FaultLog,
+) {
+  has_changed = @lane.step(reading, now_ms)
+  is_pressed = replace(edit @is_pressed, false)
+  coil = @coil else return
+
+  // The pulse began in the last tick.
+  if @phase == :queued and not coils.is_waiting(coil) {
+    @phase = :watching
+    @phase_ends_at_ms = now_ms - 1 + @lane.clear_ms
+  }
+
+  // A waiting pulse was meant for the lane as it was. Even a search's is called off, since it could
+  // launch a ball that's to wait for the player.
+  if has_changed and coils.is_waiting(coil) {
+    coils.release(mask_of(coil))
+    if @phase == :queued { @phase = :idle }
+  }
+
+  if not @lane.is_busy {
+    @is_due = false
+    @phase = :idle
+    @failures = 0
+  }
+
+  if reading == :stuck and is_pressed { coils.pulse(coil) }
+  if reading != :closed { return }
+  if is_pressed { @is_due = true }
+  if @phase == :watching and (has_changed or now_ms >= @phase_ends_at_ms) {
+    @note_failure(now_ms, edit faults)
+  }
+
+  if @phase == :pausing and now_ms >= @phase_ends_at_ms { @phase = :idle }
+
+  // A request for a coil that's still on would be part of that pulse, and not a new try.
+  has_settled = now_ms - @lane.changed_at_ms >= @launch_after_ms
+  if @phase == :idle and @is_due and has_settled and not coils.is_running(coil) {
+    coils.pulse(coil)
+    @phase = :queued
+  }
+}
+
+fn Launcher.note_failure(edit self, now_ms: Size, edit faults: FaultLog) {
+  was_jammed = @is_jammed()
+  if not was_jammed { @failures += 1 }
+  faults.add(if @is_jammed() and not was_jammed { :launcher_jammed } else { :launch_failed })
+  @phase = if @is_jammed() { :pausing } else { :idle }
+  @phase_ends_at_ms = now_ms + @jam_pause_ms
+}
+
+fn Launcher.is_jammed(self) -> Bool { @failures >= @max_tries }

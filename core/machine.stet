@@ -126,7 +126,8 @@ pub fn Machine.follow_switch(edit self, row: Size, column: Bit) -> Size? {
     return none
   }
 
-  if @switches.is_closed(number) {
+  is_closed = @switches.is_closed(number)
+  if is_closed {
     for device in wire.exit_of { @balls.sense_exit(device) }
 
     // Reading `wire` after the switches are edited would copy it, which allocates.
@@ -142,10 +143,9 @@ pub fn Machine.follow_switch(edit self, row: Size, column: Bit) -> Size? {
   }
 
   if not @switches.any_closed(:shooter_lane) { @balls.sense_empty_lanes() }
-  if @launcher is some(launcher)
-      and number == launcher.switch
-      and not launcher.lane.is_first(@switches.is_closed(number)) {
-    return none
+  if edit @launcher is some(launcher) {
+    if launcher.button == number and is_closed { launcher.sense_press() }
+    if launcher.switch == number and not launcher.lane.is_first(is_closed) { return none }
   }
 
   number
@@ -206,11 +206,11 @@ pub fn Machine.step_launcher(edit self) {
   claim never panics
 
   edit launcher = @launcher else return
-  if launcher.lane.is_closed and @balls.has_counted and @balls.has_in_play(0) {
+  if launcher.lane.is_busy and @balls.has_counted and @balls.has_in_play(0) {
     @switches.check_for_stuck_lane(launcher.switch, @now_ms, edit @faults)
   }
 
-  launcher.step(@switches.read_lane(launcher.switch), @now_ms)
+  launcher.step(@switches.read_lane(launcher.switch), @now_ms, edit @coils, edit @faults)
 
   // The trough still has its ball to eject, so it asks again in the next tick.
   kicker = @kickers[trough]

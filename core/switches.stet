@@ -98,9 +98,8 @@ pub fn Switches.new(design: Design) -> Switches fails Problem {
     rows[switch.row].wire(switch.column, switch.debounce_ms, switch.is_inverted)
     numbers[switch.row][switch.column] = number
 
-    // Whatever its kind, the start button is no sign of a ball.
-    is_start = switch.name == design.start_button
-    kind: SwitchKind = if is_start and switch.kind.shows_ball { :button } else { switch.kind }
+    is_button = is_player_button(design, switch.name)
+    kind: SwitchKind = if is_button and switch.kind.shows_ball { :button } else { switch.kind }
     wires.push(Wire {
       row: switch.row,
       column: switch.column,
@@ -116,7 +115,7 @@ pub fn Switches.new(design: Design) -> Switches fails Problem {
     own = device.switches.map(switch => numbers[switch.row][switch.column])
     for number in own { wires[number].device = at }
     counters.push(own)
-    if device.exit is some(name) and name != design.start_button {
+    if device.exit is some(name) and not is_player_button(design, name) {
       wires[find_switch(design, name)].exit_of.push(at)
     }
   }
@@ -139,6 +138,12 @@ pub fn Switches.new(design: Design) -> Switches fails Problem {
     stuck_at_ms,
     stuck_ms: design.stuck_ms,
   }
+}
+
+// Whatever their kinds, the start button and the launch button are no sign of a ball.
+fn is_player_button(design: Design, name: Str) -> Bool {
+  name == design.start_button
+    or (design.launcher is some(launcher) and launcher.button == name and launcher.lane != name)
 }
 
 // Returns the columns that have changed. Each has to be passed to `accept`.

@@ -52,6 +52,17 @@ pub fn Rig.wait(edit self, ms: Size) {
   }
 }
 
+// Waits for an output's next pulse to begin, and returns how long that took.
+pub fn Rig.wait_for_pulse(edit self, output: Int) -> Int {
+  starts = @starts[output]
+  for ms in 1..20_000 {
+    @wait(1)
+    if @starts[output] > starts { return ms }
+  }
+
+  panic("output {output} wasn't pulsed")
+}
+
 // The launcher's times are given to within 20 ms, which allows for bouncing and debouncing.
 pub fn is_about(ms: Int, expected_ms: Int) -> Bool { (ms - expected_ms).abs() <= 20 }
 
