@@ -120,7 +120,7 @@ pub fn Controller.tick(edit self, rows: [u64]) -> u64 {
   @step_devices()
   @machine.step_search()
   @game.step(edit @machine)
-  @machine.step_launcher()
+  @machine.step_launcher(@game.launches())
   @lamps.step(@game, @machine.now_ms)
   on = @machine.coils.step(edit @machine.faults)
   proof draw_is_within_load(@drivers(), coils_of(@design), on)

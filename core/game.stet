@@ -7,7 +7,7 @@ import ./holder { Event }
 import ./machine { Machine }
 import ./player { Player }
 import ./rulebook { Cue, Rulebook }
-import ./turn { Turn }
+import ./turn { Launches, Turn }
 
 // Both numbers count from 1.
 pub data Up { player: Int, ball: Int }
@@ -63,6 +63,10 @@ pub fn Game.up(self) -> Up? {
 }
 
 pub fn Game.is_mode_on(self, mode: Size) -> Bool { @is_on and @players[@player].is_on(mode) }
+
+pub fn Game.launches(self) -> Launches {
+  if @is_on { @turn.launches } else { :no_ball }
+}
 
 pub fn Game.has_timeouts(self, now_ms: Int) -> Bool { @players[@player].has_timeouts(now_ms) }
 

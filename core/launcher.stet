@@ -8,6 +8,7 @@ import ./faults { FaultLog }
 import ./holder { Phase }
 import ./lane { Lane }
 import ./switches { Reading }
+import ./turn { Launches }
 
 pub type Launcher {
   // The numbers of the lane's switch and the button, and the coil's output.
@@ -21,6 +22,9 @@ pub type Launcher {
 
   // The button has been pressed in this tick.
   is_pressed: Bool = false,
+
+  // The trough has kicked a ball, which is taken to be the next that closes the lane.
+  awaits_serve: Bool = false,
 
   // These are about the ball that has made the lane busy, and start afresh when it's clear.
   is_due: Bool = false,
@@ -43,10 +47,13 @@ pub fn Launcher.new(design: Design, settings: designs.Launcher) -> Launcher fail
 
 pub fn Launcher.sense_press(edit self) { @is_pressed = true }
 
+pub fn Launcher.sense_serve(edit self) { @awaits_serve = true }
+
 // Lets a millisecond pass, before the coils do.
 pub fn Launcher.step(
   edit self,
   reading: Reading,
+  launches: Launches,
   now_ms: Size,
   edit coils: Coils,
   edit faults: FaultLog,
@@ -76,7 +83,11 @@ pub fn Launcher.step(
 
   if reading == :stuck and is_pressed { coils.pulse(coil) }
   if reading != :closed { return }
-  if is_pressed { @is_due = true }
+  is_served = replace(edit @awaits_serve, false)
+  if is_pressed or launches == :every_ball or (launches == :served_ball and is_served) {
+    @is_due = true
+  }
+
   if @phase == :watching and (has_changed or now_ms >= @phase_ends_at_ms) {
     @note_failure(now_ms, edit faults)
   }

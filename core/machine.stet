@@ -10,6 +10,7 @@ import ./holder { Event, Timing }
 import ./launcher { Launcher }
 import ./search { Search }
 import ./switches { Switches }
+import ./turn { Launches }
 
 pub data Machine {
   now_ms: Size = 0,
@@ -200,7 +201,7 @@ pub fn Machine.step_search(edit self) {
 }
 
 // This comes after all else that can ask for a pulse, so that no kick slips into a busy lane.
-pub fn Machine.step_launcher(edit self) {
+pub fn Machine.step_launcher(edit self, launches: Launches) {
   proved require @is_sound()
 
   claim never panics
@@ -210,10 +211,15 @@ pub fn Machine.step_launcher(edit self) {
     @switches.check_for_stuck_lane(launcher.switch, @now_ms, edit @faults)
   }
 
-  launcher.step(@switches.read_lane(launcher.switch), @now_ms, edit @coils, edit @faults)
+  // A kick that began in the last tick is a serve, unless it's a search's.
+  kicker = @kickers[trough]
+  if @coils.drivers.windings[kicker].on_ms == 1 and @balls.holders[trough].phase == :watching {
+    launcher.sense_serve()
+  }
+
+  launcher.step(@switches.read_lane(launcher.switch), launches, @now_ms, edit @coils, edit @faults)
 
   // The trough still has its ball to eject, so it asks again in the next tick.
-  kicker = @kickers[trough]
   if launcher.lane.is_busy and @coils.is_waiting(kicker) {
     @coils.release(mask_of(kicker))
     @balls.call_off_kick(trough)

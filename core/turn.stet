@@ -8,7 +8,15 @@ pub type Turn {
   pub readonly live: Size,
   pub readonly save_left_ms: Size,
   is_multiball: Bool = false,
+  pub readonly launches: Launches = :no_ball,
+
+  // A ball has been saved in this tick, and `step` has yet to replace it.
+  has_saved: Bool = false,
 }
+
+// Which balls a launcher is to launch without a press. Outside a multiball, one is only served when
+// no other is owed, so `served_ball` can last until the next serve.
+pub type Launches = no_ball | served_ball | every_ball
 
 // A stray is a ball that the player wasn't owed, such as one that has come unstuck.
 pub type Drain = stray | saved | lost
@@ -24,7 +32,11 @@ pub fn Turn.drain(edit self, expected: Size) -> Drain {
   claim if result == :lost { @live >= expected and @save_left_ms == 0 }
 
   if expected >= @live { return :stray }
-  if @save_left_ms > 0 { return :saved }
+  if @save_left_ms > 0 {
+    @has_saved = true
+    return :saved
+  }
+
   @live -= 1
   :lost
 }
@@ -34,7 +46,11 @@ pub fn Turn.save(edit self, ms: Size) { @save_left_ms = max(@save_left_ms, ms) }
 // Locked balls go first. `step` makes up the rest from the trough.
 pub fn Turn.start_multiball(edit self, count: Size, edit balls: Balls) {
   @live = max(@live, count)
-  if @live > 1 { @is_multiball = true }
+  if @live > 1 {
+    @is_multiball = true
+    @launches = :every_ball
+  }
+
   for _ in balls.expected()..@live {
     if not balls.unlock_one() { return }
   }
@@ -46,8 +62,17 @@ pub fn Turn.end_multiball(edit self) -> Bool { @live <= 1 and replace(edit @is_m
 // Lets a millisecond pass, and returns false if the machine has no ball left to play with.
 pub fn Turn.step(edit self, is_save_paused: Bool, edit balls: Balls) -> Bool {
   if @save_left_ms > 0 and balls.in_play > 0 and not is_save_paused { @save_left_ms -= 1 }
+  has_saved = replace(edit @has_saved, false)
+
+  // A multiball that has ended may have left a ball owed.
+  if @launches == :every_ball and not @is_multiball { @launches = :served_ball }
   expected = balls.expected()
-  if expected >= @live or balls.serve() or balls.unlock_one() { return true }
+  if expected >= @live { return true }
+  if not @is_multiball {
+    @launches = if has_saved { :served_ball } else { :no_ball }
+  }
+
+  if balls.serve() or balls.unlock_one() { return true }
 
   // A ball may be about to be counted.
   if balls.awaits_count() { return true }

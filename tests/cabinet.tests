@@ -53,6 +53,16 @@ pub fn Cabinet.wait_for_pulse(edit self, output: Int) -> Int {
   panic("output {output} wasn't pulsed")
 }
 
+// Waits for a ball to come to rest in the launcher's lane.
+pub fn Cabinet.wait_for_lane(edit self) {
+  for _ in 0..20_000 {
+    if @sim.balls_in_lane() > 0 { return }
+    @wait(1)
+  }
+
+  panic("no ball reached the lane")
+}
+
 // Has a ball hit the bumper at the start of each second, if one is rolling.
 pub fn Cabinet.play(edit self, seconds: Size) {
   for _ in 0..seconds {

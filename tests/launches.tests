@@ -1,8 +1,8 @@
 // Balls that the player launches with the button, and launches that fail.
-import ../design { Coil, Design, Launcher, Rule, SwitchKind }
+import ../design { Design, Launcher, Rule, SwitchKind }
 import ./cabinet { Cabinet }
 import ./rig { Rig, is_about }
-import ./small { launch_coil, launching_design, standard_launcher, trough_kicker }
+import ./small { launch_coil, launching_design, magnet, standard_launcher, trough_kicker }
 
 const failed = "launcher failed to eject, and will try again"
 const jammed = "launcher is jammed"
@@ -103,14 +103,7 @@ fn with_a_magnet() -> Design {
   var launcher = standard_launcher()
   if edit launcher.coil is some(coil) { coil.is_searched = true }
   var design = launching_design(1, launcher)
-  design.coils.push(Coil {
-    name: "magnet",
-    output: 9,
-    draw_ma: 8000,
-    max_on_ms: 60_000,
-    duty_percent: 100,
-  })
-
+  design.coils.push(magnet)
   design.rules.extend([
     Rule { on: :closed("ramp"), then: [:hold("magnet")] },
     Rule { on: :closed("flipper"), then: [:release("magnet")] },

@@ -1,8 +1,8 @@
 // A trough that serves one ball at a time into a launcher's lane, from which it's plunged by hand.
-import ../design { Coil, Design, Device, Rule, Switch }
+import ../design { Design, Device, Rule, Switch }
 import ./cabinet { Cabinet }
 import ./rig { Rig, is_about }
-import ./small { hand_plunger, launching_design, trough_kicker }
+import ./small { hand_plunger, launching_design, magnet, trough_kicker }
 
 test "a multiball's balls are served one at a time, for as long as the player takes" {
   var cabinet = Cabinet.playing(launching_design(3, hand_plunger()))
@@ -52,14 +52,7 @@ test "the next turn's serve waits for the lane too" {
 
 test "a kick that's waiting for power is held back if a ball rolls into the lane" {
   var design = launching_design(1, hand_plunger())
-  design.coils.push(Coil {
-    name: "magnet",
-    output: 9,
-    draw_ma: 8000,
-    max_on_ms: 60_000,
-    duty_percent: 100,
-  })
-
+  design.coils.push(magnet)
   design.rules.extend([
     Rule { on: :closed("flipper"), then: [:hold("magnet"), :multiball(2)] },
     Rule { on: :opened("flipper"), then: [:release("magnet")] },

@@ -80,6 +80,15 @@ pub fn launching_design(balls: Int = 1, launcher: Launcher = standard_launcher()
   design
 }
 
+// It leaves too little power for any other coil.
+pub const magnet = Coil {
+  name: "magnet",
+  output: 9,
+  draw_ma: 8000,
+  max_on_ms: 60_000,
+  duty_percent: 100,
+}
+
 fn with_default_timings(quick: Device) -> Device {
   Device { name: quick.name, switches: quick.switches, kicker: quick.kicker }
 }
