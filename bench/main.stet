@@ -19,7 +19,7 @@ fn time(name: Str, design: Design, readings: [u64]) {
 fn hour_of_play(design: Design) -> List<u64> {
   var shots = ["bumper", "ramp"].map(name => Shot { target: :switch(name), weight: 5 })
   for device in design.all_devices() { shots.push(Shot { target: :device(device.name) }) }
-  var sim = Table.new(design, Physics { shots, weak_kick_percent: 10 })
+  var sim = Table.new(design, Physics { shots, weak_kick_percent: 10, plunge_after_ms: 1000 })
   var controller = Controller.new(design), readings = List<u64>()
   for ms in 0..3_600_000 {
     if ms % 1000 == 0 {
@@ -37,7 +37,7 @@ fn hour_of_play(design: Design) -> List<u64> {
 fn huge_design() -> Design {
   var design = lighthouse()
   design.supply_ma = 1_000_000
-  for output in 6..64 {
+  for output in 7..64 {
     design.coils.push(Coil { name: "c{output}", output, draw_ma: 4000 })
   }
 
@@ -48,7 +48,7 @@ fn huge_design() -> Design {
     design.modes.push(Mode { name, lasts: :ms(3), blinks: [name] })
     design.rules.push(Rule {
       on: :closed(name),
-      then: [:score(1), :start(name), :pulse("c{6 + at % 58}")],
+      then: [:score(1), :start(name), :pulse("c{7 + at % 57}")],
     })
   }
 
@@ -71,5 +71,7 @@ fn noise(design: Design) -> List<u64> {
 
 fn main() {
   time("an hour of Lighthouse", lighthouse(), hour_of_play(lighthouse()))
+  plain = Design { ..lighthouse(), launcher: none }
+  time("the same with no launcher", plain, hour_of_play(plain))
   time("1,024 chattering switches", huge_design(), noise(huge_design()))
 }

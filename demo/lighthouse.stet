@@ -1,6 +1,6 @@
 // A small table. Three hits on the ramp light the lock, and two locked balls start a multiball. The
 // saucer starts a storm, which doubles the score for ten seconds.
-import pinball/design { Coil, Design, Device, Lamp, Mode, Row, Rule, Switch }
+import pinball/design { Coil, Design, Device, Lamp, Launcher, Mode, Row, Rule, Switch }
 
 fn holder(name: Str, row: Row, places: Size, output: Int) -> Device {
   Device {
@@ -13,6 +13,7 @@ fn holder(name: Str, row: Row, places: Size, output: Int) -> Device {
 const switches: List<Switch> = [
   Switch { name: "start", row: 0, column: 0, kind: :button },
   Switch { name: "flipper button", row: 0, column: 1, kind: :flipper_button },
+  Switch { name: "launch button", row: 0, column: 2, kind: :button },
   Switch { name: "shooter lane", row: 1, column: 0, kind: :shooter_lane },
   Switch { name: "bumper", row: 1, column: 1 },
   Switch { name: "ramp", row: 1, column: 2, is_inverted: true },
@@ -58,6 +59,12 @@ pub fn lighthouse() -> Design {
     supply_ma: 12_000,
     trough: Device { ..holder("trough", 2, 3, 0), exit: "shooter lane" },
     devices: [holder("saucer", 3, 1, 1), holder("lock", 4, 2, 2)],
+    launcher: Launcher {
+      name: "launcher",
+      lane: "shooter lane",
+      coil: Coil { name: "launch coil", output: 6, draw_ma: 6000, is_searched: true },
+      button: "launch button",
+    },
     switches,
     coils,
     lamps: [

@@ -43,6 +43,7 @@ fn play(seed: Int) {
   var shown = ""
   while shown != "game over" {
     if controller.now_ms() % 1500 == 0 { sim.press("flipper button", 200) }
+    if controller.now_ms() % 4000 == 0 { sim.press("launch button") }
     sim.run(edit controller, 100)
     while controller.next_report() is some(report) {
       print_line(controller, "! {controller.describe(report.fault)}")

@@ -1,9 +1,12 @@
 import system { FakeStdout }
 
-test "the demo plays three balls, with a multiball and a failed eject" {
+test "the demo plays three balls, with a multiball, a failed eject and a failed launch" {
   var stdout = FakeStdout.new()
-  with Console = edit stdout { play(1) }
+  with Console = edit stdout { play(3) }
   printed = stdout.out.utf8_lossy()
-  for part in ["ball 3", "multiball", "failed to eject"] { expect printed.contains(part) }
+  for part in ["ball 3", "multiball", "lock failed to eject", "launcher failed to eject"] {
+    expect printed.contains(part)
+  }
+
   expect printed.ends_with("game over\n")
 }
