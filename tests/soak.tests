@@ -1,10 +1,10 @@
 // Long runs that are judged from outside: by a meter on the coils' wires, and by where the
 // simulated table's balls really are.
 import random
-import ../design { Action, Coil, Design, Mode, Rule, Trigger }
+import ../design { Action, Coil, Design, Launcher, Mode, Rule, Switch, Trigger }
 import ../pinball { Controller }
 import ../simulator { Physics, Shot, Table }
-import ./small { small_design }
+import ./small { launch_coil, small_design, standard_launcher, trough_kicker }
 
 // `credit` is the on-time that a coil has in hand, in hundredths of a millisecond.
 data Meter { coil: Coil, on_ms: Int = 0, off_ms: Int = 1 << 32, credit: Int }
@@ -174,4 +174,77 @@ test "through multiballs, jams and stuck balls, a game ends and nothing scores t
   var controller = Controller.new(design)
   real = play(design, physics, edit controller)
   expect controller.score(1) % 1000 <= real % 1000 and controller.score(1) / 1000 <= real / 1000
+}
+
+fn add_launcher(edit design: Design, launch_after_ms: Int, clear_ms: Int) {
+  design.switches.push(Switch { name: "launch", row: 0, column: 4, kind: :button })
+  design.launcher = Launcher { ..standard_launcher(), launch_after_ms, clear_ms, jam_pause_ms: 300 }
+}
+
+test "no rules and no readings get a kick into a busy lane, or a launch past its limits" (
+  seed: u32,
+) {
+  set_time_limit(120s)
+  var rng = random.new(seed), design = small_design()
+  clear_ms = 1 + rng.below(100)
+  add_launcher(edit design, 1 + rng.below(30), clear_ms)
+  design.supply_ma = 6000 + 500 * rng.below(12)
+  design.search_after_ms = 1 + rng.below(200)
+  design.switches[2].debounce_ms = 1
+  design.trough.kicker.is_searched = true
+  design.modes = [Mode { name: "m", lasts: :ms(1) }]
+  design.rules = wild_rules(edit rng)
+
+  // The run is too short for the lane to be stuck.
+  var controller = Controller.new(design), meters = meters_for(design)
+  var rows = [u64(1) << 63, 0b111, 0, 0], was_on: u64 = 0, open_ms = clear_ms
+  for ms in 0..4000 {
+    if ms == 40 { rows[0] |= 1 }
+    if ms > 50 and rng.below(4) == 0 { rows[0] ^= rng.next() & rng.next() & ~u64(0b100) }
+    if rng.below(80) == 0 { rows[0] ^= 0b100 }
+    if ms > 50 and rng.below(80) == 0 { rows[1 + rng.below(3)] = rng.next() }
+    on = controller.tick(rows)
+    check_outputs(edit meters, on, design.supply_ma)
+    open_ms = if rows[0] & 0b100 == 0 { open_ms + 1 } else { 0 }
+    began = on & ~replace(edit was_on, on)
+    if (began >> trough_kicker) & 1 == 1 { expect open_ms > clear_ms }
+    if (began >> launch_coil) & 1 == 1 { expect open_ms == 0 }
+  }
+}
+
+test "through multiballs and weak launches, the lane holds one ball and scores once for each" {
+  set_time_limit(120s)
+  var design = counting_design(true)
+  add_launcher(edit design, 50, 200)
+  for edit device in design.devices { device.jam_pause_ms = 1000 }
+  design.trough.jam_pause_ms = 1000
+  design.rules.extend([
+    Rule { on: :closed("lane"), then: [:score(1_000_000)] },
+    Rule { on: :opened("lane"), then: [:score(1_000_000_000)] },
+  ])
+
+  physics = Physics {
+    seed: each(0..30),
+    shots,
+    roll_ms: 200,
+    weak_kick_percent: 40,
+    fall_back_ms: 150,
+    plunge_after_ms: 400,
+  }
+
+  var controller = Controller.new(design), sim = Table.new(design, physics)
+  var meters = meters_for(design)
+  sim.run(edit controller, 100)
+  sim.press("start")
+  sim.run(edit controller, 20)
+  while controller.up() is not none {
+    on = controller.tick(sim.rows())
+    sim.step(on)
+    check_outputs(edit meters, on, design.supply_ma)
+    expect sim.balls_in_lane() <= 1 and controller.now_ms() < 900_000
+  }
+
+  served = sim.ejects("trough")
+  expect served >= 3 and controller.score(1) / 1_000_000 == 1001 * served
+  expect sim.balls_in_lane() == 0 and controller.balls().missing == 0
 }
