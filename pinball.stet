@@ -4,7 +4,7 @@ pub module
 
 part proofs/supply
 
-import ./core/balls { Balls }
+import ./core/balls { Balls, trough }
 import ./core/bits { has_bit, pop_bit }
 import ./core/checks
 import ./core/drivers { Drivers, has_aged }
@@ -30,6 +30,7 @@ pub type Controller { design: Design, machine: Machine, game: Game, lamps: Lamps
   claim is_wired_for(@machine.coils.drivers, coils_of(@design))
   claim @machine.coils.drivers.supply_ma == @design.supply_ma
   claim @machine.balls.installed == @design.balls
+  claim @machine.kickers[trough] == @design.trough.kicker.output
   claim every method { identical(@design, old @design) }
 
   // Nothing but the passing of time rests or cools a coil.
@@ -94,6 +95,10 @@ pub fn Controller.tick(edit self, rows: [u64]) -> u64 {
   claim @drivers().supply_ma == before.supply_ma
   claim @installed() == (old self).installed()
 
+  // The trough never begins a kick while the launcher's lane is busy.
+  spec kicker = (old @design).trough.kicker.output
+  claim if @machine.is_lane_busy() and has_bit(result, kicker) { before.windings[kicker].on_ms > 0 }
+
   // Whatever the devices' own switches do, and however often a kick fails, no score changes unless
   // there's some other cause for it. A ball that leaves or falls back stays in its device's care.
   claim if @machine.switches.differ_only_in_devices(old @machine.switches)
@@ -141,6 +146,7 @@ fn Controller.scan_switches(edit self, rows: [u64]) {
 
   spec before = @machine.switches
   for row, reading in rows {
+    invariant every Game.run(_, cue, _, _) returned _ { cue is not :entered | :ejected }
     invariant every later in row..rows.size { @machine.switches.rows[later] == before.rows[later] }
     invariant identical(@game, old @game) or any done in 0..row {
       not before.are_in_devices(
@@ -153,6 +159,7 @@ fn Controller.scan_switches(edit self, rows: [u64]) {
     var changed = @machine.switches.scan(row, reading)
     spec all_changed = changed
     while pop_bit(edit changed) is some(column) {
+      invariant every Game.run(_, cue, _, _) returned _ { cue is not :entered | :ejected }
       invariant every each in 0..64 {
         if has_bit(changed, each) { has_bit(all_changed, each) }
       }

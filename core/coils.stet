@@ -5,6 +5,9 @@ import ./drivers { Drivers, Limits, Milliamps, Millis }
 import ./faults { FaultLog }
 
 pub type Coils { pub readonly drivers: Drivers, queue: Queue }
+  claim every coil in 0..64 {
+    if has_bit(@queue.running, coil) { @drivers.windings[coil].on_ms > 0 }
+  }
 
 // A coil is in the queue at most once, so the queue can't overflow however much is asked of it.
 type Queue {
@@ -59,6 +62,13 @@ pub fn Coils.is_running(self, coil: Bit) -> Bool { has_bit(@queue.running, coil)
 pub fn Coils.step(edit self, edit faults: FaultLog) -> u64 {
   claim never panics
 
+  // A pulse only begins if it was waiting.
+  claim every coil in 0..64 {
+    if has_bit(result, coil) {
+      old @drivers.windings[coil].on_ms > 0 or (old self).is_waiting(coil)
+    }
+  }
+
   if @queue.waiting != 0 { @queue.start_pulses(@drivers, edit faults) }
   on = @drivers.step(@queue.running)
   @queue.end_pulses(on, edit faults)
@@ -106,9 +116,17 @@ fn Queue.remove(edit self, coils: u64) {
 // coils can't starve a big one. But it's passed if it's waiting for a held coil, which may be on
 // for as long as the player likes.
 fn Queue.start_pulses(edit self, drivers: Drivers, edit faults: FaultLog) {
+  claim every coil in 0..64 {
+    if has_bit(@running, coil) { has_bit(old @running, coil) or has_bit(old @waiting, coil) }
+  }
+
   var load_ma: Int = drivers.load_ma, held_ma = total_draw_ma(drivers, @held & @running)
   var started: u64 = 0
   for coil in @order[..@size] {
+    invariant every each in 0..64 {
+      if has_bit(started, each) { has_bit(@waiting, each) }
+    }
+
     winding = drivers.windings[coil]
     if winding.on_ms > 0 or winding.rest_left_ms > 0 { continue }
     if winding.is_too_hot_for(min(@pulse_ms[coil], winding.limits.max_on_ms)) {

@@ -75,6 +75,8 @@ pub fn Game.follow_switch(edit self, number: Size, edit machine: Machine) {
 
   claim never panics
   claim machine.balls.has_same_charges(old machine.balls)
+  claim before Game.run(_, cue, _, _) { cue is :closed | :opened | :game_started | :turn_started }
+  claim every Game.run(_, cue, _, _) returned _ { cue is not :entered | :ejected }
 
   is_closed = machine.switches.is_closed(number)
   if @is_on {
@@ -152,6 +154,9 @@ pub fn Game.step(edit self, edit machine: Machine) {
       and not Turn.end_multiball returned true {
     identical(@players, old @players)
   }
+
+  // Only a device's event runs the rules for an entry or an eject.
+  claim before Game.run(_, cue, _, _) { cue is not :entered | :ejected }
 
   if not @is_on { return }
   if @has_timeouts(machine.now_ms) { @time_out_modes(edit machine) }

@@ -58,6 +58,22 @@ pub fn Launcher.step(
   edit coils: Coils,
   edit faults: FaultLog,
 ) {
+  // It only asks for a pulse for a press while the lane is stuck, or for a ball that's due to be
+  // launched and has closed the lane for long enough.
+  claim if @has_pulse_in(coils) and not @has_pulse_in(old coils) {
+    (reading == :stuck and old @is_pressed)
+      or (reading == :closed and @is_due and now_ms - @lane.changed_at_ms >= @launch_after_ms)
+  }
+
+  claim if reading == :open and old @lane.reading != :open { not @has_pulse_in(coils) }
+
+  // No ball becomes due without a press or the turn's say, and none inherits that from the last.
+  claim if @is_due and not old @is_due { old @is_pressed or launches != :no_ball }
+  claim if @coil is not none and not @lane.is_busy { not @is_due and not @is_jammed() }
+
+  // However its launches fail, a ball that's due stays so while the lane is busy.
+  claim if old @is_due and @lane.is_busy { @is_due }
+
   has_changed = @lane.step(reading, now_ms)
   is_pressed = replace(edit @is_pressed, false)
   coil = @coil else return
@@ -100,6 +116,10 @@ pub fn Launcher.step(
     coils.pulse(coil)
     @phase = :queued
   }
+}
+
+spec fn Launcher.has_pulse_in(self, coils: Coils) -> Bool {
+  @coil is some(coil) and coils.is_waiting(coil)
 }
 
 fn Launcher.note_failure(edit self, now_ms: Size, edit faults: FaultLog) {

@@ -31,6 +31,12 @@ pub spec fn Machine.is_sound(self) -> Bool {
     and if @launcher is some(launcher) { launcher.switch < @switches.wires.size }
 }
 
+pub spec fn Machine.is_lane_busy(self) -> Bool {
+  @is_sound()
+    and @launcher is some(launcher)
+    and (launcher.lane.is_busy or @switches.read_lane(launcher.switch) == :closed)
+}
+
 // Each coil has an output of its own, whose driver has the coil's limits.
 pub spec fn is_wired_for(drivers: Drivers, coils: [Coil]) -> Bool {
   coils.all_distinct(coil => coil.output)
@@ -52,6 +58,7 @@ pub fn Machine.new(design: Design) -> Machine fails Problem {
   claim if succeeds {
     result.is_sound()
       and result.kickers.size == design.devices.size + 1
+      and result.kickers[trough] == design.trough.kicker.output
       and result.switches.wires.size == design.all_switches().size
   }
 
@@ -119,6 +126,9 @@ pub fn Machine.follow_switch(edit self, row: Size, column: Bit) -> Size? {
 
   claim never panics
   claim if result is some(number) { number < @switches.wires.size }
+  claim if (old @switches).is_in_device(row, column) { result is none }
+  claim @switches.has_same_matrix(old @switches) and @balls.has_same_charges(old @balls)
+  claim @is_sound()
 
   number = @switches.accept(row, column, @now_ms)
   wire = @switches.wires[number]
@@ -205,6 +215,7 @@ pub fn Machine.step_launcher(edit self, launches: Launches) {
   proved require @is_sound()
 
   claim never panics
+  claim if @is_lane_busy() { not @coils.is_waiting(@kickers[trough]) }
 
   edit launcher = @launcher else return
   if launcher.lane.is_busy and @balls.has_counted and @balls.has_in_play(0) {

@@ -75,8 +75,17 @@ pub spec fn Switches.differ_only_in_devices(self, before: Switches) -> Bool {
 
 pub spec fn Switches.are_in_devices(self, row: Int, columns: u64) -> Bool {
   0 <= row < @rows.size and every column in 0..64 {
-    if has_bit(columns, column) { @wires[@numbers[row][column]].device is not none }
+    if has_bit(columns, column) { @is_in_device(row, column) }
   }
+}
+
+pub spec fn Switches.is_in_device(self, row: Int, column: Bit) -> Bool {
+  0 <= row < @rows.size and @wires[@numbers[row][column]].device is not none
+}
+
+// The same switches are in the same places, and none has opened or closed.
+pub spec fn Switches.has_same_matrix(self, before: Switches) -> Bool {
+  @rows == before.rows and @numbers == before.numbers and @wires == before.wires
 }
 
 pub fn Switches.new(design: Design) -> Switches fails Problem {

@@ -13,6 +13,8 @@ pub type Turn {
   // A ball has been saved in this tick, and `step` has yet to replace it.
   has_saved: Bool = false,
 }
+  claim if @live > 1 { @is_multiball }
+  claim if @is_multiball { @launches == :every_ball }
 
 // Which balls a launcher is to launch without a press. Outside a multiball, one is only served when
 // no other is owed, so `served_ball` can last until the next serve.
