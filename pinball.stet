@@ -146,8 +146,10 @@ fn Controller.scan_switches(edit self, rows: [u64]) {
 
   spec before = @machine.switches
   for row, reading in rows {
-    invariant every Game.run(_, cue, _, _) returned _ { cue is not :entered | :ejected }
+    // The rows still to be scanned are as they were.
     invariant every later in row..rows.size { @machine.switches.rows[later] == before.rows[later] }
+
+    // The game only changes for a row in which a switch outside the devices has.
     invariant identical(@game, old @game) or any done in 0..row {
       not before.are_in_devices(
         done,
@@ -159,7 +161,6 @@ fn Controller.scan_switches(edit self, rows: [u64]) {
     var changed = @machine.switches.scan(row, reading)
     spec all_changed = changed
     while pop_bit(edit changed) is some(column) {
-      invariant every Game.run(_, cue, _, _) returned _ { cue is not :entered | :ejected }
       invariant every each in 0..64 {
         if has_bit(changed, each) { has_bit(all_changed, each) }
       }
