@@ -1,7 +1,7 @@
 # Notes
 
 ## Open questions about the spec
-- **Should a launcher's lane that chatters be reported?** It's never open for `clear_ms` or closed for `stuck_ms`, so it stays busy and is never stuck. The trough then serves nothing until the chatter stops, and no report says why. Giving up on it would mean kicking into a busy lane.
+- **Should a `kicked` rule score on a retry?** The trigger comes for every pulse, but rules 4, 7 and 9 forbid points for a retry, and for an eject from another turn. They win: on such a kick the rules run and count towards `nth`, but `score` awards nothing. Their other actions can still lead to points, as when a retry starts a mode whose `timed_out` rule scores. Those are taken to be the mode's points, and not the eject's.
 
 ## Rules that must always hold
 1. No coil stays on beyond its limit or gets hotter than it may, whatever the scoring rules ask. That includes the launcher's.
@@ -13,6 +13,7 @@
 7. No player is ever awarded an eject from another turn.
 8. The trough never begins a kick while the launcher's lane is busy.
 9. A failed launch is retried without awarding any points again.
+10. A `kicked` rule never runs unless that coil has just begun a pulse, and runs at most once for each pulse.
 
 ## Other rules
 ### Coils
@@ -48,6 +49,7 @@
 - Each time that the lane is busy, only its first closing and its first opening run rules. A stuck lane's opening runs them unless it had opened already while it was last busy.
 - Besides the rule for any lane, it's stuck when it has been closed for `stuck_ms` without a break and no ball is in play. That waits for the first count, and for a kicked ball to be counted out. It then counts as clear until it next closes.
 - While it's stuck, nothing is launched automatically, and each press gives one pulse that's never reported as failed. The search still fires the coil, if it's marked for that.
+- A lane that isn't stuck is reported as not having cleared when it has been busy for `stuck_ms` without a break, with no ball in play for all of that time. That's reported once until it has been clear, and the trough still waits. Like the stuck rule, the report waits for the first count, and for a kicked ball to be counted out.
 - The launcher can't have a device's name.
 
 ### Games
@@ -55,6 +57,8 @@
 - Whatever its kind, the start button is no sign of a ball: it finds none, restarts no search, confirms no eject, and is neither a shooter lane nor a hit.
 - A device's `ejected` rules run only in the turn in which that ball became due to leave: when it came in without being locked, was let go from a lock, or was served. After that turn they run for nobody.
 - If a device has balls due from this turn and an earlier one, the earlier ones are taken to be ejected first, and this turn's to be any that escape.
+- `kicked` rules run first thing in the tick after the pulse begins, for the player who was up when it began. If several parts kick at once, the trough's rules run first, then the other devices' in order, and then the launcher's.
+- A `kicked` rule's `score` awards nothing on a retry, or on a device's kick for a ball that was due to leave before this turn. It does award on a search's pulse, and on each press while the lane is stuck, since neither is a retry.
 - Locks are shared by all the players, and are emptied when the game ends.
 - A lock takes effect at once, so a multiball later in the same entry's rules lets that ball go again. The `filled` rules still run, after all of the `entered` ones.
 - If the trough is empty, a locked ball is served. If there's no ball at all, the game ends with a fault.
