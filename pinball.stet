@@ -121,6 +121,7 @@ pub fn Controller.tick(edit self, rows: [u64]) -> u64 {
   }
 
   @machine.start_tick()
+  @game.follow_kicks(edit @machine)
   @scan_switches(rows)
   @step_devices()
   @machine.step_search()

@@ -20,6 +20,7 @@ pub type Problem =
   | not_a_lane(Text)
   | button_without_coil(Text)
   | start_in_launcher(Text)
+  | kicked_without_coil(Text)
   // This holds the rule's position.
   | nothing_to_lock(Size)
 
@@ -44,6 +45,7 @@ Problem is Shown {
       :not_a_lane(name) => "\"{name}\" isn't a shooter lane, so it can't be the launcher's"
       :button_without_coil(name) => "\"{name}\" has a button, but no coil for it to fire"
       :start_in_launcher(name) => "\"{name}\" is the start button, so the launcher can't use it"
+      :kicked_without_coil(name) => "\"{name}\" has no coil, so it has no kick for a rule to follow"
       :nothing_to_lock(at) => "rule {at + 1} locks a ball, but isn't about one entering a lock"
     }
   }
@@ -138,6 +140,16 @@ pub fn find_coil(design: Design, name: Str) -> Coil fails Problem {
 
 pub fn find_device(design: Design, name: Str) -> Size fails Problem {
   design.all_devices().find_where(device => device.name == name) else fail :unknown_device(name)
+}
+
+// The parts that kick are numbered like the devices, and the launcher comes after the last of them.
+pub fn find_kicking_part(design: Design, name: Str) -> Size fails Problem {
+  if design.launcher is some(launcher) and launcher.name == name {
+    if launcher.coil is none { fail :kicked_without_coil(name) }
+    return design.devices.size + 1
+  }
+
+  find_device(design, name)
 }
 
 pub fn find_mode(design: Design, name: Str) -> Size fails Problem {

@@ -36,16 +36,16 @@ pub type Game {
   claim @modes.size == @rulebook.modes
   claim every player in @players { player.fits(@rulebook.modes, @rulebook.rules) }
 
-// The rulebook has a place for each of the machine's switches and devices.
+// The rulebook has a place for each of the machine's switches and devices, and for a launcher.
 pub spec fn Game.fits(self, machine: Machine) -> Bool {
   machine.is_sound()
-    and @rulebook.subjects >= max(machine.switches.wires.size, machine.kickers.size)
+    and @rulebook.subjects >= max(machine.switches.wires.size, machine.kickers.size + 1)
 }
 
 pub fn Game.new(design: Design) -> Game fails Problem {
   claim if succeeds {
     result.rulebook.modes == design.modes.size
-      and result.rulebook.subjects >= max(design.all_switches().size, design.devices.size + 1)
+      and result.rulebook.subjects >= max(design.all_switches().size, design.devices.size + 2)
   }
 
   Game {
@@ -69,6 +69,16 @@ pub fn Game.launches(self) -> Launches {
 }
 
 pub fn Game.has_timeouts(self, now_ms: Int) -> Bool { @players[@player].has_timeouts(now_ms) }
+
+// This comes first in a tick, so that it finds the game as it was when the pulses began.
+pub fn Game.follow_kicks(edit self, edit machine: Machine) {
+  proved require @fits(machine)
+
+  if not @rulebook.follows_kicks or not @is_on { return }
+  for part in 0..machine.kickers.size + 1 {
+    if machine.has_kicked(part) { _ = @run(:kicked, part, edit machine) }
+  }
+}
 
 pub fn Game.follow_switch(edit self, number: Size, edit machine: Machine) {
   proved require @fits(machine) and number < machine.switches.wires.size

@@ -14,7 +14,7 @@ pub type Launcher {
   // The numbers of the lane's switch and the button, and the coil's output.
   pub readonly switch: Size,
   pub readonly button: Size?,
-  coil: Bit?,
+  pub readonly coil: Bit?,
   launch_after_ms: Millis,
   max_tries: Tries,
   jam_pause_ms: Millis,

@@ -120,6 +120,12 @@ pub inline fn Machine.start_tick(edit self) {
   }
 }
 
+// Whether a part's coil began a pulse in the last tick. The launcher's number follows the devices'.
+pub fn Machine.has_kicked(self, part: Size) -> Bool {
+  coil = @kickers.get(part) else @launcher?.coil else return false
+  @coils.has_just_begun(coil)
+}
+
 // Follows a switch that has changed, and returns its number if the rules are to hear of it.
 pub fn Machine.follow_switch(edit self, row: Size, column: Bit) -> Size? {
   proved require @is_sound() and row < @switches.rows.size
@@ -224,7 +230,7 @@ pub fn Machine.step_launcher(edit self, launches: Launches) {
 
   // A kick that began in the last tick is a serve, unless it's a search's.
   kicker = @kickers[trough]
-  if @coils.drivers.windings[kicker].on_ms == 1 and @balls.holders[trough].phase == :watching {
+  if @coils.has_just_begun(kicker) and @balls.holders[trough].phase == :watching {
     launcher.sense_serve()
   }
 

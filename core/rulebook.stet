@@ -2,14 +2,18 @@
 import ../design { Action, Count, Design, Millis, Rule, Trigger }
 import ./balls { trough }
 import ./bits { Bit }
-import ./checks { Problem, check_names, find_coil, find_device, find_mode, find_switch }
+import ./checks {
+  Problem, check_names, find_coil, find_device, find_kicking_part, find_mode, find_switch,
+}
 
-// Each of the first six is about a switch, a device or a mode, whose number is its subject.
+// Each of the first seven is about a switch, a device, the launcher or a mode, whose number is its
+// subject.
 pub type Cue =
   | closed
   | opened
   | entered
   | ejected
+  | kicked
   | filled
   | timed_out
   | game_started
@@ -53,6 +57,9 @@ pub type Rulebook {
   pub readonly rules: Size,
   pub readonly subjects: Size,
   entries: List<List<Entry>>,
+
+  // Without a `kicked` rule, a tick needn't look for kicks.
+  pub readonly follows_kicks: Bool,
 }
   claim @entries.size == @subjects * Cue.all.size and @subjects >= max(@modes, 1)
   claim every filed in @entries {
@@ -63,11 +70,11 @@ pub fn Rulebook.new(design: Design) -> Rulebook fails Problem {
   claim if succeeds {
     result.modes == design.modes.size
       and result.rules == design.rules.size
-      and result.subjects >= max(design.all_switches().size, design.devices.size + 1)
+      and result.subjects >= max(design.all_switches().size, design.devices.size + 2)
   }
 
   check_names(design.modes.map(mode => mode.name))
-  subjects = max(max(design.all_switches().size, design.modes.size), design.devices.size + 1)
+  subjects = max(max(design.all_switches().size, design.modes.size), design.devices.size + 2)
   var entries = List.filled(subjects * Cue.all.size, List<Entry>())
   for number, rule in design.rules {
     (cue, subject) = cue_of(design, rule.on)
@@ -78,7 +85,8 @@ pub fn Rulebook.new(design: Design) -> Rulebook fails Problem {
     entries[place_of(cue, subject)].push(entry_of(design, rule, number))
   }
 
-  Rulebook { modes: design.modes.size, rules: design.rules.size, subjects, entries }
+  follows_kicks = design.rules.any(rule => rule.on is :kicked(_))
+  Rulebook { modes: design.modes.size, rules: design.rules.size, subjects, entries, follows_kicks }
 }
 
 pub fn Rulebook.entries_for(self, cue: Cue, subject: Size) -> [Entry] {
@@ -97,6 +105,7 @@ fn cue_of(design: Design, trigger: Trigger) -> (Cue, Size) fails Problem {
     :opened(name) => (:opened, find_switch(design, name))
     :entered(name) => (:entered, find_device(design, name))
     :ejected(name) => (:ejected, find_device(design, name))
+    :kicked(name) => (:kicked, find_kicking_part(design, name))
     :filled(name) => (:filled, find_device(design, name))
     :timed_out(name) => (:timed_out, find_mode(design, name))
     :game_started => (:game_started, 0)

@@ -1,5 +1,5 @@
 import ../design { Mode }
-import ../tests/small { launching_design, small_design }
+import ../tests/small { hand_plunger, launching_design, small_design }
 
 fn with_rules(rules: [Rule]) -> Rulebook {
   Rulebook.new(Design { ..small_design(), modes: [Mode { name: "lit" }], rules: copy rules })
@@ -41,6 +41,31 @@ test "nor can it use the launcher's coil" {
 }
 
 test "only a ball that has just entered a lock can be locked" {
-  on = each(Trigger.closed("ramp"), Trigger.entered("trough"), Trigger.ejected("lock"))
+  on = each(
+    Trigger.closed("ramp"),
+    Trigger.entered("trough"),
+    Trigger.ejected("lock"),
+    Trigger.kicked("lock"),
+  )
   expect with_rules([Rule { on, then: [:lock] }]) fails :nothing_to_lock(0)
+}
+
+fn problem_with_kick(name: Str, design: Design) -> Text {
+  rules: List<Rule> = [Rule { on: :kicked(name), then: [] }]
+  _ = Rulebook.new(Design { ..design, rules }) catch problem { return "{problem}" }
+  "none"
+}
+
+test "a rule can only follow the kick of a device, or of a launcher that has a coil" {
+  for name in ["trough", "saucer", "lock", "launcher"] {
+    expect problem_with_kick(name, launching_design()) == "none"
+  }
+
+  for name in ["nowhere", "bumper", "saucer kicker", "launch coil"] {
+    expect problem_with_kick(name, launching_design()) == "no device is named \"{name}\""
+  }
+
+  expect problem_with_kick("launcher", small_design()) == `no device is named "launcher"`
+  expect problem_with_kick("launcher", launching_design(1, hand_plunger()))
+    == `"launcher" has no coil, so it has no kick for a rule to follow`
 }

@@ -1,0 +1,171 @@
+// Rules that follow a kick, and pulse a flasher with it.
+import ../design { Coil, Design, Lamp, Mode, Rule }
+import ./cabinet { Cabinet }
+import ./rig { Rig }
+import ./small { launch_coil, launching_design, magnet, trough_kicker }
+
+const saucer_kicker = 2
+const flasher = 10
+const trough_flasher = 11
+const launch_flasher = 12
+const failed = "saucer failed to eject, and will try again"
+
+fn add_flasher(edit design: Design, name: Str, output: Int, part: Str) {
+  design.coils.push(Coil { name, output, draw_ma: 1000 })
+  design.rules.push(Rule { on: :kicked(part), then: [:pulse(name)] })
+}
+
+// Its first rule pulses the saucer's flasher. A turn starts with this many balls.
+fn flashing_design(balls: Int = 1) -> Design {
+  var design = Design { ..launching_design(), supply_ma: 12_000, rules: [] }
+  design.trough.kicker.draw_ma = 6000
+  design.devices[0].kicker.draw_ma = 6000
+  add_flasher(edit design, "flasher", flasher, "saucer")
+  add_flasher(edit design, "trough flasher", trough_flasher, "trough")
+  add_flasher(edit design, "launch flasher", launch_flasher, "launcher")
+  if balls > 1 {
+    design.rules.push(Rule { on: :turn_started, then: [:multiball(balls)] })
+  }
+
+  design
+}
+
+// The first ball has been in play for 3 s.
+fn playing(design: Design) -> Cabinet {
+  var cabinet = Cabinet.playing(design)
+  expect cabinet.sim.plunge()
+  cabinet.wait(3000)
+  cabinet
+}
+
+// Waits for the saucer's next kick, and for the flash that comes with it and not before.
+fn expect_flash(edit rig: Rig) {
+  flashes = rig.starts[flasher]
+  _ = rig.wait_for_pulse(saucer_kicker)
+  expect rig.starts[flasher] == flashes and rig.wait_for_pulse(flasher) == 1
+}
+
+test "a flasher pulses once, just after the kicker" {
+  var rig = playing(flashing_design()).rig
+  rig.set("saucer 0", true)
+  expect_flash(edit rig)
+  rig.set("saucer 0", false)
+  rig.wait(5000)
+  expect rig.starts[saucer_kicker] == 1 and rig.starts[flasher] == 1 and rig.faults() == []
+}
+
+test "each retry runs the rules again" {
+  var design = flashing_design()
+  design.lamps = [Lamp { name: "warning", output: 0 }]
+  design.modes = [Mode { name: "warning", lasts: :ms(300), lights: ["warning"] }]
+  design.rules[0].then.push(:start("warning"))
+  var rig = playing(design).rig
+  rig.set("saucer 0", true)
+  for kick in 1..=3 {
+    expect not rig.controller.is_lit(0)
+    expect_flash(edit rig)
+    if kick > 1 { rig.set("saucer 0", false) }
+    for _ in 0..300 {
+      expect rig.controller.is_lit(0)
+      rig.wait(1)
+    }
+
+    if kick == 2 { rig.set("saucer 0", true) }
+  }
+
+  expect not rig.controller.is_lit(0)
+  rig.wait(5000)
+  expect rig.starts[saucer_kicker] == 3 and rig.starts[flasher] == 3
+  expect rig.faults() == [failed, failed]
+}
+
+test "nothing flashes while a kick waits for power, or for one that's called off" {
+  var design = flashing_design()
+  design.coils.push(magnet)
+  design.rules.extend([
+    Rule { on: :closed("flipper"), then: [:hold("magnet")] },
+    Rule { on: :opened("flipper"), then: [:release("magnet")] },
+  ])
+
+  var rig = playing(design).rig
+  rolls_out = each(false, true)
+  for name in ["flipper", "saucer 0"] { rig.set(name, true) }
+  rig.wait(1000)
+  rig.set("saucer 0", not rolls_out)
+  rig.wait(1000)
+  expect rig.starts[saucer_kicker] == 0 and rig.starts[flasher] == 0
+  rig.set("flipper", false)
+  if not rolls_out { expect_flash(edit rig) }
+  rig.set("saucer 0", false)
+  rig.wait(5000)
+  expect rig.starts[saucer_kicker] == Int(not rolls_out)
+  expect rig.starts[flasher] == Int(not rolls_out)
+}
+
+test "a search's pulse is a kick too" {
+  var design = flashing_design()
+  design.devices[0].kicker.is_searched = true
+  var rig = playing(design).rig
+  expect_flash(edit rig)
+  rig.wait(5000)
+  expect rig.starts[saucer_kicker] == 1 and rig.starts[flasher] == 1
+  expect rig.faults() == ["searching for a ball"]
+}
+
+test "nothing flashes between games" {
+  var rig = Rig.powered_up(flashing_design(), 3, ["saucer 0"])
+  rig.eject("saucer", 0)
+  rig.wait(5000)
+  expect rig.starts[saucer_kicker] == 1 and rig.starts[flasher] == 0
+}
+
+test "nor for a launch that begins in the tick before a game does" {
+  var rig = Rig.powered_up(flashing_design(), 3, ["lane"])
+  rig.wait(1000)
+  rig.set("launch", true)
+  rig.wait(1)
+  rig.set("start", true)
+  _ = rig.wait_for_pulse(launch_coil)
+  expect rig.up() == (0, 0)
+  rig.wait(1)
+  expect rig.up() == (1, 1)
+  rig.wait(100)
+  expect rig.starts[launch_flasher] == 0
+}
+
+fn flashes(cabinet: Cabinet) -> (Int, Int, Int) {
+  starts = cabinet.rig.starts
+  (starts[trough_flasher], starts[launch_flasher], starts[flasher])
+}
+
+test "the trough and the launcher each have their own kicks" {
+  var cabinet = Cabinet.new(flashing_design(2))
+  cabinet.press_start()
+  cabinet.wait(7000)
+  expect cabinet.rig.starts[trough_kicker] == 2 and flashes(cabinet) == (2, 2, 0)
+}
+
+test "the launch button's pulse is a kick, but a plunge by hand isn't" {
+  var cabinet = Cabinet.playing(flashing_design())
+  is_by_hand = each(true, false)
+  if is_by_hand { expect cabinet.sim.plunge() } else { cabinet.sim.press("launch") }
+  cabinet.wait(7000)
+  expect flashes(cabinet) == (1, Int(not is_by_hand), 0)
+}
+
+test "a kick's rules run in order, and follow during, unless and nth" {
+  var design = flashing_design()
+  design.modes = [Mode { name: "armed" }, Mode { name: "muted" }]
+  design.rules = [
+    Rule { on: :kicked("saucer"), nth: 2, then: [:start("armed")] },
+    Rule { on: :kicked("saucer"), nth: 4, then: [:start("muted")] },
+    Rule { on: :kicked("saucer"), during: ["armed"], unless: ["muted"], then: [:pulse("flasher")] },
+  ]
+
+  var cabinet = playing(design)
+  for expected in [0, 1, 2, 2] {
+    cabinet.shoot("saucer")
+    cabinet.wait(2000)
+    expect cabinet.rig.starts[flasher] == expected
+  }
+}
