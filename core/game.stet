@@ -70,7 +70,8 @@ pub fn Game.launches(self) -> Launches {
 
 pub fn Game.has_timeouts(self, now_ms: Int) -> Bool { @players[@player].has_timeouts(now_ms) }
 
-// This comes first in a tick, so that it finds the game as it was when the pulses began.
+// This comes first in a tick, so that it finds the game and the machine as they were when the
+// pulses began.
 pub fn Game.follow_kicks(edit self, edit machine: Machine) {
   proved require @fits(machine)
 
@@ -231,6 +232,7 @@ pub fn Game.run(edit self, cue: Cue, subject: Size, edit machine: Machine) -> Bo
   claim machine.balls.has_same_charges(old machine.balls)
 
   edit player = @players[@player]
+  may_score = cue != :kicked or machine.may_kick_score(subject)
 
   // An entry brings one ball to lock, however many rules ask for that.
   var has_locked = false, has_filled = false
@@ -239,7 +241,7 @@ pub fn Game.run(edit self, cue: Cue, subject: Size, edit machine: Machine) -> Bo
     for step in entry.steps {
       if step is :start(_) | :stop(_) { @mode_changes +%= 1 }
       match step {
-        :score(points) => player.award(points)
+        :score(points) => if may_score { player.award(points) }
         :start(mode) => player.start(mode, @modes, machine.now_ms)
         :stop(mode) => player.stop(mode, @modes)
         :pulse(coil, ms) => machine.coils.pulse_for(coil, ms)

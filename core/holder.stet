@@ -118,6 +118,11 @@ pub fn Holder.may_kick(self) -> Bool {
   if @phase == :queued { @to_eject() > 0 } else { @seems_empty() }
 }
 
+// Whether the kick that it has asked for is a retry, or is for a ball from an earlier turn.
+pub fn Holder.is_kicking_late(self) -> Bool {
+  @phase == :queued and (@failures > 0 or @overdue > 0)
+}
+
 // The balls in its care, from when they enter until they're known to be gone.
 pub spec fn Holder.charges(self) -> Int { @held + @away }
 

@@ -49,6 +49,9 @@ pub fn Launcher.sense_press(edit self) { @is_pressed = true }
 
 pub fn Launcher.sense_serve(edit self) { @awaits_serve = true }
 
+// Whether the pulse that it has asked for follows a launch that failed.
+pub fn Launcher.is_retrying(self) -> Bool { @phase == :queued and @failures > 0 }
+
 // Lets a millisecond pass, before the coils do.
 pub fn Launcher.step(
   edit self,

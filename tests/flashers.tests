@@ -169,3 +169,89 @@ test "a kick's rules run in order, and follow during, unless and nth" {
     expect cabinet.rig.starts[flasher] == expected
   }
 }
+
+// The part's kicks score 1, and are counted by the saucer's flasher.
+fn scoring_design(part: Str) -> Design {
+  Design {
+    ..flashing_design(),
+    rules: [Rule { on: :kicked(part), then: [:score(1), :pulse("flasher")] }],
+  }
+}
+
+test "a retry flashes but doesn't score, even through a jam, and the next ball scores again" {
+  part = each("trough", "saucer", "launcher")
+  weak_kicks = each(0, 1, 4)
+  var cabinet = Cabinet.new(scoring_design(part))
+  for ball in 1..=2 {
+    cabinet.sim.weaken(part, weak_kicks)
+    if ball == 1 { cabinet.press_start() } else { cabinet.shoot("trough") }
+    cabinet.wait(30_000)
+    cabinet.sim.press("launch")
+    cabinet.play(30)
+    cabinet.shoot("saucer")
+    cabinet.play(30)
+
+    // A ball that jammed in the saucer has been replaced.
+    if cabinet.sim.plunge() {
+      cabinet.wait(2000)
+      cabinet.shoot("trough")
+    }
+
+    expect cabinet.rig.starts[flasher] == ball * (weak_kicks + 1) and cabinet.rig.score() == ball
+  }
+}
+
+test "a retry counts towards nth, though it doesn't score" {
+  var design = scoring_design("saucer")
+  design.rules[0].nth = 2
+  var cabinet = playing(design)
+  cabinet.sim.weaken("saucer", 1)
+  for (pulses, score) in [(1, 0), (1, 0), (2, 1)] {
+    cabinet.shoot("saucer")
+    cabinet.wait(3000)
+    expect cabinet.rig.starts[flasher] == pulses and cabinet.rig.score() == score
+  }
+}
+
+test "the first kick for a ball from an earlier turn flashes, but scores for nobody" {
+  var design = Design { ..scoring_design("lock"), launcher: none }
+  design.rules.push(Rule { on: :closed("ramp"), then: [:multiball(2)] })
+  var cabinet = Cabinet.playing(design, 2)
+  expect cabinet.sim.send(:switch("ramp"))
+  cabinet.wait(2000)
+
+  // The second ball is stuck behind the first, which jams.
+  cabinet.sim.weaken("lock", 3)
+  for _ in 0..2 { expect cabinet.sim.send(:device("lock")) }
+  cabinet.play(7)
+  for _ in 0..2 { cabinet.shoot("trough") }
+  expect cabinet.rig.up() == (2, 1) and cabinet.rig.starts[flasher] == 3
+  cabinet.play(10)
+  expect cabinet.sim.ejects("lock") == 2 and cabinet.rig.starts[flasher] == 5
+  expect cabinet.rig.scores() == [1, 0]
+}
+
+test "a search's pulse is no retry, so it scores" {
+  part = each("saucer", "launcher")
+  var design = scoring_design(part)
+  design.devices[0].kicker.is_searched = true
+  if edit design.launcher is some(launcher) and edit launcher.coil is some(coil) {
+    coil.is_searched = true
+  }
+
+  var cabinet = playing(design)
+  cabinet.wait(20_000)
+  expect cabinet.rig.starts[flasher] == 2 and cabinet.rig.score() == 2
+}
+
+test "nor is a press while the lane is stuck" {
+  var rig = Rig.powered_up(scoring_design("launcher"), 4, ["lane"])
+  rig.wait(11_000)
+  rig.hit("start")
+  rig.eject("trough", 3)
+  for presses in 1..=2 {
+    rig.hit("launch")
+    rig.wait(3000)
+    expect rig.starts[flasher] == presses and rig.score() == presses
+  }
+}
