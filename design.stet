@@ -55,7 +55,8 @@ pub data Design {
 
   // A switch that should only close briefly, or a device that won't settle, is reported after this
   // long. So is a closed shooter lane, but not until the only ball in play hits something or, if
-  // it's the launcher's, no ball is in play.
+  // it's the launcher's, no ball is in play. So is the launcher's lane if it stays busy with no
+  // ball in play.
   stuck_ms: Millis = 10_000,
 
   // How many faults can wait to be collected.

@@ -14,7 +14,7 @@ import ./core/lamps { Lamps }
 import ./core/machine { Machine, is_wired_for }
 import ./core/rulebook { Cue }
 import ./core/turn { Turn }
-import ./design { Coil, Design }
+import ./design { Coil, Design, Launcher }
 
 pub type Fault = faults.Fault
 pub type Problem = checks.Problem
@@ -284,8 +284,9 @@ pub fn Controller.describe(self, fault: Fault) -> Text {
     :ball_escaped(device) => "a ball left {@device_name(device)} without being kicked"
     :extra_ball(device) => "{@device_name(device)} shows a ball that isn't one of those installed"
     :chattering(device) => "{@device_name(device)} can't count its balls while a switch chatters"
-    :launch_failed => "{@launcher_name()} failed to eject, and will try again"
-    :launcher_jammed => "{@launcher_name()} is jammed"
+    :launch_failed => "{@launcher().name} failed to eject, and will try again"
+    :launcher_jammed => "{@launcher().name} is jammed"
+    :lane_not_clear => "{@launcher().lane} hasn't cleared, so no ball can be served"
     :ball_search => "searching for a ball"
     :balls_missing(count) => "{count.with_noun("ball", "balls")} went missing"
     :ball_found => "a missing ball was found"
@@ -302,8 +303,8 @@ fn Controller.coil_name(self, output: Int) -> Text {
 
 fn Controller.device_name(self, device: Size) -> Text { @design.all_devices()[device].name }
 
-fn Controller.launcher_name(self) -> Text {
-  @design.launcher?.name else panic("another controller's fault")
+fn Controller.launcher(self) -> Launcher {
+  @design.launcher else panic("another controller's fault")
 }
 
 spec fn Controller.drivers(self) -> Drivers { @machine.coils.drivers }

@@ -23,6 +23,8 @@ pub type Fault =
   | launch_failed
   // The launcher has used up its tries. It's still retried now and then.
   | launcher_jammed
+  // The launcher's lane has stayed busy with no ball in play, and isn't stuck.
+  | lane_not_clear
   // No ball in play has hit anything for a while, so coils were fired to free it.
   | ball_search
   // This many more balls are now counted as missing.

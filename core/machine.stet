@@ -2,6 +2,7 @@
 import ../design { Coil, Design }
 import ./balls { Balls, trough }
 import ./bits { Bit, mask_of, pop_bit }
+import ./blockage { Blockage }
 import ./checks { Problem, check_hardware }
 import ./coils { Coils }
 import ./drivers { Drivers, Limits, Millis }
@@ -19,6 +20,7 @@ pub data Machine {
   balls: Balls,
   kickers: List<Bit>,
   launcher: Launcher?,
+  blockage: Blockage,
   search: Search,
   search_coils: u64,
   faults: FaultLog,
@@ -101,6 +103,7 @@ pub fn Machine.new(design: Design) -> Machine fails Problem {
     balls: Balls.new(design.balls, timings),
     kickers: devices.map(device => device.kicker.output),
     launcher: design.launcher.map(settings => Launcher.new(design, settings)),
+    blockage: Blockage.new(design.stuck_ms),
     search: Search.new(design.search_after_ms, design.search_rounds),
     search_coils,
     faults: FaultLog.new(design.max_reports),
@@ -242,6 +245,7 @@ pub fn Machine.step_launcher(edit self, launches: Launches) {
   }
 
   launcher.step(@switches.read_lane(launcher.switch), launches, @now_ms, edit @coils, edit @faults)
+  if @blockage.step(launcher.lane.is_busy, @balls, @now_ms) { @faults.add(:lane_not_clear) }
 
   // The trough still has its ball to eject, so it asks again in the next tick.
   if launcher.lane.is_busy and @coils.is_waiting(kicker) {

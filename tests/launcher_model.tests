@@ -12,6 +12,7 @@ type Move = flip_lane | launch | flipper | bumper | pause
 
 // One stay of a ball, from when the lane closes until it's clear.
 data Stay {
+  began_at_ms: Int = 0,
   openings: Int = 0,
   is_wanted: Bool = false,
   failures: Int = 0,
@@ -41,7 +42,7 @@ fn Model.flip(edit self) {
     if @stay.openings == 1 { @score += 10 }
   } else if not @is_busy {
     @is_busy = true
-    @stay = Stay {}
+    @stay = Stay { began_at_ms: @now_ms }
     @score += 1
   } else if @stay.pulsed_at_ms is not none {
     @fail_launch()
@@ -59,6 +60,13 @@ fn Model.fail_launch(edit self) {
 // No ball is in play between games, and in a game there's just one.
 fn Model.tick(edit self, move: Move) {
   @now_ms += 1
+  @follow(move)
+  if @is_busy and not @is_playing and @now_ms == @stay.began_at_ms + stuck_ms {
+    @faults.push("lane hasn't cleared, so no ball can be served")
+  }
+}
+
+fn Model.follow(edit self, move: Move) {
   if move == :flip_lane { @flip() }
   still_ms = @now_ms - @since_ms
   if not @is_closed {

@@ -1,0 +1,31 @@
+// Notices when the launcher's lane stays busy with no ball in play, as it does if it chatters. The
+// trough waits for the lane, so the machine would otherwise stand still without saying why.
+import ./balls { Balls }
+import ./drivers { Millis }
+
+pub type Blockage {
+  limit_ms: Millis,
+
+  // Since when the lane has been busy with no ball in play.
+  since_ms: Size? = none,
+  is_reported: Bool = false,
+}
+
+pub fn Blockage.new(limit_ms: Millis) -> Blockage { Blockage { limit_ms } }
+
+// Lets a millisecond pass, and returns true if it's time to report the lane.
+pub fn Blockage.step(edit self, is_busy: Bool, balls: Balls, now_ms: Size) -> Bool {
+  if not is_busy { @is_reported = false }
+  if not is_busy or balls.in_play > 0 {
+    @since_ms = none
+    return false
+  }
+
+  since_ms = @since_ms else now_ms
+  @since_ms = since_ms
+  if @is_reported or now_ms - since_ms < @limit_ms { return false }
+
+  // A ball that has yet to be counted may be what's in the lane.
+  @is_reported = balls.has_counted and balls.has_in_play(0)
+  @is_reported
+}
