@@ -44,6 +44,7 @@ fn wild_rules(edit rng: random.Rng) -> List<Rule> {
 
   for name in ["trough", "saucer", "lock"] {
     triggers.extend([Trigger.entered(name), Trigger.ejected(name), Trigger.filled(name)])
+    triggers.push(:kicked(name))
   }
 
   var actions: List<Action> = [:score(1 << 56), :start("m"), :stop("m"), :multiball(9), :save(300)]
@@ -247,4 +248,89 @@ test "through multiballs and weak launches, the lane holds one ball and scores o
   served = sim.ejects("trough")
   expect served >= 3 and controller.score(1) / 1_000_000 == 1001 * served
   expect sim.balls_in_lane() == 0 and controller.balls().missing == 0
+}
+
+const kicking_parts = [
+  ("trough", trough_kicker),
+  ("saucer", 2),
+  ("lock", 3),
+  ("launcher", launch_coil),
+]
+
+test "whatever the rules and readings, a kick's rules run in just the tick after it begins" (
+  seed: u32,
+) {
+  set_time_limit(120s)
+  var rng = random.new(seed), design = Design { ..small_design(), balls_per_game: 1 }
+  add_launcher(edit design, 1 + rng.below(30), 1 + rng.below(100))
+  design.supply_ma = 6000 + 1000 * rng.below(12)
+  design.search_after_ms = 1 + rng.below(200)
+  for edit device in design.devices {
+    device.kicker.is_searched = true
+    device.kicker.pulse_ms = 1 + rng.below(20)
+    device.kicker.rest_ms = 1 + rng.below(30)
+  }
+
+  // Each part has a mode that's on for just the tick in which its rules run.
+  design.rules = wild_rules(edit rng)
+  for (name, _) in kicking_parts {
+    design.modes.push(Mode { name, lasts: :ms(1) })
+    design.rules.push(Rule { on: :kicked(name), then: [:start(name)] })
+  }
+
+  design.modes.push(Mode { name: "m", lasts: :ms(1) })
+  var controller = Controller.new(design)
+  var rows = [u64(1) << 63, 0b111, 0, 0], was_on: u64 = 0, began: u64 = 0
+  for ms in 0..4000 {
+    if ms == 40 { rows[0] |= 1 }
+    if ms > 50 and rng.below(4) == 0 { rows[0] ^= rng.next() & rng.next() & ~u64(0b100) }
+    if rng.below(80) == 0 { rows[0] ^= 0b100 }
+    if ms > 50 and rng.below(80) == 0 { rows[1 + rng.below(3)] = rng.next() }
+    was_up = controller.up()
+    on = controller.tick(rows)
+
+    // A turn that ends takes its modes with it.
+    is_same_turn = was_up is not none and controller.up() == was_up
+    for mode, (_, output) in kicking_parts {
+      expect controller.is_mode_on(mode) == (is_same_turn and (began >> output) & 1 == 1)
+    }
+
+    began = on & ~replace(edit was_on, on)
+  }
+}
+
+test "with one ball in play, a kick scores once for each ball however many tries it takes" {
+  set_time_limit(120s)
+  var design = counting_design(false)
+  add_launcher(edit design, 50, 200)
+
+  // The lane is its own button, so every ball is launched.
+  if edit design.launcher is some(launcher) { launcher.button = "lane" }
+  for edit device in design.devices { device.max_tries = 99 }
+  design.rules = [
+    Rule { on: :kicked("trough"), then: [:score(1)] },
+    Rule { on: :kicked("launcher"), then: [:score(1000)] },
+    Rule { on: :kicked("saucer"), then: [:score(1_000_000)] },
+  ]
+
+  physics = Physics {
+    seed: each(0..30),
+    shots,
+    roll_ms: 200,
+    weak_kick_percent: 40,
+    fall_back_ms: 150,
+  }
+
+  var controller = Controller.new(design), sim = Table.new(design, physics)
+  sim.run(edit controller, 100)
+  sim.press("start")
+  sim.run(edit controller, 20)
+  while controller.up() is not none {
+    expect controller.now_ms() < 900_000
+    sim.run(edit controller, 100)
+  }
+
+  expect sim.ejects("trough") >= 3
+  expect controller.score(1)
+    == sim.ejects("trough") + 1000 * sim.ejects("launcher") + 1_000_000 * sim.ejects("saucer")
 }
