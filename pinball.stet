@@ -11,7 +11,7 @@ import ./core/drivers { Drivers, has_aged }
 import ./core/faults
 import ./core/game { Game }
 import ./core/lamps { Lamps }
-import ./core/machine { Machine, is_wired_for }
+import ./core/machine { Machine, is_wired_for, kicker_of }
 import ./core/rulebook { Cue }
 import ./core/turn { Turn }
 import ./design { Coil, Design, Launcher }
@@ -31,6 +31,8 @@ pub type Controller { design: Design, machine: Machine, game: Game, lamps: Lamps
   claim @machine.coils.drivers.supply_ma == @design.supply_ma
   claim @machine.balls.installed == @design.balls
   claim @machine.kickers[trough] == @design.trough.kicker.output
+  claim @machine.has_kickers_of(@design)
+  claim @game.rulebook.follows_kicks == @design.rules.any(rule => rule.on is :kicked(_))
   claim every method { identical(@design, old @design) }
 
   // Nothing but the passing of time rests or cools a coil.
@@ -103,10 +105,21 @@ pub fn Controller.tick(edit self, rows: [u64]) -> u64 {
   // there's some other cause for it. A ball that leaves or falls back stays in its device's care.
   claim if @machine.switches.differ_only_in_devices(old @machine.switches)
       and @machine.balls.has_same_charges(old @machine.balls)
-      and not (old @game).has_timeouts(@machine.now_ms)
       and @up() == (old self).up()
+      and not (old @game).has_timeouts(@machine.now_ms)
+      and not (old @game).has_kicks_to_follow(old @machine)
       and not Turn.end_multiball returned true {
     identical(@game.players, old @game.players)
+  }
+
+  // A retry is no such cause, even though it runs the `kicked` rules.
+  claim if @machine.switches.differ_only_in_devices(old @machine.switches)
+      and @machine.balls.has_same_charges(old @machine.balls)
+      and @up() == (old self).up()
+      and not (old @machine).has_scoring_kick()
+      and not Game.has_timeouts returned true
+      and not Turn.end_multiball returned true {
+    @game.has_same_scores(old @game)
   }
 
   // In any tick, the rules for an entry or an eject run only for a ball that has just come into
@@ -115,9 +128,16 @@ pub fn Controller.tick(edit self, rows: [u64]) -> u64 {
     is_earned(cue, device, old @machine.balls, machine.balls)
   }
 
-  // And they run once for it.
+  // The rules for a kick run only if that part's coil came on in the last tick.
+  claim before Game.run(_, cue, part, _) {
+    if cue == :kicked {
+      kicker_of(old @design, part) is some(coil) and before.windings[coil].on_ms == 1
+    }
+  }
+
+  // And they run once for each entry, eject or kick.
   claim before Game.run(_, cue, device, _) {
-    if cue is :entered | :ejected { Game.run(_, cue, device, _) never called }
+    if cue is :entered | :ejected | :kicked { Game.run(_, cue, device, _) never called }
   }
 
   @machine.start_tick()
@@ -143,12 +163,14 @@ fn Controller.scan_switches(edit self, rows: [u64]) {
   }
 
   claim before Game.run(_, cue, _, _) { cue is :closed | :opened | :game_started | :turn_started }
-  claim every Game.run(_, cue, _, _) returned _ { cue is not :entered | :ejected }
+  claim every Game.run(_, cue, _, _) returned _ { cue is not :entered | :ejected | :kicked }
 
   spec before = @machine.switches
   for row, reading in rows {
     // The rows still to be scanned are as they were.
     invariant every later in row..rows.size { @machine.switches.rows[later] == before.rows[later] }
+
+    invariant @machine.launcher?.coil == (old @machine).launcher?.coil
 
     // The game only changes for a row in which a switch outside the devices has.
     invariant identical(@game, old @game) or any done in 0..row {
@@ -167,6 +189,7 @@ fn Controller.scan_switches(edit self, rows: [u64]) {
       }
 
       invariant if before.are_in_devices(row, all_changed) { identical(@game, game) }
+      invariant @machine.launcher?.coil == (old @machine).launcher?.coil
 
       if @machine.follow_switch(row, column) is some(number) {
         @game.follow_switch(number, edit @machine)
@@ -185,6 +208,8 @@ fn Controller.step_devices(edit self) {
   claim before Game.run(_, cue, device, _) {
     if cue is :entered | :ejected { Game.run(_, cue, device, _) never called }
   }
+
+  claim before Game.run(_, cue, _, _) { cue != :kicked }
 
   spec before = @machine.balls.holders
   for device in 0..@machine.kickers.size {

@@ -15,6 +15,19 @@ pub fn Blockage.new(limit_ms: Millis) -> Blockage { Blockage { limit_ms } }
 
 // Lets a millisecond pass, and returns true if it's time to report the lane.
 pub fn Blockage.step(edit self, is_busy: Bool, balls: Balls, now_ms: Size) -> Bool {
+  // The time starts afresh whenever the lane is clear or a ball is in play.
+  claim @since_ms
+    == if is_busy and balls.in_play == 0 { some(old @since_ms else now_ms) } else { none }
+  claim result
+    == (not old @is_reported
+      and @since_ms is some(since)
+      and now_ms - since >= @limit_ms
+      and balls.has_counted
+      and balls.has_in_play(0))
+
+  // There's one report until the lane has been clear.
+  claim @is_reported == (is_busy and (result or old @is_reported))
+
   if not is_busy { @is_reported = false }
   if not is_busy or balls.in_play > 0 {
     @since_ms = none

@@ -42,9 +42,19 @@ pub spec fn Game.fits(self, machine: Machine) -> Bool {
     and @rulebook.subjects >= max(machine.switches.wires.size, machine.kickers.size + 1)
 }
 
+pub spec fn Game.has_kicks_to_follow(self, machine: Machine) -> Bool {
+  @rulebook.follows_kicks and any part in 0..machine.kickers.size + 1 { machine.has_kicked(part) }
+}
+
+pub spec fn Game.has_same_scores(self, before: Game) -> Bool {
+  @players.size == before.players.size
+    and every at in 0..@players.size { @players[at].score == before.players[at].score }
+}
+
 pub fn Game.new(design: Design) -> Game fails Problem {
   claim if succeeds {
     result.rulebook.modes == design.modes.size
+      and result.rulebook.follows_kicks == design.rules.any(rule => rule.on is :kicked(_))
       and result.rulebook.subjects >= max(design.all_switches().size, design.devices.size + 2)
   }
 
@@ -75,8 +85,23 @@ pub fn Game.has_timeouts(self, now_ms: Int) -> Bool { @players[@player].has_time
 pub fn Game.follow_kicks(edit self, edit machine: Machine) {
   proved require @fits(machine)
 
+  claim never panics
+  claim machine.balls.has_same_charges(old machine.balls)
+  claim if not (old self).has_kicks_to_follow(old machine) {
+    identical(self, old self) and identical(machine, old machine)
+  }
+
+  claim if not (old machine).has_scoring_kick() { @has_same_scores(old self) }
+  claim before Game.run(_, cue, part, _) {
+    cue == :kicked and (old machine).has_kicked(part) and Game.run(_, cue, part, _) never called
+  }
+
+  claim every Game.run(_, cue, _, _) returned _ { cue == :kicked }
+
   if not @rulebook.follows_kicks or not @is_on { return }
   for part in 0..machine.kickers.size + 1 {
+    invariant every Game.run(_, _, subject, _) returned _ { subject < part }
+
     if machine.has_kicked(part) { _ = @run(:kicked, part, edit machine) }
   }
 }
@@ -87,7 +112,7 @@ pub fn Game.follow_switch(edit self, number: Size, edit machine: Machine) {
   claim never panics
   claim machine.balls.has_same_charges(old machine.balls)
   claim before Game.run(_, cue, _, _) { cue is :closed | :opened | :game_started | :turn_started }
-  claim every Game.run(_, cue, _, _) returned _ { cue is not :entered | :ejected }
+  claim every Game.run(_, cue, _, _) returned _ { cue is not :entered | :ejected | :kicked }
 
   is_closed = machine.switches.is_closed(number)
   if @is_on {
@@ -166,8 +191,15 @@ pub fn Game.step(edit self, edit machine: Machine) {
     identical(@players, old @players)
   }
 
-  // Only a device's event runs the rules for an entry or an eject.
-  claim before Game.run(_, cue, _, _) { cue is not :entered | :ejected }
+  claim if not Game.has_timeouts returned true
+      and @up() == (old self).up()
+      and not Turn.end_multiball returned true {
+    identical(@players, old @players)
+  }
+
+  // Only a device's event runs the rules for an entry or an eject, and only a kick those for a
+  // kick.
+  claim before Game.run(_, cue, _, _) { cue is not :entered | :ejected | :kicked }
 
   if not @is_on { return }
   if @has_timeouts(machine.now_ms) { @time_out_modes(edit machine) }
@@ -230,6 +262,9 @@ pub fn Game.run(edit self, cue: Cue, subject: Size, edit machine: Machine) -> Bo
 
   claim never panics
   claim machine.balls.has_same_charges(old machine.balls)
+  claim if cue == :kicked and not (old machine).may_kick_score(subject) {
+    @has_same_scores(old self)
+  }
 
   edit player = @players[@player]
   may_score = cue != :kicked or machine.may_kick_score(subject)

@@ -39,6 +39,27 @@ pub spec fn Machine.is_lane_busy(self) -> Bool {
     and (launcher.lane.is_busy or @switches.read_lane(launcher.switch) == :closed)
 }
 
+// The output of the coil that a part kicks with.
+pub spec fn kicker_of(design: Design, part: Int) -> Bit? {
+  if part == trough {
+    design.trough.kicker.output
+  } else if 1 <= part <= design.devices.size {
+    design.devices[part - 1].kicker.output
+  } else {
+    design.launcher?.coil?.output
+  }
+}
+
+pub spec fn Machine.has_kickers_of(self, design: Design) -> Bool {
+  @kickers.size == design.devices.size + 1
+    and @launcher?.coil == kicker_of(design, @kickers.size)
+    and every device, coil in @kickers { kicker_of(design, device) == coil }
+}
+
+pub spec fn Machine.has_scoring_kick(self) -> Bool {
+  any part in 0..@kickers.size + 1 { @has_kicked(part) and @may_kick_score(part) }
+}
+
 // Each coil has an output of its own, whose driver has the coil's limits.
 pub spec fn is_wired_for(drivers: Drivers, coils: [Coil]) -> Bool {
   coils.all_distinct(coil => coil.output)
@@ -61,6 +82,7 @@ pub fn Machine.new(design: Design) -> Machine fails Problem {
     result.is_sound()
       and result.kickers.size == design.devices.size + 1
       and result.kickers[trough] == design.trough.kicker.output
+      and result.has_kickers_of(design)
       and result.switches.wires.size == design.all_switches().size
   }
 
@@ -144,7 +166,7 @@ pub fn Machine.follow_switch(edit self, row: Size, column: Bit) -> Size? {
   claim if result is some(number) { number < @switches.wires.size }
   claim if (old @switches).is_in_device(row, column) { result is none }
   claim @switches.has_same_matrix(old @switches) and @balls.has_same_charges(old @balls)
-  claim @is_sound()
+  claim @is_sound() and @launcher?.coil == (old @launcher)?.coil
 
   number = @switches.accept(row, column, @now_ms)
   wire = @switches.wires[number]

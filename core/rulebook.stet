@@ -70,6 +70,7 @@ pub fn Rulebook.new(design: Design) -> Rulebook fails Problem {
   claim if succeeds {
     result.modes == design.modes.size
       and result.rules == design.rules.size
+      and result.follows_kicks == design.rules.any(rule => rule.on is :kicked(_))
       and result.subjects >= max(design.all_switches().size, design.devices.size + 2)
   }
 
