@@ -35,3 +35,42 @@ I saw each of these, with a launcher. They look deliberate, or the switches can'
   - The ball in play is lost, and a flipper button is stuck or the lane chatters. No search comes.
   - The ball in play is lost, and a bumper chatters. No search comes, and every closing scores. README.md's limits don't list this one.
 - **Should a late fall-back score again?** One that lands 1,010 ms after its kick scores a second entry, with no report. README.md lists this.
+
+## 2027-01-07, of be4c942
+The code is the same as above, and so is the table for each case. I read all of it, and tried what that review didn't, from callers that aren't committed:
+- 2,000 simulated games for up to four players, with stuck balls, searched and hot kickers, a held magnet and two locks. Each ended, and once the table was at rest, each device's count was right.
+- 500 drawn sets of rules, with two games each. Scores, multipliers, `nth`, timeouts and lamps matched a plain model in every millisecond.
+- 2,000 drawn sets of coils that were pulsed and held at random. No pulse was lost or cut short.
+- By hand: the end of a search, a kick that waits for power, long pulses, switches that are closed at power-up, and more of README.md's limits.
+
+### Bugs
+1. **The search reports a ball missing when it's already in a device, which can cost the player a ball.**
+   - Input: the ball's last hit is at 3 s, and two searches don't free it. It comes loose, and closes the saucer's switch at 32.9 s. Each kicked ball leaves its switch 10 ms later, and one ball drains at 36 s.
+   - Right: it enters the saucer, with nothing missing and no serve, as it does at 32.8 s. NOTES.md says that a ball comes in at the first reading that shows it.
+   - Seen: "1 ball went missing" at 33.003 s, and another is served. Two balls are then rolling, but the count is 2 held, 1 in play and 1 missing. The drain ends ball 1 while the other is still rolling.
+   - If it lands in the trough at 32.9 s instead, it's reported missing and then found, and the drain is free.
+2. **A kick whose ball has just gone still fires, and throws out a locked ball.**
+   - Input: the lock keeps one ball, and `ejected("lock")` scores 100. A rule holds an 8 A coil from 6 s, so a 6 A kicker has to wait for the 12 A supply. A second ball enters the lock at 6.1 s, isn't locked, and rolls out by itself at 7 s. The hold is released at 7.1 s.
+   - Right: no pulse and no points, and the locked ball stays, as when the hold is released at 7.2 s. NOTES.md calls off a kicker's pulse if its ball has gone, and README.md says that a locked ball is never kicked.
+   - Seen: the kicker fires at 7.105 s, when that ball's switch has been open for over 100 ms. The lock is emptied, and 100 points are awarded.
+3. **A kick is reported as failed though it never fired, if the last pulse was still on.**
+   - Input: the lock has an `exit`, and its kicker has `pulse_ms` 250, `max_on_ms` 250 and `burst_ms` 1000. `entered("lock")` locks, `filled("lock")` starts a two-ball multiball, and `kicked("lock")` scores 1. On the simulated table, send a ball to the lock at 3 s and at 6 s.
+   - Right: two kicks, 2 points and no report, as with a `pulse_ms` of 200. Both kicks work.
+   - Seen: the lock pulses at 6.161 s, and "lock failed to eject, and will try again" comes at 7.398 s with no pulse in between. The second ball's first kick then scores nothing. With a `max_tries` of 1, it's "lock is jammed", a third ball is served, and the second waits for 10 s.
+4. **A slow drop target that's down at power-up is taken for a missing ball, and blocks start for 30 s.**
+   - Input: power up with three balls in the trough, and a closed drop target whose `debounce_ms` is 200. No reading ever changes, until start is pressed at 2 s.
+   - Right: 3 held and 1 missing, and the game starts, as with a `debounce_ms` of 150. Nothing has been hit.
+   - Seen: "1 ball went missing" at 158 ms, "a missing ball was found" at 200 ms, and 1 in play. Start is ignored, and two searches fire their coils before it's missing again at 30.2 s.
+
+### For the owner to decide
+I saw each of these too. They follow NOTES.md or README.md, or neither says, but each could hurt a player or a builder.
+- **Should one nudge be able to pile every ball into the lane?** With a launcher, the served ball waits for 12 s and a bumper is nudged. The lane is reported as stuck. If the player stays away, another ball is served on top every 31 s, and the game is ended at 135 s with all four in the lane. README.md only mentions replacing the first.
+- **Should a flipper wait behind a kick?** On a 12 A supply, an 8 A magnet has a 5 s `pulse_for`, and the saucer's 6 A kick waits for it. A 3 A flipper would fit, but five presses in that time do nothing, with no report. If the magnet is held instead, all five work.
+- **Should a full trough be believed first at power-up?** With every ball in the trough and the saucer's switch stuck closed, the saucer is given a ball and jams, and the trough is reported as showing an extra one. On a one-ball table whose trough has a `settle_ms` of 200, start is then ignored.
+- **Should an escaped ball's drain end the turn?** The lock's `settle_ms` is 800. A locked ball slips out and drains 600 ms later, and the turn ends while the player's ball is rolling. With the default, that drain is free.
+- **Should modes that time out together depend on their order in the design?** One rule starts two 1 s modes. One doubles points, and the other's `timed_out` scores 100. That earns 200 or 100, by which is listed first.
+- **Should a searched kicker free a stuck ball on the simulated table?** With a `free_percent` of 100 it doesn't, though the search fires it.
+- **Are these three of README.md's limits acceptable?**
+  - In a multiball, two good saucer shots 900 ms apart score as one, and a failed eject is reported.
+  - With a ball lost and the lane stuck at power-up, a game starts with nothing to plunge, and nothing is reported in five minutes.
+  - A drain while a jammed ball's retry is in the air is free.
