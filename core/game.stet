@@ -51,6 +51,13 @@ pub spec fn Game.has_same_scores(self, before: Game) -> Bool {
     and every at in 0..@players.size { @players[at].score == before.players[at].score }
 }
 
+// Nobody has gained or lost anything that could ever be worth a point or a ball.
+spec fn Game.has_same_earnings(self, before: Game) -> Bool {
+  @turn == before.turn
+    and @players.size == before.players.size
+    and every at in 0..@players.size { @players[at].has_same_earnings(before.players[at]) }
+}
+
 pub fn Game.new(design: Design) -> Game fails Problem {
   claim if succeeds {
     result.rulebook.modes == design.modes.size
@@ -91,7 +98,10 @@ pub fn Game.follow_kicks(edit self, edit machine: Machine) {
     identical(self, old self) and identical(machine, old machine)
   }
 
-  claim if not (old machine).has_scoring_kick() { @has_same_scores(old self) }
+  claim if not (old machine).has_scoring_kick() {
+    @has_same_earnings(old self) and identical(machine.balls, old machine.balls)
+  }
+
   claim before Game.run(_, cue, part, _) {
     cue == :kicked and (old machine).has_kicked(part) and Game.run(_, cue, part, _) never called
   }
@@ -263,7 +273,7 @@ pub fn Game.run(edit self, cue: Cue, subject: Size, edit machine: Machine) -> Bo
   claim never panics
   claim machine.balls.has_same_charges(old machine.balls)
   claim if cue == :kicked and not (old machine).may_kick_score(subject) {
-    @has_same_scores(old self)
+    @has_same_earnings(old self) and identical(machine.balls, old machine.balls)
   }
 
   edit player = @players[@player]

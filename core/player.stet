@@ -23,6 +23,10 @@ pub spec fn Player.fits(self, modes: Int, rules: Int) -> Bool {
   @states.size == modes and @counts.size == rules
 }
 
+pub spec fn Player.has_same_earnings(self, before: Player) -> Bool {
+  @score == before.score and @multiplier == before.multiplier and @counts == before.counts
+}
+
 pub fn Player.new(modes: Size, rules: Size) -> Player {
   Player { states: List.filled(modes, State.off), counts: List.filled(rules, 0) }
 }

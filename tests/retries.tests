@@ -1,6 +1,7 @@
 // On a retry, `kicked` rules only warn.
-import ../design { Action, Coil, Design, Lamp, Mode, Rule }
-import ./small { launch_coil, launching_design }
+import random
+import ../design { Action, Coil, Design, Lamp, Lifetime, Mode, Rule, Trigger }
+import ./small { launch_coil, launching_design, trough_kicker }
 import ./timeline { Timeline, plain_design }
 
 const saucer_kicker = 2
@@ -85,4 +86,63 @@ test "or a multiball" {
   line.land(11_000, "saucer")
   line.until(14_000)
   expect line.rig.counts() == (2, 2, 0)
+}
+
+const mode_names = ["a", "b", "c", "d"]
+
+fn draw_rule(on: Trigger, actions: [Action], edit rng: random.Rng) -> Rule {
+  var rule = Rule { on, nth: 1 + rng.below(3), then: rng.sample(actions, 2) }
+  if rng.below(4) == 0 { rule.during.push(mode_names[rng.below(4)]) }
+  if rng.below(4) == 0 { rule.unless.push(mode_names[rng.below(4)]) }
+  rule
+}
+
+// The rules follow the part's kicks, the bumper and the modes, and a bumper's hit always scores.
+fn draw_design(part: Str, edit rng: random.Rng) -> Design {
+  var design = if part == "launcher" { launching_design() } else { plain_design() }
+  var actions: List<Action> = [:score(1000), :save(100), :pulse("bumper")]
+
+  // With a launcher, a multiball's launches would have to wait for the retries.
+  if part != "launcher" { actions.push(:multiball(2)) }
+  lifetimes: List<Lifetime> = [:turn, :ms(300), :ms(3000)]
+  for name in mode_names {
+    actions.extend([Action.start(name), :start(name), :stop(name)])
+    design.modes.push(Mode { name, lasts: lifetimes[rng.below(3)], multiplier: 1 + rng.below(2) })
+  }
+
+  design.rules = [Rule { on: :closed("bumper"), then: [:score(1)] }]
+  for _ in 0..3 {
+    design.rules.push(draw_rule(:kicked(part), actions, edit rng))
+  }
+
+  design.rules.push(draw_rule(:closed("bumper"), actions, edit rng))
+  design.rules.push(draw_rule(:timed_out(mode_names[rng.below(4)]), actions, edit rng))
+  design
+}
+
+// Plays a shot for each number of failed kicks, and returns the score and the balls that have been
+// served, every half second.
+fn earnings(design: Design, pocket: Str, failures: [Int]) -> List<(Int, Int)> {
+  var line = Timeline.playing(design), earned = List<(Int, Int)>()
+  for shot, kicks in failures {
+    shot_ms = 4000 + 7000 * shot
+    line.fail_kicks(pocket, kicks)
+    line.land(shot_ms, pocket)
+    if pocket == "lane" { line.hit(shot_ms + 10, "launch") }
+    for step in 1..14 {
+      line.hit(shot_ms + 500 * step, "bumper")
+      earned.push((line.rig.score(), line.rig.starts[trough_kicker]))
+    }
+  }
+
+  earned
+}
+
+test "whatever the rules, a player earns the same whether or not kicks fail" {
+  set_time_limit(120s)
+  var rng = random.new(each(0..60))
+  (part, pocket) = [("saucer", "saucer"), ("launcher", "lane")][rng.below(2)]
+  design = draw_design(part, edit rng)
+  failures = List.filled_by(3, _ => rng.below(3))
+  expect earnings(design, pocket, failures) == earnings(design, pocket, [0, 0, 0])
 }
