@@ -1,7 +1,7 @@
 # Notes
 
 ## Open questions about the spec
-- **Should a `kicked` rule score on a retry?** The trigger comes for every pulse, but rules 4, 7 and 9 forbid points for a retry, and for an eject from another turn. They win: on such a kick the rules run and count towards `nth`, but `score` awards nothing. Their other actions can still lead to points, as when a retry starts a mode whose `timed_out` rule scores. Those are taken to be the mode's points, and not the eject's.
+None.
 
 ## Rules that must always hold
 1. No coil stays on beyond its limit or gets hotter than it may, whatever the scoring rules ask. That includes the launcher's.
@@ -14,6 +14,7 @@
 8. The trough never begins a kick while the launcher's lane is busy.
 9. A failed launch is retried without awarding any points again.
 10. A `kicked` rule never runs unless that coil has just begun a pulse, and runs at most once for each pulse.
+11. A retry never earns a player anything, directly or through a mode or a count.
 
 ## Other rules
 ### Coils
@@ -58,7 +59,7 @@
 - A device's `ejected` rules run only in the turn in which that ball became due to leave: when it came in without being locked, was let go from a lock, or was served. After that turn they run for nobody.
 - If a device has balls due from this turn and an earlier one, the earlier ones are taken to be ejected first, and this turn's to be any that escape.
 - `kicked` rules run first thing in the tick after the pulse begins, for the player who was up when it began. If several parts kick at once, the trough's rules run first, then the other devices' in order, and then the launcher's.
-- A `kicked` rule's `score` awards nothing on a retry, or on a device's kick for a ball that was due to leave before this turn. It does award on a search's pulse, and on each press while the lane is stuck, since neither is a retry.
+- `kicked` rules only warn on a retry, and on a device's kick for a ball that was due to leave before this turn. They run in full on a search's pulse, and on each press while the lane is stuck, since neither is a retry.
 - Locks are shared by all the players, and are emptied when the game ends.
 - A lock takes effect at once, so a multiball later in the same entry's rules lets that ball go again. The `filled` rules still run, after all of the `entered` ones.
 - If the trough is empty, a locked ball is served. If there's no ball at all, the game ends with a fault.

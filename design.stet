@@ -230,8 +230,10 @@ pub type Trigger =
   // A ball has got away from this device, however many kicks it took. This only comes in the turn
   // in which the ball became due to leave.
   | ejected(Text)
-  // The coil of this device, or of the launcher, has just begun a pulse, whatever it was for. But
-  // `score` awards nothing on a retry, or for a ball that was due to leave before this turn.
+  // The coil of this device, or of the launcher, has just begun a pulse, whatever it was for. On a
+  // retry, or for a ball that was due to leave before this turn, the rules only warn: they work
+  // coils, and modes that multiply nothing and that no rule depends on. Such a kick doesn't count
+  // towards `nth`, and a rule whose `nth` is over 1 doesn't run on it.
   | kicked(Text)
   // A ball has been locked in this device's last free place.
   | filled(Text)

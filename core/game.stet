@@ -53,9 +53,9 @@ pub spec fn Game.has_same_scores(self, before: Game) -> Bool {
 
 // Nobody has gained or lost anything that could ever be worth a point or a ball.
 spec fn Game.has_same_earnings(self, before: Game) -> Bool {
-  @turn == before.turn
-    and @players.size == before.players.size
-    and every at in 0..@players.size { @players[at].has_same_earnings(before.players[at]) }
+  @turn == before.turn and @players.size == before.players.size and every at in 0..@players.size {
+    @players[at].has_same_earnings(before.players[at], @rulebook, @modes)
+  }
 }
 
 pub fn Game.new(design: Design) -> Game fails Problem {
@@ -277,16 +277,29 @@ pub fn Game.run(edit self, cue: Cue, subject: Size, edit machine: Machine) -> Bo
   }
 
   edit player = @players[@player]
-  may_score = cue != :kicked or machine.may_kick_score(subject)
+  only_warns = cue == :kicked and not machine.may_kick_score(subject)
 
   // An entry brings one ball to lock, however many rules ask for that.
   var has_locked = false, has_filled = false
   for entry in @rulebook.entries_for(cue, subject) {
-    if not player.triggers(entry) { continue }
+    invariant if only_warns {
+      player.has_same_earnings(old @players[@player], @rulebook, @modes)
+        and @turn == old @turn
+        and identical(machine.balls, old machine.balls)
+    }
+
+    if not player.triggers(entry, only_warns) { continue }
     for step in entry.steps {
+      invariant if only_warns {
+        player.has_same_earnings(old @players[@player], @rulebook, @modes)
+          and @turn == old @turn
+          and identical(machine.balls, old machine.balls)
+      }
+
+      if only_warns and not @rulebook.is_warning(step, @modes) { continue }
       if step is :start(_) | :stop(_) { @mode_changes +%= 1 }
       match step {
-        :score(points) => if may_score { player.award(points) }
+        :score(points) => player.award(points)
         :start(mode) => player.start(mode, @modes, machine.now_ms)
         :stop(mode) => player.stop(mode, @modes)
         :pulse(coil, ms) => machine.coils.pulse_for(coil, ms)

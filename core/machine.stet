@@ -151,8 +151,8 @@ pub fn Machine.has_kicked(self, part: Size) -> Bool {
   @coils.has_just_begun(coil)
 }
 
-// Whether the kick that a part has just begun may award points. That has to be asked before the
-// part's next step, which is when it learns that its pulse has begun.
+// Whether the kick that a part has just begun may earn anything, and not just warn. That has to be
+// asked before the part's next step, which is when it learns that its pulse has begun.
 pub fn Machine.may_kick_score(self, part: Size) -> Bool {
   if @balls.holders.get(part) is some(holder) { return not holder.is_kicking_late() }
   @launcher is some(launcher) and not launcher.is_retrying()

@@ -1,6 +1,6 @@
 // One player's score, modes and progress through the rules.
 import ../design { Count, Mode }
-import ./rulebook { Entry }
+import ./rulebook { Entry, Rulebook }
 
 type State = off | on | until(Int)
 
@@ -23,8 +23,19 @@ pub spec fn Player.fits(self, modes: Int, rules: Int) -> Bool {
   @states.size == modes and @counts.size == rules
 }
 
-pub spec fn Player.has_same_earnings(self, before: Player) -> Bool {
-  @score == before.score and @multiplier == before.multiplier and @counts == before.counts
+pub spec fn Player.has_same_earnings(
+  self,
+  before: Player,
+  rulebook: Rulebook,
+  modes: [Mode],
+) -> Bool {
+  @score == before.score
+    and @multiplier == before.multiplier
+    and @counts == before.counts
+    and @states.size == before.states.size == modes.size == rulebook.modes
+    and every at, mode in modes {
+      if mode.multiplier > 1 or rulebook.is_named[at] { @states[at] == before.states[at] }
+    }
 }
 
 pub fn Player.new(modes: Size, rules: Size) -> Player {
@@ -40,12 +51,14 @@ pub fn Player.reset(edit self, modes: [Mode]) {
 
 pub fn Player.is_on(self, mode: Size) -> Bool { @states[mode] != :off }
 
-// Counts a rule if its modes allow it, and returns whether it's to act this time.
-pub fn Player.triggers(edit self, entry: Entry) -> Bool {
+// Counts a rule if its modes allow it, and returns whether it's to act this time. A kick that only
+// warns isn't counted, so it's never the one that a rule has been counting up to.
+pub fn Player.triggers(edit self, entry: Entry, only_warns: Bool) -> Bool {
   if not entry.during.all(mode => @is_on(mode)) or entry.unless.any(mode => @is_on(mode)) {
     return false
   }
 
+  if only_warns { return entry.nth == 1 }
   edit count = @counts[entry.number]
   count += 1
   if count < entry.nth { return false }

@@ -1,5 +1,5 @@
 // A design's rules, with each name replaced by a number, filed under the cue that runs them.
-import ../design { Action, Count, Design, Millis, Rule, Trigger }
+import ../design { Action, Count, Design, Millis, Mode, Rule, Trigger }
 import ./balls { trough }
 import ./bits { Bit }
 import ./checks {
@@ -58,10 +58,14 @@ pub type Rulebook {
   pub readonly subjects: Size,
   entries: List<List<Entry>>,
 
+  // For each mode, whether a rule has it in its trigger, `during` or `unless`.
+  pub readonly is_named: List<Bool>,
+
   // Without a `kicked` rule, a tick needn't look for kicks.
   pub readonly follows_kicks: Bool,
 }
   claim @entries.size == @subjects * Cue.all.size and @subjects >= max(@modes, 1)
+  claim @is_named.size == @modes
   claim every filed in @entries {
     every entry in filed { entry.fits(@modes, @rules) }
   }
@@ -86,8 +90,37 @@ pub fn Rulebook.new(design: Design) -> Rulebook fails Problem {
     entries[place_of(cue, subject)].push(entry_of(design, rule, number))
   }
 
-  follows_kicks = design.rules.any(rule => rule.on is :kicked(_))
-  Rulebook { modes: design.modes.size, rules: design.rules.size, subjects, entries, follows_kicks }
+  named = modes_named_by(design.rules)
+  Rulebook {
+    modes: design.modes.size,
+    rules: design.rules.size,
+    subjects,
+    entries,
+    is_named: design.modes.map(mode => named.has(mode.name)),
+    follows_kicks: design.rules.any(rule => rule.on is :kicked(_)),
+  }
+}
+
+fn modes_named_by(rules: [Rule]) -> Set<Text> {
+  var named = Set<Text>()
+  for rule in rules {
+    if rule.on is :timed_out(name) { named.add(name) }
+    named.extend(rule.during)
+    named.extend(rule.unless)
+  }
+
+  named
+}
+
+// Whether a step can earn nothing, since it only works a coil or a mode that just lights lamps.
+pub fn Rulebook.is_warning(self, step: Step, modes: [Mode]) -> Bool {
+  proved require modes.size == @modes and step.fits(@modes)
+
+  match step {
+    :pulse(_, _) | :hold(_) | :release(_) => true
+    :start(mode) | :stop(mode) => modes[mode].multiplier == 1 and not @is_named[mode]
+    :score(_) | :lock | :multiball(_) | :save(_) => false
+  }
 }
 
 pub fn Rulebook.entries_for(self, cue: Cue, subject: Size) -> [Entry] {

@@ -201,12 +201,12 @@ test "a retry flashes but doesn't score, even through a jam, and the next ball s
   }
 }
 
-test "a retry counts towards nth, though it doesn't score" {
+test "a retry doesn't count towards nth, or run a rule that counts" {
   var design = scoring_design("saucer")
   design.rules[0].nth = 2
   var cabinet = playing(design)
-  cabinet.sim.weaken("saucer", 1)
-  for (pulses, score) in [(1, 0), (1, 0), (2, 1)] {
+  for (pulses, score) in [(0, 0), (1, 1), (1, 1)] {
+    cabinet.sim.weaken("saucer", 1)
     cabinet.shoot("saucer")
     cabinet.wait(3000)
     expect cabinet.rig.starts[flasher] == pulses and cabinet.rig.score() == score
@@ -215,6 +215,9 @@ test "a retry counts towards nth, though it doesn't score" {
 
 test "the first kick for a ball from an earlier turn flashes, but scores for nobody" {
   var design = Design { ..scoring_design("lock"), launcher: none }
+  design.modes = [Mode { name: "prize", lasts: :ms(300) }]
+  design.rules[0].then.push(:start("prize"))
+  design.rules.push(Rule { on: :timed_out("prize"), then: [:score(1000)] })
   design.rules.push(Rule { on: :closed("ramp"), then: [:multiball(2)] })
   var cabinet = Cabinet.playing(design, 2)
   expect cabinet.sim.send(:switch("ramp"))
@@ -228,7 +231,7 @@ test "the first kick for a ball from an earlier turn flashes, but scores for nob
   expect cabinet.rig.up() == (2, 1) and cabinet.rig.starts[flasher] == 3
   cabinet.play(10)
   expect cabinet.sim.ejects("lock") == 2 and cabinet.rig.starts[flasher] == 5
-  expect cabinet.rig.scores() == [1, 0]
+  expect cabinet.rig.scores() == [1001, 0]
 }
 
 test "a search's pulse is no retry, so it scores" {

@@ -1,7 +1,7 @@
 // On a retry, `kicked` rules only warn.
 import random
-import ../design { Action, Coil, Design, Lamp, Lifetime, Mode, Rule, Trigger }
-import ./small { launch_coil, launching_design, trough_kicker }
+import ../design { Action, Coil, Design, Lamp, Launcher, Lifetime, Mode, Rule, Trigger }
+import ./small { launch_coil, launching_design, magnet, standard_launcher, trough_kicker }
 import ./timeline { Timeline, plain_design }
 
 const saucer_kicker = 2
@@ -86,6 +86,65 @@ test "or a multiball" {
   line.land(11_000, "saucer")
   line.until(14_000)
   expect line.rig.counts() == (2, 2, 0)
+}
+
+// Returns just after the saucer's retry. Between the two tries, the bumper has been hit.
+fn after_a_retry(design: Design) -> Timeline {
+  var line = Timeline.playing(design)
+  line.fail_kicks("saucer", 1)
+  line.land(5000, "saucer")
+  line.hit(6000, "bumper")
+  line.until(6180)
+  expect line.rig.starts[saucer_kicker] == 2
+  line
+}
+
+type Use = lamps | multiplier | trigger | during | unless
+
+test "a retry starts or stops a mode only if that just lights lamps" {
+  use = each(Use.all)
+  starts = each(true, false)
+  var design = plain_design([
+    Rule { on: :kicked("saucer"), then: [if starts { :start("m") } else { :stop("m") }] },
+    Rule { on: :closed("bumper"), then: [if starts { :stop("m") } else { :start("m") }] },
+    Rule {
+      on: if use == :trigger { :timed_out("m") } else { :closed("ramp") },
+      during: if use == :during { ["m"] } else { [] },
+      unless: if use == :unless { ["m"] } else { [] },
+      then: [],
+    },
+  ])
+
+  design.modes = [Mode { name: "m", multiplier: 1 + Int(use == :multiplier) }]
+  expect after_a_retry(design).rig.controller.is_mode_on(0) == (starts == (use == :lamps))
+}
+
+test "a retry holds and releases coils" {
+  var design = plain_design([
+    Rule { on: :kicked("saucer"), then: [:hold("flipper"), :release("magnet")] },
+    Rule { on: :closed("bumper"), then: [:release("flipper"), :hold("magnet")] },
+  ])
+
+  design.coils.push(Coil { ..magnet, draw_ma: 1000 })
+  var line = after_a_retry(design)
+  expect line.rig.starts[63] == 2 and line.rig.starts[magnet.output] == 1
+  expect (line.rig.on >> magnet.output) & 1 == 0
+}
+
+test "a retry doesn't turn the ball save on again" {
+  var design = plain_design([Rule { on: :kicked("launcher"), then: [:save(300)] }])
+  design.launcher = Launcher { ..standard_launcher(), button: "flipper" }
+  design.lamps = [Lamp { name: "save", output: 0 }]
+  design.save_lamp = "save"
+  var line = Timeline.new(design)
+  line.hit(1000, "start")
+  line.hit(2000, "flipper")
+
+  expect line.rig.controller.is_lit(0)
+
+  // The save runs out before the ball rolls back.
+  line.land(3000, "lane")
+  expect count_warnings(edit line, 5000) == 0 and line.rig.starts[launch_coil] == 2
 }
 
 const mode_names = ["a", "b", "c", "d"]
