@@ -1,5 +1,6 @@
 // Drains near the end of an 8 s ball save. The ball is plunged at 2 s, and each save scores 1.
-import ../design { Design, Rule }
+import random
+import ../design { Design, Lamp, Rule, Switch }
 import ./timeline { Timeline, plain_design }
 
 fn saving_design(settle_ms: Int = 150) -> Design {
@@ -30,4 +31,41 @@ test "one that lands after the save has ended isn't" {
   var line = Timeline.playing(saving_design(each(150, 500)))
   line.land(2000 + 8050, "trough")
   expect outcome(edit line) == lost
+}
+
+// Opens and closes a switch that has just closed, and leaves it closed. It's either believed from
+// the start and then never still for settle_ms, or stops bouncing within that time.
+fn bounce(edit line: Timeline, switch: Switch, settle_ms: Int, edit rng: random.Rng) {
+  is_slow = rng.below(2) == 0
+  bounces = rng.below(5)
+  for _ in 0..bounces {
+    for is_closed in [false, true] {
+      ms = if is_slow {
+        switch.debounce_ms + rng.below(settle_ms - switch.debounce_ms)
+      } else {
+        1 + rng.below(settle_ms / (2 * bounces))
+      }
+
+      line.until(line.now_ms() + ms)
+      line.rig.set(switch.name, is_closed)
+    }
+  }
+}
+
+test "whatever the timings and the bounces, a drain is saved just if the lamp was lit as it landed" {
+  set_time_limit(120s)
+  var rng = random.new(each(0..200))
+  settle_ms = 10 + rng.below(490)
+  var design = Design { ..saving_design(settle_ms), ball_save_ms: 1500, save_lamp: "save" }
+  design.lamps = [Lamp { name: "save", output: 0 }]
+  debounce_ms = [1, 4, 1 + rng.below(min(settle_ms - 1, 255))][rng.below(3)]
+  for edit switch in design.trough.switches { switch.debounce_ms = debounce_ms }
+  var line = Timeline.playing(design)
+
+  // Half of the drains are within a few milliseconds of the save's end.
+  spread_ms = [4, 600][rng.below(2)]
+  line.land(3503 - spread_ms + rng.below(2 * spread_ms), "trough")
+  was_lit = line.rig.controller.is_lit(0)
+  bounce(edit line, design.trough.switches[3], settle_ms, edit rng)
+  expect outcome(edit line) == if was_lit { saved } else { lost }
 }
