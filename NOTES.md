@@ -1,7 +1,7 @@
 # Notes
 
 ## Open questions about the spec
-None.
+- **Should a save that starts while a ball is settling in the trough cover it?** The first reading decides that a drain is saved, but may or may not be meant to decide that it's lost. Such a ball is saved, and so are any that settle with it, since one of those may have landed under the save, and rule 12 protects that one.
 
 ## Rules that must always hold
 1. No coil stays on beyond its limit or gets hotter than it may, whatever the scoring rules ask. That includes the launcher's.
@@ -15,6 +15,7 @@ None.
 9. A failed launch is retried without awarding any points again.
 10. A `kicked` rule never runs unless that coil has just begun a pulse, and runs at most once for each pulse.
 11. A retry never earns a player anything, directly or through a mode or a count.
+12. Unless the trough chatters, a drain while the save is on never costs a ball.
 
 ## Other rules
 ### Coils
@@ -64,6 +65,7 @@ None.
 - A lock takes effect at once, so a multiball later in the same entry's rules lets that ball go again. The `filled` rules still run, after all of the `entered` ones.
 - If the trough is empty, a locked ball is served. If there's no ball at all, the game ends with a fault.
 - A multiball makes do with the balls that there are. A device sends them at least `eject_ms` apart while another ball is loose, even if it has an exit switch.
+- A drain is saved if the save was on at the first reading that showed it, however long the trough then takes to settle. Where several balls settle together, the first decides for all. A reading shows a ball if more switches are closed than balls are counted, so a brush up to `settle_ms` before a drain is taken for its first bounce.
 - The ball save covers every drain until its time is up, and a saved ball doesn't restart it. Its time doesn't run while every ball is in a device, or a shooter lane is closed and isn't stuck. The launcher's lane only stops it while at most one ball is in play.
 - A rule's `nth` count belongs to the player, and lasts for the game.
 - A score stops at the largest Int.

@@ -39,9 +39,9 @@ pub data Design {
   max_players: Count = 4,
   balls_per_game: Count = 3,
 
-  // A ball that drains this early in a turn is served again. Time in the shooter lane isn't
-  // counted, unless that lane has been reported stuck, or is the launcher's and a second ball is in
-  // play.
+  // A ball that reaches the trough this early in a turn is served again. Time in the shooter lane
+  // isn't counted, unless that lane has been reported stuck, or is the launcher's and a second ball
+  // is in play.
   ball_save_ms: Size = 8000,
   save_lamp: Text? = none,
 

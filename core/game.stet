@@ -213,6 +213,7 @@ pub fn Game.step(edit self, edit machine: Machine) {
 
   if not @is_on { return }
   if @has_timeouts(machine.now_ms) { @time_out_modes(edit machine) }
+  @turn.watch_trough(machine.balls.holders[trough])
   if not @turn.step(machine.is_save_paused(), edit machine.balls) {
     machine.faults.add(:out_of_balls)
     @end(edit machine)

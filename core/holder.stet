@@ -15,7 +15,7 @@ pub data Timing {
 }
 
 // The longest that a ball which comes or goes can take to stop bouncing and be debounced.
-fn Timing.lag_ms(self) -> Size { @settle_ms + @debounce_ms + 1 }
+pub fn Timing.lag_ms(self) -> Size { @settle_ms + @debounce_ms + 1 }
 
 pub type Event =
   // A new ball has come in. Only this and `ejected` can score.
@@ -43,7 +43,7 @@ pub type Source = available | unsure | exhausted
 pub type Phase = idle | queued | watching | pausing
 
 pub type Holder {
-  timing: Timing,
+  pub readonly timing: Timing,
   pub readonly phase: Phase = :idle,
   phase_left_ms: Size = 0,
   pub readonly settle_left_ms: Size,
@@ -56,6 +56,10 @@ pub type Holder {
   sensed: Size = 0,
   ignored: Size = 0,
   pub readonly held: Size = 0,
+
+  // The most switches that have read closed, while a ball that was shown may still be bouncing.
+  glimpsed: Size = 0,
+  glimpse_left_ms: Size = 0,
 
   // The balls that have left and aren't yet known to have got away. They count as in play.
   pub readonly away: Size = 0,
@@ -108,6 +112,10 @@ pub fn Holder.may_be_short(self) -> Bool {
   @seen() < @held or (@held > 0 and @is_lagging()) or @may_be_leaving()
 }
 
+// Whether a ball that isn't counted here may have come in. That's so from the first reading that
+// shows it, until it's counted or hasn't been seen for settle_ms.
+pub fn Holder.may_be_arriving(self) -> Bool { max(@sensed, @glimpsed) - @ignored > @held }
+
 pub fn Holder.to_eject(self) -> Size { max(0, @held - @kept) }
 
 pub fn Holder.seems_empty(self) -> Bool { @held == 0 and @is_counted() }
@@ -136,6 +144,7 @@ pub fn Holder.unseated(self) -> Int { @away + max(0, @held - @seen()) }
 
 // Takes the number of closed switches, whenever any of them changes.
 pub fn Holder.sense(edit self, closed: Size) {
+  @glimpse(max(@sensed, closed))
   @sensed = closed
   @settle_left_ms = @timing.settle_ms
   @has_moved = true
@@ -143,9 +152,19 @@ pub fn Holder.sense(edit self, closed: Size) {
 
 // A switch has a new reading that isn't believed yet. Within eject_ms of a kick that may be the
 // ball leaving or falling back, so the verdict waits for it to stop bouncing and be debounced.
-// Later stirs don't put it off again, so noise can't do that for ever.
-pub fn Holder.sense_stir(edit self) {
+// Later stirs don't put it off again, so noise can't do that for ever. It takes the number of
+// switches that are closed or closing.
+pub fn Holder.sense_stir(edit self, shown: Size) {
+  claim if shown - @ignored > @held { @may_be_arriving() }
+
+  @glimpse(shown)
   if @phase == :watching and @phase_left_ms > 0 { @lag_left_ms = @timing.lag_ms() }
+}
+
+fn Holder.glimpse(edit self, shown: Size) {
+  if shown - @ignored <= @held { return }
+  @glimpsed = max(@glimpsed, shown)
+  @glimpse_left_ms = @timing.settle_ms + 1
 }
 
 // If nothing has moved in here, whatever closed the exit switch was some other ball.
@@ -234,6 +253,10 @@ pub fn Holder.step(edit self, source: Source, is_kick_waiting: Bool) -> Event? {
   if @settle_left_ms > 0 { @settle_left_ms -= 1 }
   if @phase_left_ms > 0 { @phase_left_ms -= 1 }
   if @lag_left_ms > 0 { @lag_left_ms -= 1 }
+  if @glimpse_left_ms > 0 {
+    @glimpse_left_ms -= 1
+    if @glimpse_left_ms == 0 { @glimpsed = 0 }
+  }
 
   // An extra ball that only rattles is still written off.
   if @settle_left_ms == 0 { @ignored = min(@ignored, @sensed) }

@@ -206,9 +206,7 @@ pub inline fn Machine.step_device(edit self, device: Size) -> Event? {
 
   claim never panics
 
-  if @balls.holders[device].phase == :watching and @switches.is_stirring(device) {
-    @balls.sense_stir(device)
-  }
+  if @switches.is_stirring(device) { @balls.sense_stir(device, @switches.balls_shown_in(device)) }
 
   // A pulse can wait for a long time, and mustn't then throw out a ball that's being kept.
   kicker = @kickers[device]

@@ -209,6 +209,11 @@ pub fn Switches.is_stirring(self, device: Size) -> Bool {
   @counters[device].any(number => @is_changing(number))
 }
 
+// This includes those whose switches have closed too lately to be believed.
+pub fn Switches.balls_shown_in(self, device: Size) -> Size {
+  @counters[device].count(number => @is_closed(number) or @is_changing(number))
+}
+
 // This looks at one switch in each call, so that a tick doesn't cost more for each that's added.
 pub fn Switches.check_for_stuck(edit self, now_ms: Size, edit faults: FaultLog) {
   number = @next_to_check

@@ -3,10 +3,14 @@
 // The turn only says how many balls the player should have, and serves one whenever the ledger
 // expects fewer. So a ball that's saved, locked, jammed or missing is replaced in the same way.
 import ./balls { Balls }
+import ./holder { Holder }
 
 pub type Turn {
   pub readonly live: Size,
   pub readonly save_left_ms: Size,
+
+  // While this lasts, the save covers the balls that are coming into the trough.
+  cover_left_ms: Size = 0,
   is_multiball: Bool = false,
   pub readonly launches: Launches = :no_ball,
 
@@ -25,16 +29,40 @@ pub type Drain = stray | saved | lost
 
 pub fn Turn.new(save_ms: Size) -> Turn { Turn { live: 1, save_left_ms: save_ms } }
 
+// A ball is only counted once the trough has settled, but it's saved if the save was on as it came.
+// This comes before `step`, so that it sees the save as the lamp last showed it.
+pub fn Turn.watch_trough(edit self, trough: Holder) {
+  // A ball that comes in under the save stays covered for as long as the trough is unsettled.
+  claim if trough.may_be_arriving()
+      and (@save_left_ms > 0 or (old @cover_left_ms > 0 and not trough.is_counted())) {
+    @cover_left_ms > 0
+  }
+
+  // Nothing else is covered.
+  claim if @cover_left_ms > 0 {
+    trough.may_be_arriving() and (@save_left_ms > 0 or old @cover_left_ms > 0)
+  }
+
+  if not trough.may_be_arriving() {
+    @cover_left_ms = 0
+  } else if @save_left_ms > 0 {
+    @cover_left_ms = trough.timing.lag_ms()
+  } else if @cover_left_ms > 0 and trough.is_counted() {
+    // A ball would have been believed by the time that this runs out, so noise can't keep it up.
+    @cover_left_ms -= 1
+  }
+}
+
 // Takes how many balls are still expected, now that one has reached the trough.
 pub fn Turn.drain(edit self, expected: Size) -> Drain {
-  claim (result == :lost) == (expected < old @live and @save_left_ms == 0)
+  claim (result == :lost) == (expected < old @live and @save_left_ms == 0 and @cover_left_ms == 0)
   claim @live == old @live - Int(result == :lost)
 
   // The turn never ends while a ball is still out there, or while the save is on.
   claim if result == :lost { @live >= expected and @save_left_ms == 0 }
 
   if expected >= @live { return :stray }
-  if @save_left_ms > 0 {
+  if @save_left_ms > 0 or @cover_left_ms > 0 {
     @has_saved = true
     return :saved
   }

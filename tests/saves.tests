@@ -33,6 +33,65 @@ test "one that lands after the save has ended isn't" {
   expect outcome(edit line) == lost
 }
 
+test "a brush or noise under the save doesn't cover a later drain" {
+  var line = Timeline.playing(saving_design())
+  match each("brush", "noise", "rattle") {
+    "brush" => line.close_for(9800, "trough 3", each(1, 30))
+    "noise" => for ms in 9000..10_300 by 10 { line.close_for(ms, "trough 3", 1) }
+    else => {
+      line.leave(9900, "trough")
+      line.land(9950, "trough")
+    }
+  }
+
+  line.land(max(line.now_ms(), 10_050), "trough")
+  expect outcome(edit line) == lost
+}
+
+// The bumper starts a multiball of this many, all of which are plunged, and the ramp starts a save.
+fn in_multiball(balls: Int) -> Timeline {
+  var design = Design { ..saving_design(), ball_save_ms: 0 }
+  design.rules.extend([
+    Rule { on: :closed("bumper"), then: [:multiball(balls)] },
+    Rule { on: :closed("ramp"), then: [:save(1000)] },
+  ])
+
+  var line = Timeline.playing(design)
+  line.hit(3000, "bumper")
+  for _ in 1..balls { line.leave(6000, "lane") }
+  line
+}
+
+test "of the balls that settle together, the first decides for all" {
+  first_ms = each(7980, 8020)
+  var line = in_multiball(3)
+  line.hit(7000, "ramp")
+  for ball in 0..3 { line.land(first_ms + 140 * ball, "trough") }
+  line.until(12_000)
+  expect (line.rig.up().1, line.rig.score()) == if first_ms < 8000 { (1, 3) } else { lost }
+}
+
+test "a ball that lands as another is counted, or after that, is judged by its own time" {
+  var line = in_multiball(2)
+  line.hit(7000, "ramp")
+
+  // The first is counted as the save ends, at 8,003 ms. If its replacement left at once, the second
+  // would be taken for that one falling back.
+  line.fail_kicks("trough", 1)
+  line.land(each(7848..7853), "trough")
+  second_ms = each(8001, 8002, 8020)
+  line.land(second_ms, "trough")
+  line.until(13_000)
+  expect line.rig.up() == (1, 1) and line.rig.score() == 1 + Int(second_ms < 8003)
+}
+
+test "a save that starts while a ball is settling covers it" {
+  var line = in_multiball(1)
+  line.land(7000, "trough")
+  line.hit(7100, "ramp")
+  expect outcome(edit line) == saved
+}
+
 // Opens and closes a switch that has just closed, and leaves it closed. It's either believed from
 // the start and then never still for settle_ms, or stops bouncing within that time.
 fn bounce(edit line: Timeline, switch: Switch, settle_ms: Int, edit rng: random.Rng) {

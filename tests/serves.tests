@@ -152,6 +152,9 @@ test "the only ball in play still stops the ball save's clock while it's in the 
   expect cabinet.sim.plunge()
   seconds = each(7, 8)
   cabinet.play(seconds)
+
+  // The clock only started once the lane's opening was believed.
+  cabinet.wait(50)
   cabinet.shoot("trough")
   expect cabinet.rig.up() == if seconds == 7 { (1, 1) } else { (1, 2) }
 }
