@@ -1,7 +1,8 @@
-// A machine that's switched on with its shooter lane closed.
+// A machine that's switched on with balls outside the trough, or with its shooter lane closed.
 import ../design { Design }
 import ./rig { Rig }
 import ./small { standard_design }
+import ./timeline { Timeline, plain_design }
 
 fn with_lane_closed(design: Design, in_trough: Size) -> Rig {
   var rig = Rig.powered_up(design, in_trough, ["lane"])
@@ -101,4 +102,26 @@ test "a lane that turns out to be stuck has no ball for the first player" {
   settle(edit rig, "trough", 4)
   rig.hit("start")
   expect rig.up() == (1, 1) and rig.starts[1] == 1
+}
+
+fn with_a_ball_in_the_saucer(in_trough: Int) -> Timeline {
+  var design = plain_design()
+  design.trough.settle_ms = each(150, 160, 200, 500)
+  Timeline.new(design, [in_trough, 1])
+}
+
+test "a ball that's kicked out at power-up is in play, and start waits for it to drain" {
+  var line = with_a_ball_in_the_saucer(3)
+  line.hit(1660, "start")
+  line.until(3000)
+  expect line.rig.up() == (0, 0) and line.rig.counts() == (3, 1, 0)
+  line.land(3700, "trough")
+  line.hit(5000, "start")
+  expect line.rig.up() == (1, 1) and line.rig.faults() == []
+}
+
+test "only a ball that's nowhere to be seen is reported" {
+  var line = with_a_ball_in_the_saucer(2)
+  line.until(3000)
+  expect line.rig.counts() == (2, 1, 1) and line.rig.faults() == ["1 ball went missing"]
 }
