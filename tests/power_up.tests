@@ -1,5 +1,6 @@
 // A machine that's switched on with balls outside the trough, or with its shooter lane closed.
-import ../design { Design }
+import random
+import ../design { Design, Device }
 import ./rig { Rig }
 import ./small { standard_design }
 import ./timeline { Timeline, plain_design }
@@ -124,4 +125,35 @@ test "only a ball that's nowhere to be seen is reported" {
   var line = with_a_ball_in_the_saucer(2)
   line.until(3000)
   expect line.rig.counts() == (2, 1, 1) and line.rig.faults() == ["1 ball went missing"]
+}
+
+fn draw_timings(edit device: Device, edit rng: random.Rng) {
+  device.settle_ms = [150, 2 + rng.below(200), 2 + rng.below(990)][rng.below(3)]
+  debounce_ms = 1 + rng.below(min(device.settle_ms - 1, [4, 255][rng.below(2)]))
+  for edit switch in device.switches { switch.debounce_ms = debounce_ms }
+}
+
+test "whatever the timings and wherever the balls are, power-up reports just those that are lost" {
+  set_time_limit(120s)
+  var rng = random.new(each(0..300)), design = plain_design()
+  draw_timings(edit design.trough, edit rng)
+  for edit device in design.devices { draw_timings(edit device, edit rng) }
+  (in_saucer, in_lock, lost) = (rng.below(2), rng.below(3), rng.below(2))
+  in_trough = 4 - in_saucer - in_lock - lost
+  var line = Timeline.new(design, [in_trough, in_saucer, in_lock])
+
+  // The kicked balls either stay on the playfield, or drain almost at once.
+  drains = rng.below(2) == 0
+  for ms in 50..7000 by 50 {
+    line.until(ms)
+    rolling = 4 - lost - ["trough", "saucer", "lock"].sum(name => line.balls_in(name))
+    if drains and rolling > 0 { line.land(ms, "trough") }
+  }
+
+  home = line.balls_in("trough")
+  expect line.balls_in("saucer") == 0 and line.balls_in("lock") == 0
+  expect line.rig.counts() == (home, 4 - home - lost, lost)
+  expect line.rig.faults() == if lost == 1 { ["1 ball went missing"] } else { [] }
+  line.hit(7000, "start")
+  expect line.rig.up() == if home + lost == 4 { (1, 1) } else { (0, 0) }
 }
