@@ -26,9 +26,9 @@
 - A coil that's cut off stays off until a rule asks again. Holds are released when a turn ends.
 
 ### Balls
-- At power-up, the devices get `settle_ms` and their debounce to show their balls, and the shooter lanes get their debounce. If the count is short and a lane is closed, one ball is waiting there, in play. The rest are reported missing, and balls in locks are ejected.
+- At power-up, the devices get `settle_ms` and their debounce to show their balls, and the shooter lanes get their debounce. If the count is short and a lane is closed, one ball is waiting there, in play. The rest are reported missing, and balls in locks are ejected, once the slowest device has had its time. A ball that's ejected is in play, and start waits for it.
 - A ball found in a lane at power-up waits until a game takes it, every lane is open or stuck, or every ball has turned up in a device. Meanwhile a missing ball that's put in a device is found, and isn't taken for it. Once it has been plunged it has to drain, even if it rolls back.
-- An arrival is taken to be a ball in play if there is one, and otherwise a missing one. So a missing ball that rolls unseen into the trough counts as the player's drain. With no ball in play, an arrival isn't counted, and doesn't score, until any ball that's leaving another device has been counted out.
+- Once a device has made its first count, an arrival is taken to be a ball in play if there is one, and otherwise a missing one. So a missing ball that rolls unseen into the trough counts as the player's drain. With no ball in play, an arrival isn't counted, and doesn't score, until any ball that's leaving another device has been counted out.
 - A ball that comes into a device within `eject_ms` of its kick counts as a failed eject, unless the exit switch has confirmed that kick. It doesn't score, and in the trough it isn't a drain.
 - An eject's points are those for entering and those for getting away. A retry repeats neither.
 - An exit switch confirms a kick only when every other installed ball is at rest in a device, and no other device is waiting on a kick.

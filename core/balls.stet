@@ -107,17 +107,22 @@ pub fn Balls.step(edit self, device: Size, is_kick_waiting: Bool, edit faults: F
 
   claim if result == :ejected { old @holders[device].overdue == 0 }
 
-  // No device loses a ball, and one is only found when none in play could explain it.
-  claim @missing == old @missing or (@missing == old @missing - 1 and (old self).rolling() == 0)
+  // No device loses a ball. One is only found at power-up, or when none in play could explain it.
+  spec is_first = old (not @has_counted and not @holders[device].has_first_count)
+  claim @missing == old @missing
+    or (@missing == old @missing - 1 and (is_first or (old self).rolling() == 0))
+
+  // A ball that has been in a device since power-up is never taken for one that's in play.
+  claim if is_first and old @missing > 0 { @in_play >= old @in_play }
 
   source = if @holders[device].seen() > @holders[device].held { @source() } else { :unsure }
-  rolling = @rolling()
+  may_be_in_play = @rolling() > 0 and (@has_counted or @holders[device].has_first_count)
   edit holder = @holders[device]
   event = try holder.step(source, is_kick_waiting)
   match event {
     :entered | :fell_back => {
       if device == trough and event == :entered { holder.keep_one() }
-      if rolling > 0 or @missing == 0 {
+      if may_be_in_play or @missing == 0 {
         @in_play -= 1
         if @in_play == 0 { @has_ball_waiting = false }
       } else {
@@ -164,6 +169,11 @@ pub fn Balls.awaits_count(self) -> Bool {
 
 pub fn Balls.awaits_eject(self) -> Bool {
   @holders.any(holder => holder.away > 0 and not holder.is_set_aside)
+}
+
+// Whether a device still has time to show the balls that it had at power-up.
+pub fn Balls.is_powering_up(self) -> Bool {
+  @holders.any(holder => not holder.has_first_count and holder.is_lagging())
 }
 
 pub fn Balls.finish_first_count(edit self, is_lane_closed: Bool, edit faults: FaultLog) {

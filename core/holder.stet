@@ -52,6 +52,9 @@ pub type Holder {
   // How long the switches may still be behind the balls, after power-up or a stir.
   lag_left_ms: Size,
 
+  // Until this is so, the balls that it counts are taken to have been here since power-up.
+  pub readonly has_first_count: Bool = false,
+
   // How many switches are closed, and how many of those were written off as extra.
   sensed: Size = 0,
   ignored: Size = 0,
@@ -280,6 +283,7 @@ pub fn Holder.step(edit self, source: Source, is_kick_waiting: Bool) -> Event? {
   if @away == 0 { @is_set_aside = false }
   if @seen() < @held { return @count_out() }
   if @seen() > @held { return @count_in(source) }
+  if @lag_left_ms == 0 { @has_first_count = true }
   if @phase == :watching {
     return if @phase_left_ms == 0 and @lag_left_ms == 0 { @judge_kick() } else { none }
   }

@@ -216,7 +216,12 @@ pub inline fn Machine.step_device(edit self, device: Size) -> Event? {
   }
 
   event = try @balls.step(device, @coils.is_waiting(kicker), edit @faults)
-  if event == :needs_kick { @coils.pulse(kicker) }
+
+  // A ball that was kicked too soon could join those that a slower device has yet to count.
+  if event == :needs_kick {
+    if @balls.is_powering_up() { @balls.call_off_kick(device) } else { @coils.pulse(kicker) }
+  }
+
   if event is :entered | :ejected | :ejected_late | :escaped { @search.restart() }
   event
 }

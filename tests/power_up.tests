@@ -157,3 +157,13 @@ test "whatever the timings and wherever the balls are, power-up reports just tho
   line.hit(7000, "start")
   expect line.rig.up() == if home + lost == 4 { (1, 1) } else { (0, 0) }
 }
+
+test "a chattering device doesn't keep the saucer's ball in, or take it for its own" {
+  (name, switch, balls) = each(("trough", "trough 3", [3, 1]), ("lock", "lock 1", [2, 1, 1]))
+  var line = Timeline.new(plain_design(), balls)
+  for ms in 0..2000 by 80 { line.close_for(ms, switch, 40) }
+  expect line.balls_in("saucer") == 0 and line.balls_in(name) > 0
+  line.until(5000)
+  rolling = 4 - line.balls_in("trough")
+  expect line.rig.counts() == (4 - rolling, rolling, 0) and line.rig.faults() == []
+}
