@@ -1,4 +1,6 @@
 // The end of a search. The ball's last hit is at 3 s, so it's due to be given up at 33 s.
+import random
+import ../design { Design }
 import ./small { standard_design, trough_kicker }
 import ./timeline { Timeline, plain_design }
 
@@ -43,4 +45,57 @@ test "nor does one that chatters, even too quickly to be believed" {
   closed_ms = each(40, 2)
   for ms in 5000..33_450 by 2 * closed_ms { line.close_for(ms, "saucer 0", closed_ms) }
   expect_replaced(edit line, 33_500)
+}
+
+fn draw_timings(take design: Design, edit rng: random.Rng) -> Design {
+  settle_ms = 2 + rng.below(400)
+  debounce_ms = 1 + rng.below(min(settle_ms - 1, [4, 255][rng.below(2)]))
+  design.trough.settle_ms = settle_ms
+  for edit switch in design.trough.switches { switch.debounce_ms = debounce_ms }
+  design.devices[0].settle_ms = settle_ms
+  design.devices[0].switches[0].debounce_ms = debounce_ms
+  design
+}
+
+// A ball is due to be given up by the search, or by the first count.
+test "whatever the timings, a ball that has reached a device and stays isn't reported missing" {
+  set_time_limit(120s)
+  var rng = random.new(each(0..400))
+  design =
+    draw_timings(Design { ..plain_design(), search_after_ms: 1000, search_rounds: 0 }, edit rng)
+
+  is_power_up = rng.below(3) == 0
+  var line = if is_power_up { Timeline.new(design, [3]) } else { Timeline.playing(design) }
+  if not is_power_up { line.hit(2500, "bumper") }
+
+  // A switch may be brushed first. The ball lands shortly before the report would come.
+  (device, switch) = [("trough", "trough 3"), ("saucer", "saucer 0")][rng.below(2)]
+  settle_ms = design.trough.settle_ms
+  if rng.below(2) == 0 {
+    brush_ms = max(line.now_ms(), report_ms(line) - 1 - rng.below(min(settle_ms, 150)))
+    line.close_for(brush_ms, [switch, "lock 0"][rng.below(2)], rng.below(min(settle_ms, 150)))
+  }
+
+  due_ms = report_ms(line)
+  if due_ms <= line.now_ms() { return }
+  line.land(max(line.now_ms(), due_ms - 2 - rng.below([3, settle_ms][rng.below(2)])), device)
+  if rng.below(2) == 0 {
+    line.leave(line.now_ms() + 1, device)
+    line.land(line.now_ms() + rng.below(settle_ms), device)
+  }
+
+  line.until(line.now_ms() + 900)
+  expect line.rig.faults() == [] and line.rig.counts().2 == 0
+}
+
+// When the ball would be reported missing, if nothing else moved.
+fn report_ms(take line: Timeline) -> Int {
+  loop {
+    while line.rig.controller.next_report() is some(report) {
+      if report.fault == :balls_missing(1) { return report.at_ms }
+    }
+
+    line.until(line.now_ms() + 10)
+    expect line.now_ms() < 5000
+  }
 }
