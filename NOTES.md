@@ -15,7 +15,7 @@
 9. A failed launch is retried without awarding any points again.
 10. A `kicked` rule never runs unless that coil has just begun a pulse, and runs at most once for each pulse.
 11. A retry never earns a player anything, directly or through a mode or a count.
-12. Unless the trough chatters, a drain while the save is on never costs a ball.
+12. Unless its device chatters, a ball that has reached a device's switch and stays there isn't reported missing, and a drain while the save is on never costs a ball.
 
 ## Other rules
 ### Coils
@@ -36,6 +36,7 @@
 - A jammed device is retried for ever, and the jam ends as soon as its ball is out, by a kick or otherwise. The game serves another ball in place of one that's jammed in a lock or a saucer, and waits for one that's jammed in the trough.
 - Once a device other than the trough has been reported as chattering, its unconfirmed eject holds up neither the end of a turn, the start button nor the ball search, and the first count goes on without it. A kick that the chatter hid is taken to have worked, and its ball counts as in play from the report. Balls that it has yet to kick are replaced, like jammed ones, and its locked balls aren't called on.
 - A missing ball is replaced at no cost to the player. If a replaced ball comes back into play, the next drain is free.
+- Neither the search nor the first count reports a ball missing while one may be coming into a device, unless that device has been reported as chattering. It waits until that ball is counted, or hasn't been seen for `settle_ms`. A device that only shows noise or brushes is waited for until it has taken three times `settle_ms` and twice its debounce in all, and has then settled.
 - The ball search waits while a flipper button is closed, or a shooter lane that isn't stuck, however long that is.
 - A shooter lane is stuck when it has been closed for `stuck_ms` without a break, exactly one ball is in play, and a contact or a drop target is then hit. It's reported once, and is stuck until it opens. A hit doesn't count while that lane reads open, or while a second ball has been kicked and isn't yet counted out.
 

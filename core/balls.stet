@@ -171,6 +171,25 @@ pub fn Balls.awaits_eject(self) -> Bool {
   @holders.any(holder => holder.away > 0 and not holder.is_set_aside)
 }
 
+pub spec fn Balls.awaits_arrival(self) -> Bool {
+  any holder in @holders { holder.is_worth_waiting_for() }
+}
+
+// Called in each millisecond that a ball is due to be reported missing. Returns true if that has to
+// wait, because the ball may have just come into a device.
+pub fn Balls.wait_for_arrival(edit self) -> Bool {
+  claim result == (old self).awaits_arrival()
+  claim result or identical(self, old self)
+
+  if not @holders.any(holder => holder.is_worth_waiting_for()) { return false }
+  for edit holder in @holders { holder.spend_patience() }
+  true
+}
+
+pub fn Balls.renew_patience(edit self) {
+  for edit holder in @holders { holder.renew_patience() }
+}
+
 // Whether a device still has time to show the balls that it had at power-up.
 pub fn Balls.is_powering_up(self) -> Bool {
   @holders.any(holder => not holder.has_first_count and holder.is_lagging())
@@ -182,7 +201,10 @@ pub fn Balls.finish_first_count(edit self, is_lane_closed: Bool, edit faults: Fa
     @in_play == old @in_play + Int(is_lane_closed and old @missing > 0)
   }
 
+  claim if @has_counted and not old @has_counted and old @missing > 0 { not @awaits_arrival() }
+
   if @has_counted or @awaits_count() or @holders.any(holder => holder.is_lagging()) { return }
+  if @missing > 0 and @wait_for_arrival() { return }
   @has_counted = true
   if @missing > 0 and is_lane_closed {
     @missing -= 1
@@ -212,6 +234,8 @@ pub fn Balls.sense_playfield(edit self, edit faults: FaultLog) {
 }
 
 pub fn Balls.give_up_search(edit self, edit faults: FaultLog) {
+  proved require not @awaits_arrival()
+
   claim @in_play == 0 and @missing == old @missing + old @in_play
 
   faults.add(:balls_missing(@in_play))

@@ -17,6 +17,12 @@ pub data Timing {
 // The longest that a ball which comes or goes can take to stop bouncing and be debounced.
 pub fn Timing.lag_ms(self) -> Size { @settle_ms + @debounce_ms + 1 }
 
+// Time enough for a switch to be brushed and settle, and for a ball then to land and be believed.
+fn Timing.patience_ms(self) -> Size { @lag_ms() + @settle_ms + @lag_ms() }
+
+// How long the switches have to keep changing to be reported as chattering.
+fn Timing.too_long_ms(self) -> Size { @settle_ms + @stuck_ms }
+
 pub type Event =
   // A new ball has come in. Only this and `ejected` can score.
   | entered
@@ -64,6 +70,9 @@ pub type Holder {
   glimpsed: Size = 0,
   glimpse_left_ms: Size = 0,
 
+  // How much longer a ball that may be coming in can put off a report that one is missing.
+  patience_ms: Size,
+
   // The balls that have left and aren't yet known to have got away. They count as in play.
   pub readonly away: Size = 0,
   pub readonly kept: Size = 0,
@@ -89,7 +98,12 @@ pub type Holder {
 pub fn Holder.new(timing: Timing) -> Holder {
   claim result.held == 0 and result.away == 0
 
-  Holder { timing, settle_left_ms: timing.settle_ms, lag_left_ms: timing.lag_ms() }
+  Holder {
+    timing,
+    settle_left_ms: timing.settle_ms,
+    lag_left_ms: timing.lag_ms(),
+    patience_ms: timing.patience_ms(),
+  }
 }
 
 pub fn Holder.seen(self) -> Int { max(0, @sensed - @ignored) }
@@ -118,6 +132,13 @@ pub fn Holder.may_be_short(self) -> Bool {
 // Whether a ball that isn't counted here may have come in. That's so from the first reading that
 // shows it, until it's counted or hasn't been seen for settle_ms.
 pub fn Holder.may_be_arriving(self) -> Bool { max(@sensed, @glimpsed) - @ignored > @held }
+
+fn Holder.is_chattering(self) -> Bool { @unsettled_ms >= @timing.too_long_ms() }
+
+// Whether a ball that's about to be reported missing may be the one that's coming in here.
+pub fn Holder.is_worth_waiting_for(self) -> Bool {
+  @may_be_arriving() and not @is_chattering() and @patience_ms > 0
+}
 
 pub fn Holder.to_eject(self) -> Size { max(0, @held - @kept) }
 
@@ -199,6 +220,17 @@ pub fn Holder.call_off_kick(edit self) {
 // Lets the balls that were written off as extra be counted after all.
 pub fn Holder.recount(edit self) { @ignored = 0 }
 
+pub fn Holder.renew_patience(edit self) { @patience_ms = @timing.patience_ms() }
+
+// A report has been put off for a millisecond. Noise and brushes wear out the patience, so that
+// they can't do that for ever.
+pub fn Holder.spend_patience(edit self) {
+  // However long a ball bounces, it's waited for until the switches settle or are reported.
+  claim if (old self).is_worth_waiting_for() and not @is_counted() { @is_worth_waiting_for() }
+
+  if @is_worth_waiting_for() and (@patience_ms > 1 or @is_counted()) { @patience_ms -= 1 }
+}
+
 // Lets a millisecond pass. If several things have happened, the rest come out in later calls.
 pub fn Holder.step(edit self, source: Source, is_kick_waiting: Bool) -> Event? {
   claim never panics
@@ -273,10 +305,9 @@ pub fn Holder.step(edit self, source: Source, is_kick_waiting: Bool) -> Event? {
     // The switches may never show whether the kick worked. It most likely did, and the ball can't
     // be counted anywhere else until it has been counted out here.
     if @is_set_aside and @may_be_leaving() { return @count_out() }
-    too_long_ms = @timing.settle_ms + @timing.stuck_ms
-    if @unsettled_ms >= too_long_ms { return none }
+    if @is_chattering() { return none }
     @unsettled_ms += 1
-    return if @unsettled_ms == too_long_ms { :chattering } else { none }
+    return if @is_chattering() { :chattering } else { none }
   }
 
   @unsettled_ms = 0

@@ -140,9 +140,6 @@ pub inline fn Machine.start_tick(edit self) {
   @now_ms += 1
   @faults.set_time(@now_ms)
   @switches.check_for_stuck(@now_ms, edit @faults)
-  if not @balls.has_counted and @now_ms > @switches.lane_debounce_ms {
-    @balls.finish_first_count(@switches.any_closed(:shooter_lane), edit @faults)
-  }
 }
 
 // Whether a part's coil began a pulse in the last tick. The launcher's number follows the devices'.
@@ -237,10 +234,15 @@ pub fn Machine.is_save_paused(self) -> Bool {
   @switches.count_closed(:shooter_lane) > Int(is_left_out)
 }
 
+// Looks for missing balls, once the devices have had this tick's readings.
 pub fn Machine.step_search(edit self) {
   proved require @is_sound()
 
   claim never panics
+
+  if not @balls.has_counted and @now_ms >= @switches.lane_debounce_ms {
+    @balls.finish_first_count(@switches.any_closed(:shooter_lane), edit @faults)
+  }
 
   if not @search.step(@switches.is_ball_parked(), edit @balls, edit @faults) { return }
   var coils = @search_coils

@@ -20,11 +20,13 @@ pub fn Search.step(edit self, is_parked: Bool, edit balls: Balls, edit faults: F
 
   if balls.in_play == 0 { @restart() }
   if balls.in_play == 0 or is_parked { return false }
+  if @quiet_ms == 0 { balls.renew_patience() }
   if @quiet_ms < @after_ms { @quiet_ms += 1 }
 
   // A ball that has just been kicked isn't lost, however long the others have been quiet.
   if @quiet_ms < @after_ms or balls.awaits_eject() { return false }
   if @rounds_done == @rounds {
+    if balls.wait_for_arrival() { return false }
     balls.give_up_search(edit faults)
     @restart()
     return false

@@ -47,6 +47,36 @@ test "nor does one that chatters, even too quickly to be believed" {
   expect_replaced(edit line, 33_500)
 }
 
+test "nor does one that has only just begun to chatter, once it has been reported" {
+  var line = with_a_lost_ball()
+  (device, switch) = each(("saucer", "saucer 0"), ("trough", "trough 3"))
+  for ms in 32_000..42_200 by 80 { line.close_for(ms, switch, 40) }
+  chatters = "{device} can't count its balls while a switch chatters"
+  expect line.rig.faults() == searches + [chatters, "1 ball went missing"]
+}
+
+test "nor do switches that are brushed in turn, so that one is always unsettled" {
+  var line = with_a_lost_ball()
+  for at in 0..30 {
+    line.close_for(30_000 + 150 * at, ["saucer 0", "lock 0"][at % 2], 30)
+  }
+
+  expect_replaced(edit line, 34_500)
+}
+
+test "a ball is waited for however long it bounces, in each search" {
+  var line = with_a_lost_ball()
+  for ms in 32_000..34_000 by 4 { line.close_for(ms, "saucer 0", 2) }
+  expect_replaced(edit line, 34_000)
+
+  // Its replacement is lost too.
+  line.leave(35_000, "lane")
+  for ms in 64_900..67_000 by 80 { line.close_for(ms, "saucer 0", 40) }
+  line.land(67_100, "saucer")
+  line.until(70_000)
+  expect line.rig.faults() == searches and line.rig.score() == 101
+}
+
 fn draw_timings(take design: Design, edit rng: random.Rng) -> Design {
   settle_ms = 2 + rng.below(400)
   debounce_ms = 1 + rng.below(min(settle_ms - 1, [4, 255][rng.below(2)]))
@@ -78,7 +108,7 @@ test "whatever the timings, a ball that has reached a device and stays isn't rep
 
   due_ms = report_ms(line)
   if due_ms <= line.now_ms() { return }
-  line.land(max(line.now_ms(), due_ms - 2 - rng.below([3, settle_ms][rng.below(2)])), device)
+  line.land(max(line.now_ms(), due_ms - 1 - rng.below([3, settle_ms][rng.below(2)])), device)
   if rng.below(2) == 0 {
     line.leave(line.now_ms() + 1, device)
     line.land(line.now_ms() + rng.below(settle_ms), device)
