@@ -203,6 +203,11 @@ pub inline fn Machine.step_device(edit self, device: Size) -> Event? {
 
   claim never panics
 
+  // A pulse only goes on waiting if the switches show more balls than are being kept, or none.
+  claim if @coils.is_waiting(@kickers[device]) {
+    @balls.holders[device].seen() > @balls.holders[device].kept or @balls.holders[device].held == 0
+  }
+
   if @switches.is_stirring(device) { @balls.sense_stir(device, @switches.balls_shown_in(device)) }
 
   // A pulse can wait for a long time, and mustn't then throw out a ball that's being kept.

@@ -1,4 +1,5 @@
 // A lock with one ball locked, and a second whose kick has to wait for power.
+import random
 import ../design { Design, Mode, Rule }
 import ./small { magnet }
 import ./timeline { Timeline, plain_design }
@@ -56,4 +57,39 @@ test "a ball that only rattled is still kicked" {
   line.until(11_000)
   expect line.rig.starts[kicker] == 1 and line.rig.score() == 100 and line.rig.faults() == []
   expect line.rig.controller.balls_in(2) == 1 and line.rig.counts() == (3, 1, 0)
+}
+
+test "however the second ball comes and goes, the locked one stays and the second gets out" {
+  set_time_limit(120s)
+  var rng = random.new(each(0..300)), design = locking_design()
+  edit lock = design.devices[1]
+  lock.settle_ms = 2 + rng.below(300)
+  debounce_ms = 1 + rng.below(min(lock.settle_ms - 1, [4, 255][rng.below(2)]))
+  for edit switch in lock.switches { switch.debounce_ms = debounce_ms }
+
+  // Until the kick begins, the ball and the magnet come and go at any time.
+  var line = waiting(design), is_held = true
+  for _ in 0..12 {
+    if rng.below(3) == 0 {
+      is_held = not is_held
+      line.rig.set("flipper", is_held)
+    } else if line.balls_in("lock") == 2 {
+      line.leave(line.now_ms(), "lock")
+    } else {
+      line.land(line.now_ms(), "lock")
+    }
+
+    until_ms = line.now_ms() + rng.below([5, 50, 400][rng.below(3)])
+    while line.now_ms() < until_ms and line.rig.starts[kicker] == 0 {
+      line.until(line.now_ms() + 1)
+    }
+
+    if line.rig.starts[kicker] > 0 { break }
+  }
+
+  is_there = line.balls_in("lock") == 2
+  release(edit line, line.now_ms())
+  line.until(line.now_ms() + 3000)
+  expect line.balls_in("lock") == line.rig.controller.balls_in(2) == 1
+  expect line.rig.starts[kicker] == Int(is_there) and line.rig.score() == 100 * Int(is_there)
 }
