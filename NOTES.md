@@ -16,12 +16,13 @@
 10. A `kicked` rule never runs unless that coil has just begun a pulse, and runs at most once for each pulse.
 11. A retry never earns a player anything, directly or through a mode or a count.
 12. Unless its device chatters, a ball that has reached a device's switch and stays there isn't reported missing, and a drain while the save is on never costs a ball.
+13. A locked ball is never kicked in place of one that has gone.
 
 ## Other rules
 ### Coils
 - A coil's limit is both the longest stretch that it may be on and a heat budget.
 - Pulses start oldest first. One that's short of power keeps its turn, unless it's waiting for a held coil. One whose coil is resting or hot lets the others pass.
-- A pulse waits until its coil is cool enough for all of it, and never expires. But a kicker's is called off if its ball has gone, or if it's a search's and the device no longer seems empty. The trough's is called off if the launcher's lane is busy: a serve is asked for again, and a search's kick is dropped. The launcher's is called off if its lane opens, closes or becomes stuck, whoever asked for it.
+- A pulse waits until its coil is cool enough for all of it, and never expires. But a kicker's is called off if it's a search's and the device no longer seems empty, or if any of the device's balls has been off its switch for the debounce time. In a device that's keeping a ball, one open reading is enough. If the ball only rattled, the kick is asked for again once the switches have settled, and joins the back of the queue. The trough's is called off if the launcher's lane is busy: a serve is asked for again, and a search's kick is dropped. The launcher's is called off if its lane opens, closes or becomes stuck, whoever asked for it.
 - Asking for a pulse from a coil that's already waiting or on does nothing more.
 - A coil that's cut off stays off until a rule asks again. Holds are released when a turn ends.
 

@@ -145,9 +145,9 @@ pub fn Holder.to_eject(self) -> Size { max(0, @held - @kept) }
 pub fn Holder.seems_empty(self) -> Bool { @held == 0 and @is_counted() }
 
 // Whether a pulse that's waiting for its kicker is still wanted. It's either the device's own kick
-// or a search's.
+// or a search's. A ball that's off its switch may have gone, though it isn't counted out yet.
 pub fn Holder.may_kick(self) -> Bool {
-  if @phase == :queued { @to_eject() > 0 } else { @seems_empty() }
+  if @phase == :queued { @to_eject() > 0 and @seen() >= @held } else { @seems_empty() }
 }
 
 // Whether the kick that it has asked for is a retry, or is for a ball from an earlier turn.

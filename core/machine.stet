@@ -210,22 +210,29 @@ pub inline fn Machine.step_device(edit self, device: Size) -> Event? {
 
   if @switches.is_stirring(device) { @balls.sense_stir(device, @switches.balls_shown_in(device)) }
 
-  // A pulse can wait for a long time, and mustn't then throw out a ball that's being kept.
   kicker = @kickers[device]
-  if @coils.is_waiting(kicker) and not @balls.holders[device].may_kick() {
+  event = @balls.step(device, @coils.is_waiting(kicker), edit @faults)
+  if event == :needs_kick { @coils.pulse(kicker) }
+
+  // If the device still has a ball to eject, it asks again once its switches have settled.
+  if @coils.is_waiting(kicker) and not @may_kick(device) {
     @coils.release(mask_of(kicker))
     @balls.call_off_kick(device)
   }
 
-  event = try @balls.step(device, @coils.is_waiting(kicker), edit @faults)
+  if event is some(:entered | :ejected | :ejected_late | :escaped) { @search.restart() }
+  event
+}
+
+fn Machine.may_kick(self, device: Size) -> Bool {
+  proved require @is_sound() and device < @kickers.size
 
   // A ball that was kicked too soon could join those that a slower device has yet to count.
-  if event == :needs_kick {
-    if @balls.is_powering_up() { @balls.call_off_kick(device) } else { @coils.pulse(kicker) }
-  }
+  if @balls.is_powering_up() { return false }
 
-  if event is :entered | :ejected | :ejected_late | :escaped { @search.restart() }
-  event
+  // Where a kept ball could be thrown out in place of one that has gone, one reading is enough.
+  holder = @balls.holders[device]
+  holder.may_kick() and not (holder.kept > 0 and @switches.is_opening(device))
 }
 
 // Whether a shooter lane stops the ball save's clock. A ball can wait in the launcher's while the

@@ -209,6 +209,10 @@ pub fn Switches.is_stirring(self, device: Size) -> Bool {
   @counters[device].any(number => @is_changing(number))
 }
 
+pub fn Switches.is_opening(self, device: Size) -> Bool {
+  @counters[device].any(number => @is_closed(number) and @is_changing(number))
+}
+
 // This includes those whose switches have closed too lately to be believed.
 pub fn Switches.balls_shown_in(self, device: Size) -> Size {
   @counters[device].count(number => @is_closed(number) or @is_changing(number))

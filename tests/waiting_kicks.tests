@@ -1,7 +1,7 @@
 // A lock with one ball locked, and a second whose kick has to wait for power.
 import random
 import ../design { Design, Mode, Rule }
-import ./small { magnet }
+import ./small { magnet, trough_kicker }
 import ./timeline { Timeline, plain_design }
 
 const kicker = 3
@@ -57,6 +57,21 @@ test "a ball that only rattled is still kicked" {
   line.until(11_000)
   expect line.rig.starts[kicker] == 1 and line.rig.score() == 100 and line.rig.faults() == []
   expect line.rig.controller.balls_in(2) == 1 and line.rig.counts() == (3, 1, 0)
+}
+
+test "a waiting serve is called off too, and asked for again" {
+  var design = locking_design()
+  design.rules.push(Rule { on: :closed("ramp"), then: [:multiball(2)] })
+  var line = Timeline.playing(design)
+  line.rig.set("flipper", true)
+  line.hit(3000, "ramp")
+  line.leave(4000, "trough")
+  release(edit line, 4020)
+  line.land(4100, "trough")
+  expect line.rig.starts[trough_kicker] == 1
+  line.until(6000)
+  expect line.rig.starts[trough_kicker] == 2 and line.rig.counts() == (2, 2, 0)
+  expect line.rig.faults() == []
 }
 
 test "however the second ball comes and goes, the locked one stays and the second gets out" {
