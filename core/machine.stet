@@ -197,6 +197,19 @@ pub fn Machine.follow_switch(edit self, row: Size, column: Bit) -> Size? {
   number
 }
 
+// Tells the devices of the readings that aren't believed yet. In most ticks there are none.
+pub fn Machine.follow_stirs(edit self) {
+  proved require @is_sound()
+
+  claim never panics
+  claim @balls.has_same_charges(old @balls)
+
+  if not @switches.is_any_stirring() { return }
+  for device in 0..@kickers.size {
+    if @switches.is_stirring(device) { @balls.sense_stir(device, @switches.balls_shown_in(device)) }
+  }
+}
+
 // This runs for each device in every tick, where a call would cost a tenth of the time.
 pub inline fn Machine.step_device(edit self, device: Size) -> Event? {
   proved require @is_sound() and device < @kickers.size
@@ -207,8 +220,6 @@ pub inline fn Machine.step_device(edit self, device: Size) -> Event? {
   claim if @coils.is_waiting(@kickers[device]) {
     @balls.holders[device].seen() > @balls.holders[device].kept or @balls.holders[device].held == 0
   }
-
-  if @switches.is_stirring(device) { @balls.sense_stir(device, @switches.balls_shown_in(device)) }
 
   kicker = @kickers[device]
   event = @balls.step(device, @coils.is_waiting(kicker), edit @faults)

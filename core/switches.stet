@@ -205,6 +205,8 @@ fn Switches.is_changing(self, number: Size) -> Bool {
   has_bit(@rows[@wires[number].row].counting, @wires[number].column)
 }
 
+pub fn Switches.is_any_stirring(self) -> Bool { @rows.any(row => row.counting != 0) }
+
 pub fn Switches.is_stirring(self, device: Size) -> Bool {
   @counters[device].any(number => @is_changing(number))
 }
