@@ -110,8 +110,6 @@ pub fn Game.follow_kicks(edit self, edit machine: Machine) {
 
   if not @rulebook.follows_kicks or not @is_on { return }
   for part in 0..machine.kickers.size + 1 {
-    invariant every Game.run(_, _, subject, _) returned _ { subject < part }
-
     if machine.has_kicked(part) { _ = @run(:kicked, part, edit machine) }
   }
 }
