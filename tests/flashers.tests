@@ -3,8 +3,10 @@ import ../design { Coil, Design, Lamp, Mode, Rule }
 import ./cabinet { Cabinet }
 import ./rig { Rig }
 import ./small { launch_coil, launching_design, magnet, trough_kicker }
+import ./timeline { Timeline, plain_design }
 
 const saucer_kicker = 2
+const lock_kicker = 3
 const flasher = 10
 const trough_flasher = 11
 const launch_flasher = 12
@@ -168,6 +170,28 @@ test "a kick's rules run in order, and follow during, unless and nth" {
     cabinet.wait(2000)
     expect cabinet.rig.starts[flasher] == expected
   }
+}
+
+test "the rules for kicks that begin together run in the order of the devices" {
+  (doubler, scorer, score) = each(("saucer", "lock", 200), ("lock", "saucer", 100))
+  var design = plain_design([
+    Rule { on: :kicked(doubler), then: [:start("double")] },
+    Rule { on: :kicked(scorer), then: [:score(100)] },
+    Rule { on: :closed("bumper"), then: [:multiball(2)] },
+  ])
+
+  if each(true, false) { design.rules.reverse() }
+  design.modes = [Mode { name: "double", multiplier: 2 }]
+  var line = Timeline.playing(design)
+  line.hit(3000, "bumper")
+  line.leave(5000, "lane")
+  for device in ["saucer", "lock"] { line.land(6000, device) }
+  while line.now_ms() < 9000 {
+    line.until(line.now_ms() + 1)
+    expect line.rig.starts[saucer_kicker] == line.rig.starts[lock_kicker]
+  }
+
+  expect line.rig.score() == score
 }
 
 // The part's kicks score 1, and are counted by the saucer's flasher.

@@ -121,6 +121,19 @@ test "a ball that's kicked out at power-up is in play, and start waits for it to
   expect line.rig.up() == (1, 1) and line.rig.faults() == []
 }
 
+test "the saucer's ball is kicked as soon as the slowest device has had its time" {
+  settle_ms = each(150, 500)
+  var design = plain_design()
+  design.trough.settle_ms = settle_ms
+  var line = Timeline.new(design, [3, 1])
+  for (ms, kicks) in [(settle_ms, 0), (settle_ms + 20, 1), (3000, 1)] {
+    line.until(ms)
+    expect line.rig.starts[2] == kicks
+  }
+
+  expect line.rig.faults() == []
+}
+
 test "only a ball that's nowhere to be seen is reported" {
   var line = with_a_ball_in_the_saucer(2)
   line.until(3000)

@@ -1,6 +1,7 @@
 import ../design { Design, Mode, Rule }
 import ./rig { Rig }
 import ./small { small_design }
+import ./timeline { Timeline, plain_design }
 
 fn playing(rules: [Rule], modes: [Mode] = []) -> Rig {
   Rig.playing(Design { ..small_design(), rules: copy rules, modes: copy modes })
@@ -105,6 +106,51 @@ test "each player has their own score and modes, and a new game clears them" {
   expect rig.up() == (0, 0) and rig.score() == 1055 and rig.controller.score(2) == 1003
   rig.hit("start")
   expect rig.score() == 1001 and rig.controller.score(2) == 0
+}
+
+// Each turn takes 5 s, in which the ball is plunged, hits the bumper this often and drains.
+fn play_turn(edit line: Timeline, hits: Int) {
+  from_ms = line.now_ms()
+  line.leave(from_ms + 500, "lane")
+  for hit in 0..hits { line.hit(from_ms + 1000 + 100 * hit, "bumper") }
+  line.land(from_ms + 3000, "trough")
+  line.until(from_ms + 5000)
+}
+
+fn start_for_two(edit line: Timeline, ms: Int) {
+  for press_ms in [ms, ms + 100] { line.hit(press_ms, "start") }
+  line.until(ms + 500)
+}
+
+test "a rule's nth count belongs to the player, and lasts for just one game" {
+  rule = Rule { on: :closed("bumper"), nth: 3, then: [:score(100)] }
+  var line = Timeline.new(Design { ..plain_design([rule]), balls_per_game: 2 })
+  start_for_two(edit line, 1000)
+  for (hits, first_score) in [(2, 0), (1, 0), (1, 100), (1, 100)] {
+    play_turn(edit line, hits)
+    expect line.rig.scores() == [first_score, 0]
+  }
+
+  expect line.rig.up() == (0, 0)
+  start_for_two(edit line, line.now_ms())
+  for hits in [0, 2] { play_turn(edit line, hits) }
+  expect line.rig.up() == (1, 2) and line.rig.scores() == [0, 0]
+}
+
+test "modes that time out together do so in the design's order" {
+  var design = plain_design([
+    Rule { on: :closed("bumper"), then: [:start("double"), :start("prize")] },
+    Rule { on: :timed_out("prize"), then: [:score(100)] },
+  ])
+
+  double = Mode { name: "double", lasts: :ms(1000), multiplier: 2 }
+  prize = Mode { name: "prize", lasts: :ms(1000) }
+  is_prize_first = each(true, false)
+  design.modes = if is_prize_first { [prize, double] } else { [double, prize] }
+  var line = Timeline.playing(design)
+  line.hit(3000, "bumper")
+  line.until(5000)
+  expect line.rig.score() == if is_prize_first { 200 } else { 100 }
 }
 
 test "a score stops at the largest Int" {

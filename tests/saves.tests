@@ -48,6 +48,17 @@ test "a brush or noise under the save doesn't cover a later drain" {
   expect outcome(edit line) == lost
 }
 
+test "a rule's save can make the one that's on longer, but never shorter" {
+  (hit_ms, drain_ms, expected) =
+    each((3000, 9000, saved), (9500, 10_400, saved), (9500, 10_600, lost))
+  var design = saving_design()
+  design.rules.push(Rule { on: :closed("bumper"), then: [:save(1000)] })
+  var line = Timeline.playing(design)
+  line.hit(hit_ms, "bumper")
+  line.land(drain_ms, "trough")
+  expect outcome(edit line) == expected
+}
+
 // The bumper starts a multiball of this many, all of which are plunged, and the ramp starts a save.
 fn in_multiball(balls: Int) -> Timeline {
   var design = Design { ..saving_design(), ball_save_ms: 0 }

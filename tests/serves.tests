@@ -2,7 +2,10 @@
 import ../design { Design, Device, Rule, Switch }
 import ./cabinet { Cabinet }
 import ./rig { Rig, is_about }
-import ./small { hand_plunger, launching_design, magnet, trough_kicker }
+import ./small {
+  hand_plunger, launch_coil, launching_design, magnet, standard_launcher, trough_kicker,
+}
+import ./timeline { Timeline, plain_design }
 
 test "a multiball's balls are served one at a time, for as long as the player takes" {
   var cabinet = Cabinet.playing(launching_design(3, hand_plunger()))
@@ -76,6 +79,19 @@ test "the search doesn't fire an empty trough while the lane is busy" {
   expect cabinet.sim.plunge()
   expect is_about(cabinet.wait_for_pulse(trough_kicker), 2000)
   expect cabinet.rig.faults() == ["searching for a ball", "searching for a ball"]
+}
+
+test "if the lane's switch is dead, the balls pile up there and nothing is reported" {
+  var design = plain_design([Rule { on: :turn_started, then: [:multiball(3)] }])
+  design.switches = launching_design().switches
+  design.launcher = standard_launcher()
+  var line = Timeline.new(design)
+  line.disconnect("lane")
+  line.hit(1000, "start")
+  line.hit(6000, "launch")
+  line.until(8000)
+  expect line.balls_in("lane") == 3 and line.rig.counts() == (1, 3, 0)
+  expect line.rig.starts[launch_coil] == 0 and line.rig.faults() == []
 }
 
 const stuck = "lane is stuck closed"

@@ -93,6 +93,9 @@ pub fn Timeline.balls_in(self, name: Str) -> Int { @pockets[@find(name)].balls }
 // The next few kicks there don't move the ball.
 pub fn Timeline.fail_kicks(edit self, name: Str, kicks: Int) { @pockets[@find(name)].duds = kicks }
 
+// A device's switches, or the lane's, no longer follow its balls.
+pub fn Timeline.disconnect(edit self, name: Str) { @pockets[@find(name)].switches.clear() }
+
 // Each of the rest waits until its time first.
 pub fn Timeline.land(edit self, ms: Int, name: Str) {
   @until(ms)

@@ -1,6 +1,6 @@
 // A lock with one ball locked, and a second whose kick has to wait for power.
 import random
-import ../design { Design, Mode, Rule }
+import ../design { Coil, Design, Mode, Rule }
 import ./small { magnet, trough_kicker }
 import ./timeline { Timeline, plain_design }
 
@@ -107,4 +107,31 @@ test "however the second ball comes and goes, the locked one stays and the secon
   line.until(line.now_ms() + 3000)
   expect line.balls_in("lock") == line.rig.controller.balls_in(2) == 1
   expect line.rig.starts[kicker] == Int(is_there) and line.rig.score() == 100 * Int(is_there)
+}
+
+test "a waiting kick keeps its place in the queue, unless its ball rattles" {
+  (saucer_kicker, knocker) = (2, 10)
+  var design = locking_design()
+  design.coils.push(Coil { name: "knocker", output: knocker, draw_ma: 7000 })
+  design.rules.push(Rule { on: :closed("bumper"), then: [:pulse("knocker")] })
+  var line = Timeline.playing(design)
+  line.land(5000, "saucer")
+  line.rig.set("flipper", true)
+  line.hit(6000, "bumper")
+  rattles = each(false, true)
+  if rattles {
+    line.leave(7000, "saucer")
+    line.land(7050, "saucer")
+  }
+
+  // The first pulse begins once the release is believed, and the second as that one ends.
+  release(edit line, 8000)
+  (first, second) = if rattles { (knocker, saucer_kicker) } else { (saucer_kicker, knocker) }
+  for (ms, pulses) in [(8004, (0, 0)), (8005, (1, 0)), (8025, (1, 0)), (8026, (1, 1))] {
+    line.until(ms)
+    expect (line.rig.starts[first], line.rig.starts[second]) == pulses
+  }
+
+  line.until(10_000)
+  expect line.rig.starts[first] == line.rig.starts[second] == 1 and line.rig.faults() == []
 }
