@@ -143,7 +143,7 @@ pub fn Controller.tick(edit self, rows: [u64]) -> u64 {
   @machine.start_tick()
   @game.follow_kicks(edit @machine)
   @scan_switches(rows)
-  @machine.follow_stirs()
+  @machine.follow_pending()
   @step_devices()
   @machine.step_search()
   @game.step(edit @machine)

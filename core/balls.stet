@@ -62,7 +62,9 @@ pub fn Balls.expected(self) -> Size {
 
 pub fn Balls.sense(edit self, device: Size, closed: Size) { @holders[device].sense(closed) }
 
-pub fn Balls.sense_stir(edit self, device: Size, shown: Size) { @holders[device].sense_stir(shown) }
+pub fn Balls.sense_pending(edit self, device: Size, shown: Size) {
+  @holders[device].sense_pending(shown)
+}
 
 // An exit switch can't tell one ball from another, so it only confirms a kick if no other ball
 // could have closed it. Otherwise the kick is judged by its time, as if there were no such switch.

@@ -178,7 +178,7 @@ pub fn Holder.sense(edit self, closed: Size) {
 // ball leaving or falling back, so the verdict waits for it to stop bouncing and be debounced.
 // Later stirs don't put it off again, so noise can't do that for ever. It takes the number of
 // switches that are closed or closing.
-pub fn Holder.sense_stir(edit self, shown: Size) {
+pub fn Holder.sense_pending(edit self, shown: Size) {
   claim if shown - @ignored > @held { @may_be_arriving() }
 
   @glimpse(shown)

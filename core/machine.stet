@@ -139,7 +139,7 @@ pub inline fn Machine.start_tick(edit self) {
 
   @now_ms += 1
   @faults.set_time(@now_ms)
-  @switches.check_for_stuck(@now_ms, edit @faults)
+  @switches.poll_next_switch(@now_ms, edit @faults)
 }
 
 // Whether a part's coil began a pulse in the last tick. The launcher's number follows the devices'.
@@ -179,7 +179,7 @@ pub fn Machine.follow_switch(edit self, row: Size, column: Bit) -> Size? {
     // Reading `wire` after the switches are edited would copy it, which allocates.
     kind = wire.kind
     if kind.is_hit and @switches.any_closed(:shooter_lane) and @balls.has_in_play(1) {
-      @switches.check_for_stuck_lanes(@now_ms, edit @faults)
+      @switches.sense_hit_by_only_ball(@now_ms, edit @faults)
     }
 
     if kind.shows_ball {
@@ -197,16 +197,19 @@ pub fn Machine.follow_switch(edit self, row: Size, column: Bit) -> Size? {
   number
 }
 
-// Tells the devices of the readings that aren't believed yet. In most ticks there are none.
-pub fn Machine.follow_stirs(edit self) {
+// Tells the devices of their pending readings, which aren't believed yet. In most ticks there are
+// none.
+pub fn Machine.follow_pending(edit self) {
   proved require @is_sound()
 
   claim never panics
   claim @balls.has_same_charges(old @balls)
 
-  if not @switches.is_any_stirring() { return }
+  if not @switches.is_any_pending() { return }
   for device in 0..@kickers.size {
-    if @switches.is_stirring(device) { @balls.sense_stir(device, @switches.balls_shown_in(device)) }
+    if @switches.is_pending_in(device) {
+      @balls.sense_pending(device, @switches.count_closed_or_closing(device))
+    }
   }
 }
 
@@ -285,7 +288,7 @@ pub fn Machine.step_launcher(edit self, launches: Launches) {
 
   edit launcher = @launcher else return
   if launcher.lane.is_busy and @balls.has_counted and @balls.has_in_play(0) {
-    @switches.check_for_stuck_lane(launcher.switch, @now_ms, edit @faults)
+    @switches.report_lane_if_stuck(launcher.switch, @now_ms, edit @faults)
   }
 
   // A kick that began in the last tick is a serve, unless it's a search's.

@@ -15,14 +15,14 @@ pub type Row {
   inverted: u64 = 0,
 
   // The columns whose latest reading isn't believed yet, so that their counters aren't zero.
-  pub readonly counting: u64 = 0,
+  pub readonly pending: u64 = 0,
   counts: [u64; planes] = [0; planes],
   limits: [u64; planes] = [0; planes],
 }
   claim every column in 0..64 {
     count = number_at(@counts, column)
     limit = number_at(@limits, column)
-    has_bit(@counting, column) == (count > 0)
+    has_bit(@pending, column) == (count > 0)
       and if has_bit(@wired, column) { count < limit } else { count == 0 and limit == 0 }
   }
 
@@ -71,12 +71,12 @@ pub fn Row.scan(edit self, reading: u64) -> u64 {
   }
 
   differs = (reading ^ @inverted ^ @closed) & @wired
-  if differs | @counting == 0 { return 0 }
+  if differs | @pending == 0 { return 0 }
 
   counts = plus_one(@counts)
   changed = differs & equal_columns(counts, @limits)
   @counts = only(counts, differs & ~changed)
-  @counting = differs & ~changed
+  @pending = differs & ~changed
   @closed ^= changed
   changed
 }

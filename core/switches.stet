@@ -200,28 +200,28 @@ pub fn Switches.balls_in(self, device: Size) -> Size {
   @counters[device].count(number => @is_closed(number))
 }
 
-// Whether a switch has a new reading that hasn't lasted long enough to believe.
-fn Switches.is_changing(self, number: Size) -> Bool {
-  has_bit(@rows[@wires[number].row].counting, @wires[number].column)
+// A switch is pending while it has a new reading that hasn't lasted long enough to believe.
+fn Switches.is_pending(self, number: Size) -> Bool {
+  has_bit(@rows[@wires[number].row].pending, @wires[number].column)
 }
 
-pub fn Switches.is_any_stirring(self) -> Bool { @rows.any(row => row.counting != 0) }
+pub fn Switches.is_any_pending(self) -> Bool { @rows.any(row => row.pending != 0) }
 
-pub fn Switches.is_stirring(self, device: Size) -> Bool {
-  @counters[device].any(number => @is_changing(number))
+pub fn Switches.is_pending_in(self, device: Size) -> Bool {
+  @counters[device].any(number => @is_pending(number))
 }
 
 pub fn Switches.is_opening(self, device: Size) -> Bool {
-  @counters[device].any(number => @is_closed(number) and @is_changing(number))
+  @counters[device].any(number => @is_closed(number) and @is_pending(number))
 }
 
-// This includes those whose switches have closed too lately to be believed.
-pub fn Switches.balls_shown_in(self, device: Size) -> Size {
-  @counters[device].count(number => @is_closed(number) or @is_changing(number))
+pub fn Switches.count_closed_or_closing(self, device: Size) -> Size {
+  @counters[device].count(number => @is_closed(number) or @is_pending(number))
 }
 
-// This looks at one switch in each call, so that a tick doesn't cost more for each that's added.
-pub fn Switches.check_for_stuck(edit self, now_ms: Size, edit faults: FaultLog) {
+// Reports a switch that should only close briefly, if it's stuck. This looks at one switch in each
+// call, so that a tick doesn't cost more for each that's added.
+pub fn Switches.poll_next_switch(edit self, now_ms: Size, edit faults: FaultLog) {
   number = @next_to_check
   @next_to_check = if number + 1 < @wires.size { number + 1 } else { 0 }
   if @is_closed_too_long(number, now_ms) and @wires[number].is_brief {
@@ -230,14 +230,14 @@ pub fn Switches.check_for_stuck(edit self, now_ms: Size, edit faults: FaultLog) 
 }
 
 // The only ball in play has hit something, so it isn't what has kept a lane closed for so long.
-pub fn Switches.check_for_stuck_lanes(edit self, now_ms: Size, edit faults: FaultLog) {
-  for at in 0..@lanes.size { @check_for_stuck_lane(@lanes[at], now_ms, edit faults) }
+pub fn Switches.sense_hit_by_only_ball(edit self, now_ms: Size, edit faults: FaultLog) {
+  for at in 0..@lanes.size { @report_lane_if_stuck(@lanes[at], now_ms, edit faults) }
 }
 
 // Takes a lane that no ball seems to be in. But a plunged ball can hit something before its lane
 // has been debounced, or passed to `accept`.
-pub fn Switches.check_for_stuck_lane(edit self, lane: Size, now_ms: Size, edit faults: FaultLog) {
-  if @is_closed_too_long(lane, now_ms) and @is_closed(lane) and not @is_changing(lane) {
+pub fn Switches.report_lane_if_stuck(edit self, lane: Size, now_ms: Size, edit faults: FaultLog) {
+  if @is_closed_too_long(lane, now_ms) and @is_closed(lane) and not @is_pending(lane) {
     @report_stuck(lane, edit faults)
     @count_as(lane, none)
   }
