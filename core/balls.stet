@@ -62,8 +62,8 @@ pub fn Balls.expected(self) -> Size {
 
 pub fn Balls.sense(edit self, device: Size, closed: Size) { @holders[device].sense(closed) }
 
-pub fn Balls.sense_pending(edit self, device: Size, shown: Size) {
-  @holders[device].sense_pending(shown)
+pub fn Balls.sense_pending(edit self, device: Size, closed: Size) {
+  @holders[device].sense_pending(closed)
 }
 
 // An exit switch can't tell one ball from another, so it only confirms a kick if no other ball
@@ -71,7 +71,7 @@ pub fn Balls.sense_pending(edit self, device: Size, shown: Size) {
 pub fn Balls.sense_exit(edit self, device: Size) {
   // When it's believed, every ball but one is sitting on some device's switch.
   claim if @holders[device].has_passed_exit and not old @holders[device].has_passed_exit {
-    (old @holders).sum(holder => min(holder.held, holder.seen())) == @installed - 1
+    (old @holders).sum(holder => min(holder.held, holder.counter.balls())) == @installed - 1
   }
 
   if @is_only_loose_ball_from(device) { @holders[device].sense_exit() }
@@ -85,7 +85,7 @@ fn Balls.is_only_loose_ball_from(self, device: Size) -> Bool {
   }
 
   for other, holder in @holders {
-    if other != device and (holder.phase == :watching or not holder.is_counted()) { return false }
+    if other != device and (holder.phase == :watching or not holder.is_steady()) { return false }
   }
 
   true
@@ -117,7 +117,12 @@ pub fn Balls.step(edit self, device: Size, is_kick_waiting: Bool, edit faults: F
   // A ball that has been in a device since power-up is never taken for one that's in play.
   claim if is_first and old @missing > 0 { @in_play >= old @in_play }
 
-  source = if @holders[device].seen() > @holders[device].held { @source() } else { :unsure }
+  source = if @holders[device].counter.balls() > @holders[device].held {
+    @source()
+  } else {
+    :unsure
+  }
+
   may_be_in_play = @rolling() > 0 and (@has_counted or @holders[device].has_first_count)
   edit holder = @holders[device]
   event = try holder.step(source, is_kick_waiting)
@@ -163,10 +168,10 @@ pub fn Balls.has_in_play(self, count: Size) -> Bool {
   @in_play == count and not @holders.any(holder => holder.may_be_leaving())
 }
 
-pub fn Balls.is_steady(self) -> Bool { @holders.all(holder => holder.is_counted()) }
+pub fn Balls.is_steady(self) -> Bool { @holders.all(holder => holder.is_steady()) }
 
 pub fn Balls.awaits_count(self) -> Bool {
-  @holders.any(holder => not holder.is_counted() and not holder.is_set_aside)
+  @holders.any(holder => not holder.is_steady() and not holder.is_set_aside)
 }
 
 pub fn Balls.awaits_eject(self) -> Bool {

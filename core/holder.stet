@@ -1,6 +1,9 @@
 // Follows one device that holds balls, such as the trough, a lock or a saucer. It counts them by
 // its switches, and kicks out those that it isn't told to keep until they've really gone.
 import ./drivers { Millis }
+import ./holder/arrival { Arrival }
+import ./holder/chatter { Chatter }
+import ./holder/counter { Counter }
 
 pub type Tries = Int where 1 <= it < 1 << 32
 
@@ -52,8 +55,9 @@ pub type Holder {
   pub readonly timing: Timing,
   pub readonly phase: Phase = :idle,
   phase_left_ms: Size = 0,
-  pub readonly settle_left_ms: Size,
-  unsettled_ms: Size = 0,
+  pub readonly counter: Counter,
+  chatter: Chatter,
+  arrival: Arrival,
 
   // How long the switches may still be behind the balls, after power-up or a stir.
   lag_left_ms: Size,
@@ -61,17 +65,7 @@ pub type Holder {
   // Until this is so, the balls that it counts are taken to have been here since power-up.
   pub readonly has_first_count: Bool = false,
 
-  // How many switches are closed, and how many of those were written off as extra.
-  sensed: Size = 0,
-  ignored: Size = 0,
   pub readonly held: Size = 0,
-
-  // The most switches that have read closed, while a ball that was shown may still be bouncing.
-  glimpsed: Size = 0,
-  glimpse_left_ms: Size = 0,
-
-  // How much longer a ball that may be coming in can put off a report that one is missing.
-  patience_ms: Size,
 
   // The balls that have left and aren't yet known to have got away. They count as in play.
   pub readonly away: Size = 0,
@@ -91,7 +85,6 @@ pub type Holder {
   pub readonly has_passed_exit: Bool = false,
 }
   claim if @has_passed_exit { @phase == :watching }
-  claim if @settle_left_ms == 0 { @ignored <= @sensed }
   claim @kept + @overdue <= @held + @away <= 1 << 56
   claim every pub method except [step, start_turn] { @overdue == old @overdue }
 
@@ -100,54 +93,57 @@ pub fn Holder.new(timing: Timing) -> Holder {
 
   Holder {
     timing,
-    settle_left_ms: timing.settle_ms,
+    counter: Counter.new(timing.settle_ms),
+    chatter: Chatter.new(timing.too_long_ms()),
+    arrival: Arrival.new(timing.settle_ms, timing.patience_ms()),
     lag_left_ms: timing.lag_ms(),
-    patience_ms: timing.patience_ms(),
   }
 }
-
-pub fn Holder.seen(self) -> Int { max(0, @sensed - @ignored) }
 
 pub fn Holder.is_jammed(self) -> Bool { @failures >= @timing.max_tries }
 
 // Whether the balls that it has to eject can't be relied on to come.
 pub fn Holder.is_blocked(self) -> Bool {
-  @is_jammed() or (@is_set_aside and @settle_left_ms > 0 and not @may_be_leaving())
+  @is_jammed() or (@is_set_aside and not @counter.is_settled() and not @may_be_leaving())
 }
 
-pub fn Holder.is_counted(self) -> Bool { @settle_left_ms == 0 and @seen() == @held }
+// Whether its switches have settled, and show just the balls that are counted here.
+pub fn Holder.is_steady(self) -> Bool { @counter.is_settled() and @counter.balls() == @held }
 
 pub fn Holder.is_lagging(self) -> Bool { @lag_left_ms > 0 }
 
 // Whether a kick has stirred the switches, which haven't yet settled to show if its ball has gone.
 pub fn Holder.may_be_leaving(self) -> Bool {
-  @phase == :watching and @held > 0 and @away == 0 and (@settle_left_ms > 0 or @is_lagging())
+  @phase == :watching and @held > 0 and @away == 0 and (not @counter.is_settled() or @is_lagging())
 }
 
 // Whether a ball that's still counted here may already be somewhere else.
 pub fn Holder.may_be_short(self) -> Bool {
-  @seen() < @held or (@held > 0 and @is_lagging()) or @may_be_leaving()
+  @counter.balls() < @held or (@held > 0 and @is_lagging()) or @may_be_leaving()
 }
 
 // Whether a ball that isn't counted here may have come in. That's so from the first reading that
 // shows it, until it's counted or hasn't been seen for settle_ms.
-pub fn Holder.may_be_arriving(self) -> Bool { max(@sensed, @glimpsed) - @ignored > @held }
+pub fn Holder.may_be_arriving(self) -> Bool {
+  @shows_new_ball(max(@counter.closed, @arrival.most_closed))
+}
 
-fn Holder.is_chattering(self) -> Bool { @unsettled_ms >= @timing.too_long_ms() }
+// Whether this many closed switches would show a ball that isn't counted here.
+fn Holder.shows_new_ball(self, closed: Size) -> Bool { @counter.balls_for(closed) > @held }
 
 // Whether a ball that's about to be reported missing may be the one that's coming in here.
 pub fn Holder.is_worth_waiting_for(self) -> Bool {
-  @may_be_arriving() and not @is_chattering() and @patience_ms > 0
+  @may_be_arriving() and not @chatter.is_reported() and @arrival.has_patience()
 }
 
 pub fn Holder.to_eject(self) -> Size { max(0, @held - @kept) }
 
-pub fn Holder.seems_empty(self) -> Bool { @held == 0 and @is_counted() }
+pub fn Holder.seems_empty(self) -> Bool { @held == 0 and @is_steady() }
 
 // Whether a pulse that's waiting for its kicker is still wanted. It's either the device's own kick
 // or a search's. A ball that's off its switch may have gone, though it isn't counted out yet.
 pub fn Holder.may_kick(self) -> Bool {
-  if @phase == :queued { @to_eject() > 0 and @seen() >= @held } else { @seems_empty() }
+  if @phase == :queued { @to_eject() > 0 and @counter.balls() >= @held } else { @seems_empty() }
 }
 
 // Whether the kick that it has asked for is a retry, or is for a ball from an earlier turn.
@@ -164,13 +160,12 @@ spec fn Holder.has_no_stale_jam(self) -> Bool {
 }
 
 // Its balls that are off the switches, whether or not they've been counted out yet.
-pub fn Holder.unseated(self) -> Int { @away + max(0, @held - @seen()) }
+pub fn Holder.unseated(self) -> Int { @away + max(0, @held - @counter.balls()) }
 
 // Takes the number of closed switches, whenever any of them changes.
 pub fn Holder.sense(edit self, closed: Size) {
-  @glimpse(max(@sensed, closed))
-  @sensed = closed
-  @settle_left_ms = @timing.settle_ms
+  @note_arrival(max(@counter.closed, closed))
+  @counter.sense(closed)
   @has_moved = true
 }
 
@@ -178,17 +173,15 @@ pub fn Holder.sense(edit self, closed: Size) {
 // ball leaving or falling back, so the verdict waits for it to stop bouncing and be debounced.
 // Later stirs don't put it off again, so noise can't do that for ever. It takes the number of
 // switches that are closed or closing.
-pub fn Holder.sense_pending(edit self, shown: Size) {
-  claim if shown - @ignored > @held { @may_be_arriving() }
+pub fn Holder.sense_pending(edit self, closed: Size) {
+  claim if closed - @counter.extra > @held { @may_be_arriving() }
 
-  @glimpse(shown)
+  @note_arrival(closed)
   if @phase == :watching and @phase_left_ms > 0 { @lag_left_ms = @timing.lag_ms() }
 }
 
-fn Holder.glimpse(edit self, shown: Size) {
-  if shown - @ignored <= @held { return }
-  @glimpsed = max(@glimpsed, shown)
-  @glimpse_left_ms = @timing.settle_ms + 1
+fn Holder.note_arrival(edit self, closed: Size) {
+  if @shows_new_ball(closed) { @arrival.remember(closed) }
 }
 
 // If nothing has moved in here, whatever closed the exit switch was some other ball.
@@ -217,18 +210,17 @@ pub fn Holder.call_off_kick(edit self) {
   if @phase == :queued { @phase = :idle }
 }
 
-// Lets the balls that were written off as extra be counted after all.
-pub fn Holder.recount(edit self) { @ignored = 0 }
+pub fn Holder.recount(edit self) { @counter.recount() }
 
-pub fn Holder.renew_patience(edit self) { @patience_ms = @timing.patience_ms() }
+pub fn Holder.renew_patience(edit self) { @arrival.renew_patience() }
 
 // A report has been put off for a millisecond. Noise and brushes wear out the patience, so that
 // they can't do that for ever.
 pub fn Holder.spend_patience(edit self) {
   // However long a ball bounces, it's waited for until the switches settle or are reported.
-  claim if (old self).is_worth_waiting_for() and not @is_counted() { @is_worth_waiting_for() }
+  claim if (old self).is_worth_waiting_for() and not @is_steady() { @is_worth_waiting_for() }
 
-  if @is_worth_waiting_for() and (@patience_ms > 1 or @is_counted()) { @patience_ms -= 1 }
+  if @is_worth_waiting_for() { @arrival.spend_patience(@is_steady()) }
 }
 
 // Lets a millisecond pass. If several things have happened, the rest come out in later calls.
@@ -264,7 +256,7 @@ pub fn Holder.step(edit self, source: Source, is_kick_waiting: Bool) -> Event? {
 
   // A ball that has left isn't given up while it still has time to fall back, or may be landing.
   claim if (result == :ejected or result == :ejected_late) and not old @has_passed_exit {
-    old @phase_left_ms <= 1 and old @lag_left_ms <= 1 and old @settle_left_ms <= 1
+    old @phase_left_ms <= 1 and old @lag_left_ms <= 1 and old @counter.settle_left_ms <= 1
   }
 
   claim @lag_left_ms >= old @lag_left_ms - 1
@@ -279,41 +271,33 @@ pub fn Holder.step(edit self, source: Source, is_kick_waiting: Bool) -> Event? {
   // A failure leaves the ball due to be ejected, and an idle device kicks any ball that's due.
   claim if result == :kick_failed or result == :jammed { @to_eject() == (old self).to_eject() > 0 }
   claim if result == :kick_failed and not @is_jammed() { @phase == :idle }
-  claim if old (@phase == :idle and @is_counted() and @away == 0 and @to_eject() > 0) {
+  claim if old (@phase == :idle and @is_steady() and @away == 0 and @to_eject() > 0) {
     result == :needs_kick
   }
 
   claim if (old self).has_no_stale_jam() { @has_no_stale_jam() }
 
-  if @settle_left_ms > 0 { @settle_left_ms -= 1 }
+  @counter.step()
+  @arrival.step()
   if @phase_left_ms > 0 { @phase_left_ms -= 1 }
   if @lag_left_ms > 0 { @lag_left_ms -= 1 }
-  if @glimpse_left_ms > 0 {
-    @glimpse_left_ms -= 1
-    if @glimpse_left_ms == 0 { @glimpsed = 0 }
-  }
-
-  // An extra ball that only rattles is still written off.
-  if @settle_left_ms == 0 { @ignored = min(@ignored, @sensed) }
   if @phase == :queued and not is_kick_waiting {
     @phase = :watching
     @phase_left_ms = @timing.eject_ms
   }
 
   if @has_passed_exit { return @follow_exit() }
-  if @settle_left_ms > 0 {
+  if not @counter.is_settled() {
     // The switches may never show whether the kick worked. It most likely did, and the ball can't
     // be counted anywhere else until it has been counted out here.
     if @is_set_aside and @may_be_leaving() { return @count_out() }
-    if @is_chattering() { return none }
-    @unsettled_ms += 1
-    return if @is_chattering() { :chattering } else { none }
+    return if @chatter.step() { :chattering } else { none }
   }
 
-  @unsettled_ms = 0
+  @chatter.end()
   if @away == 0 { @is_set_aside = false }
-  if @seen() < @held { return @count_out() }
-  if @seen() > @held { return @count_in(source) }
+  if @counter.balls() < @held { return @count_out() }
+  if @counter.balls() > @held { return @count_in(source) }
   if @lag_left_ms == 0 { @has_first_count = true }
   if @phase == :watching {
     return if @phase_left_ms == 0 and @lag_left_ms == 0 { @judge_kick() } else { none }
@@ -331,7 +315,7 @@ pub fn Holder.step(edit self, source: Source, is_kick_waiting: Bool) -> Event? {
 // in again before the switches have settled.
 fn Holder.follow_exit(edit self) -> Event? {
   if @away == 0 and @held > 0 {
-    @settle_left_ms = @timing.settle_ms
+    @counter.unsettle()
     return @count_out()
   }
 
@@ -347,12 +331,12 @@ fn Holder.count_out(edit self) -> Event {
 }
 
 fn Holder.count_in(edit self, source: Source) -> Event? {
-  proved require @seen() > @held
+  proved require @counter.balls() > @held
 
   match source {
     :unsure => none
     :exhausted => {
-      @ignored += 1
+      @counter.write_off_one()
       :extra
     }
     :available => {

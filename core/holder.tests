@@ -9,7 +9,7 @@ const timing = Timing {
 
 // Shows this many balls for a time, and returns what came of it.
 fn Holder.show(edit self, balls: Size, ms: Size) -> List<Event> {
-  if balls != @sensed { @sense(balls) }
+  if balls != @counter.closed { @sense(balls) }
   var events = List<Event>()
   for _ in 0..ms {
     if @step(:available, false) is some(event) { events.push(event) }

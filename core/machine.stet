@@ -221,7 +221,8 @@ pub inline fn Machine.step_device(edit self, device: Size) -> Event? {
 
   // A pulse only goes on waiting if the switches show more balls than are being kept, or none.
   claim if @coils.is_waiting(@kickers[device]) {
-    @balls.holders[device].seen() > @balls.holders[device].kept or @balls.holders[device].held == 0
+    @balls.holders[device].counter.balls() > @balls.holders[device].kept
+      or @balls.holders[device].held == 0
   }
 
   kicker = @kickers[device]

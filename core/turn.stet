@@ -34,7 +34,7 @@ pub fn Turn.new(save_ms: Size) -> Turn { Turn { live: 1, save_left_ms: save_ms }
 pub fn Turn.watch_trough(edit self, trough: Holder) {
   // A ball that comes in under the save stays covered for as long as the trough is unsettled.
   claim if trough.may_be_arriving()
-      and (@save_left_ms > 0 or (old @cover_left_ms > 0 and not trough.is_counted())) {
+      and (@save_left_ms > 0 or (old @cover_left_ms > 0 and not trough.is_steady())) {
     @cover_left_ms > 0
   }
 
@@ -47,7 +47,7 @@ pub fn Turn.watch_trough(edit self, trough: Holder) {
     @cover_left_ms = 0
   } else if @save_left_ms > 0 {
     @cover_left_ms = trough.timing.lag_ms()
-  } else if @cover_left_ms > 0 and trough.is_counted() {
+  } else if @cover_left_ms > 0 and trough.is_steady() {
     // A ball would have been believed by the time that this runs out, so noise can't keep it up.
     @cover_left_ms -= 1
   }
