@@ -14,7 +14,7 @@ pub type Balls {
   pub readonly missing: Size,
 
   // Every ball is missing at power-up, which isn't a fault until the devices have been counted.
-  pub readonly has_counted: Bool = false,
+  pub readonly is_first_count_done: Bool = false,
 
   // One of the balls in play has been in a shooter lane since power-up, and no game has taken it.
   pub readonly has_ball_waiting: Bool = false,
@@ -70,7 +70,8 @@ pub fn Balls.sense_pending(edit self, device: Size, closed: Size) {
 // could have closed it. Otherwise the kick is judged by its time, as if there were no such switch.
 pub fn Balls.sense_exit(edit self, device: Size) {
   // When it's believed, every ball but one is sitting on some device's switch.
-  claim if @holders[device].has_passed_exit and not old @holders[device].has_passed_exit {
+  claim if @holders[device].departure.has_passed_exit
+      and not old @holders[device].departure.has_passed_exit {
     (old @holders).sum(holder => min(holder.held, holder.counter.balls())) == @installed - 1
   }
 
@@ -110,7 +111,7 @@ pub fn Balls.step(edit self, device: Size, is_kick_waiting: Bool, edit faults: F
   claim if result == :ejected { old @holders[device].overdue == 0 }
 
   // No device loses a ball. One is only found at power-up, or when none in play could explain it.
-  spec is_first = old (not @has_counted and not @holders[device].has_first_count)
+  spec is_first = old (not @is_first_count_done and not @holders[device].power_up.is_over)
   claim @missing == old @missing
     or (@missing == old @missing - 1 and (is_first or (old self).rolling() == 0))
 
@@ -123,7 +124,7 @@ pub fn Balls.step(edit self, device: Size, is_kick_waiting: Bool, edit faults: F
     :unsure
   }
 
-  may_be_in_play = @rolling() > 0 and (@has_counted or @holders[device].has_first_count)
+  may_be_in_play = @rolling() > 0 and (@is_first_count_done or @holders[device].power_up.is_over)
   edit holder = @holders[device]
   event = try holder.step(source, is_kick_waiting)
   match event {
@@ -134,7 +135,7 @@ pub fn Balls.step(edit self, device: Size, is_kick_waiting: Bool, edit faults: F
         if @in_play == 0 { @has_ball_waiting = false }
       } else {
         @missing -= 1
-        if @has_counted { faults.add(:ball_found) }
+        if @is_first_count_done { faults.add(:ball_found) }
       }
     }
     :left => @in_play += 1
@@ -198,21 +199,24 @@ pub fn Balls.renew_patience(edit self) {
 }
 
 // Whether a device still has time to show the balls that it had at power-up.
-pub fn Balls.is_powering_up(self) -> Bool {
-  @holders.any(holder => not holder.has_first_count and holder.is_lagging())
-}
+pub fn Balls.is_powering_up(self) -> Bool { @holders.any(holder => holder.power_up.is_waiting()) }
 
 pub fn Balls.finish_first_count(edit self, is_lane_closed: Bool, edit faults: FaultLog) {
   // A closed lane accounts for just one ball, and only if the count is short.
-  claim if @has_counted and not old @has_counted {
+  claim if @is_first_count_done and not old @is_first_count_done {
     @in_play == old @in_play + Int(is_lane_closed and old @missing > 0)
   }
 
-  claim if @has_counted and not old @has_counted and old @missing > 0 { not @awaits_arrival() }
+  claim if @is_first_count_done and not old @is_first_count_done and old @missing > 0 {
+    not @awaits_arrival()
+  }
 
-  if @has_counted or @awaits_count() or @holders.any(holder => holder.is_lagging()) { return }
+  if @is_first_count_done or @awaits_count() or @holders.any(holder => holder.is_lagging()) {
+    return
+  }
+
   if @missing > 0 and @wait_for_arrival() { return }
-  @has_counted = true
+  @is_first_count_done = true
   if @missing > 0 and is_lane_closed {
     @missing -= 1
     @in_play += 1
@@ -227,13 +231,17 @@ pub fn Balls.sense_empty_lanes(edit self) { @has_ball_waiting = false }
 // A ball that's still on its way home from the last game would be taken for the player's, and so
 // would an eject that's still to be confirmed.
 pub fn Balls.is_ready_for_game(self) -> Bool {
-  if not @has_counted or @awaits_eject() { return false }
+  if not @is_first_count_done or @awaits_eject() { return false }
   if @has_ball_waiting { @expected() == 1 } else { @expected() == 0 and @holders[trough].kept > 0 }
 }
 
 // Something has hit a switch. If no ball that's known of could have, a missing one is back.
 pub fn Balls.sense_playfield(edit self, edit faults: FaultLog) {
-  if @in_play == 0 and @missing > 0 and @has_counted and @is_steady() and not @is_any_short() {
+  if @in_play == 0
+      and @missing > 0
+      and @is_first_count_done
+      and @is_steady()
+      and not @is_any_short() {
     @missing -= 1
     @in_play += 1
     faults.add(:ball_found)

@@ -22,7 +22,7 @@ pub fn Blockage.step(edit self, is_busy: Bool, balls: Balls, now_ms: Size) -> Bo
     == (not old @is_reported
       and @since_ms is some(since)
       and now_ms - since >= @limit_ms
-      and balls.has_counted
+      and balls.is_first_count_done
       and balls.has_in_play(0))
 
   // There's one report until the lane has been clear.
@@ -39,6 +39,6 @@ pub fn Blockage.step(edit self, is_busy: Bool, balls: Balls, now_ms: Size) -> Bo
   if @is_reported or now_ms - since_ms < @limit_ms { return false }
 
   // A ball that has yet to be counted may be what's in the lane.
-  @is_reported = balls.has_counted and balls.has_in_play(0)
+  @is_reported = balls.is_first_count_done and balls.has_in_play(0)
   @is_reported
 }

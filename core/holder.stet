@@ -4,6 +4,8 @@ import ./drivers { Millis }
 import ./holder/arrival { Arrival }
 import ./holder/chatter { Chatter }
 import ./holder/counter { Counter }
+import ./holder/departure { Departure }
+import ./holder/power_up { PowerUp }
 
 pub type Tries = Int where 1 <= it < 1 << 32
 
@@ -58,13 +60,8 @@ pub type Holder {
   pub readonly counter: Counter,
   chatter: Chatter,
   arrival: Arrival,
-
-  // How long the switches may still be behind the balls, after power-up or a stir.
-  lag_left_ms: Size,
-
-  // Until this is so, the balls that it counts are taken to have been here since power-up.
-  pub readonly has_first_count: Bool = false,
-
+  pub readonly departure: Departure = Departure.new(),
+  pub readonly power_up: PowerUp,
   pub readonly held: Size = 0,
 
   // The balls that have left and aren't yet known to have got away. They count as in play.
@@ -79,12 +76,8 @@ pub type Holder {
   // It has been reported as chattering, so nothing waits for it. That lasts until it has settled
   // with no ball away.
   pub readonly is_set_aside: Bool = false,
-
-  // What the switches have shown since the latest kick was asked for.
-  has_moved: Bool = false,
-  pub readonly has_passed_exit: Bool = false,
 }
-  claim if @has_passed_exit { @phase == :watching }
+  claim if @departure.has_passed_exit { @phase == :watching }
   claim @kept + @overdue <= @held + @away <= 1 << 56
   claim every pub method except [step, start_turn] { @overdue == old @overdue }
 
@@ -96,7 +89,7 @@ pub fn Holder.new(timing: Timing) -> Holder {
     counter: Counter.new(timing.settle_ms),
     chatter: Chatter.new(timing.too_long_ms()),
     arrival: Arrival.new(timing.settle_ms, timing.patience_ms()),
-    lag_left_ms: timing.lag_ms(),
+    power_up: PowerUp.new(timing.lag_ms()),
   }
 }
 
@@ -110,9 +103,11 @@ pub fn Holder.is_blocked(self) -> Bool {
 // Whether its switches have settled, and show just the balls that are counted here.
 pub fn Holder.is_steady(self) -> Bool { @counter.is_settled() and @counter.balls() == @held }
 
-pub fn Holder.is_lagging(self) -> Bool { @lag_left_ms > 0 }
+// Whether its switches may be behind the balls, though they seem to have settled.
+pub fn Holder.is_lagging(self) -> Bool { @power_up.is_waiting() or @departure.is_waiting() }
 
-// Whether a kick has stirred the switches, which haven't yet settled to show if its ball has gone.
+// Whether a kick has disturbed the switches, which haven't yet settled to show if its ball has
+// gone.
 pub fn Holder.may_be_leaving(self) -> Bool {
   @phase == :watching and @held > 0 and @away == 0 and (not @counter.is_settled() or @is_lagging())
 }
@@ -166,27 +161,26 @@ pub fn Holder.unseated(self) -> Int { @away + max(0, @held - @counter.balls()) }
 pub fn Holder.sense(edit self, closed: Size) {
   @note_arrival(max(@counter.closed, closed))
   @counter.sense(closed)
-  @has_moved = true
+  @departure.sense_move()
 }
 
-// A switch has a new reading that isn't believed yet. Within eject_ms of a kick that may be the
-// ball leaving or falling back, so the verdict waits for it to stop bouncing and be debounced.
-// Later stirs don't put it off again, so noise can't do that for ever. It takes the number of
-// switches that are closed or closing.
+// A switch has a pending reading. Within eject_ms of a kick that may be the ball leaving or falling
+// back, so the verdict waits for it to stop bouncing and be debounced. Later readings don't put it
+// off again, so noise can't do that for ever. It takes the number of switches that are closed or
+// closing.
 pub fn Holder.sense_pending(edit self, closed: Size) {
   claim if closed - @counter.extra > @held { @may_be_arriving() }
 
   @note_arrival(closed)
-  if @phase == :watching and @phase_left_ms > 0 { @lag_left_ms = @timing.lag_ms() }
+  if @phase == :watching and @phase_left_ms > 0 { @departure.wait(@timing.lag_ms()) }
 }
 
 fn Holder.note_arrival(edit self, closed: Size) {
   if @shows_new_ball(closed) { @arrival.remember(closed) }
 }
 
-// If nothing has moved in here, whatever closed the exit switch was some other ball.
 pub fn Holder.sense_exit(edit self) {
-  if @phase == :watching and @has_moved { @has_passed_exit = true }
+  if @phase == :watching { @departure.sense_exit() }
 }
 
 pub fn Holder.keep_one(edit self) {
@@ -255,11 +249,15 @@ pub fn Holder.step(edit self, source: Source, is_kick_waiting: Bool) -> Event? {
   }
 
   // A ball that has left isn't given up while it still has time to fall back, or may be landing.
-  claim if (result == :ejected or result == :ejected_late) and not old @has_passed_exit {
-    old @phase_left_ms <= 1 and old @lag_left_ms <= 1 and old @counter.settle_left_ms <= 1
+  claim if (result == :ejected or result == :ejected_late) and not old @departure.has_passed_exit {
+    old @phase_left_ms <= 1
+      and old @departure.wait_left_ms <= 1
+      and old @power_up.wait_left_ms <= 1
+      and old @counter.settle_left_ms <= 1
   }
 
-  claim @lag_left_ms >= old @lag_left_ms - 1
+  claim @departure.wait_left_ms >= old @departure.wait_left_ms - 1
+  claim @power_up.wait_left_ms >= old @power_up.wait_left_ms - 1
   claim if old @phase == :watching {
     result != :escaped and (@phase != :watching or @phase_left_ms >= old @phase_left_ms - 1)
   }
@@ -279,14 +277,15 @@ pub fn Holder.step(edit self, source: Source, is_kick_waiting: Bool) -> Event? {
 
   @counter.step()
   @arrival.step()
+  @departure.step()
+  @power_up.step()
   if @phase_left_ms > 0 { @phase_left_ms -= 1 }
-  if @lag_left_ms > 0 { @lag_left_ms -= 1 }
   if @phase == :queued and not is_kick_waiting {
     @phase = :watching
     @phase_left_ms = @timing.eject_ms
   }
 
-  if @has_passed_exit { return @follow_exit() }
+  if @departure.has_passed_exit { return @follow_exit() }
   if not @counter.is_settled() {
     // The switches may never show whether the kick worked. It most likely did, and the ball can't
     // be counted anywhere else until it has been counted out here.
@@ -298,16 +297,16 @@ pub fn Holder.step(edit self, source: Source, is_kick_waiting: Bool) -> Event? {
   if @away == 0 { @is_set_aside = false }
   if @counter.balls() < @held { return @count_out() }
   if @counter.balls() > @held { return @count_in(source) }
-  if @lag_left_ms == 0 { @has_first_count = true }
+  @power_up.try_to_end()
   if @phase == :watching {
-    return if @phase_left_ms == 0 and @lag_left_ms == 0 { @judge_kick() } else { none }
+    return if @phase_left_ms == 0 and not @is_lagging() { @judge_kick() } else { none }
   }
 
   if @away > 0 { return @give_up(:escaped) }
   if @phase == :pausing and @phase_left_ms == 0 { @phase = :idle }
   if @phase != :idle or @to_eject() == 0 { return none }
   @phase = :queued
-  @has_moved = false
+  @departure.forget_moves()
   :needs_kick
 }
 
@@ -349,7 +348,7 @@ fn Holder.count_in(edit self, source: Source) -> Event? {
 }
 
 fn Holder.judge_kick(edit self) -> Event? {
-  @has_passed_exit = false
+  @departure.forget_moves()
   @phase = :idle
   if @away > 0 {
     @failures = 0

@@ -267,7 +267,7 @@ pub fn Machine.step_search(edit self) {
 
   claim never panics
 
-  if not @balls.has_counted and @now_ms >= @switches.lane_debounce_ms {
+  if not @balls.is_first_count_done and @now_ms >= @switches.lane_debounce_ms {
     @balls.finish_first_count(@switches.any_closed(:shooter_lane), edit @faults)
   }
 
@@ -288,7 +288,7 @@ pub fn Machine.step_launcher(edit self, launches: Launches) {
   claim if @is_lane_busy() { not @coils.is_waiting(@kickers[trough]) }
 
   edit launcher = @launcher else return
-  if launcher.lane.is_busy and @balls.has_counted and @balls.has_in_play(0) {
+  if launcher.lane.is_busy and @balls.is_first_count_done and @balls.has_in_play(0) {
     @switches.report_lane_if_stuck(launcher.switch, @now_ms, edit @faults)
   }
 
