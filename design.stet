@@ -5,13 +5,13 @@ import ./core/balls
 import ./core/bits
 import ./core/drivers
 import ./core/faults
-import ./core/holder
+import ./core/kick
 import ./core/matrix
 
 pub type Bit = bits.Bit
 pub type Millis = drivers.Millis
 pub type Milliamps = drivers.Milliamps
-pub type Tries = holder.Tries
+pub type Tries = kick.Tries
 pub type Percent = drivers.Percent
 pub type DebounceMs = matrix.DebounceMs
 pub type Capacity = faults.Capacity

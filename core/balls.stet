@@ -86,7 +86,9 @@ fn Balls.is_only_loose_ball_from(self, device: Size) -> Bool {
   }
 
   for other, holder in @holders {
-    if other != device and (holder.phase == :watching or not holder.is_steady()) { return false }
+    if other != device and (holder.kick.phase == :watching or not holder.is_steady()) {
+      return false
+    }
   }
 
   true

@@ -6,8 +6,7 @@ import ./holder/chatter { Chatter }
 import ./holder/counter { Counter }
 import ./holder/departure { Departure }
 import ./holder/power_up { PowerUp }
-
-pub type Tries = Int where 1 <= it < 1 << 32
+import ./kick { Kick, Tries }
 
 pub data Timing {
   // The longest debounce time of the device's switches.
@@ -50,13 +49,9 @@ pub type Event =
 // Whether there's a ball elsewhere that could be the one that has just come in.
 pub type Source = available | unsure | exhausted
 
-// A failed eject that isn't a jam goes straight back to idle, where it's tried again.
-pub type Phase = idle | queued | watching | pausing
-
 pub type Holder {
   pub readonly timing: Timing,
-  pub readonly phase: Phase = :idle,
-  phase_left_ms: Size = 0,
+  pub readonly kick: Kick,
   pub readonly counter: Counter,
   chatter: Chatter,
   arrival: Arrival,
@@ -71,13 +66,12 @@ pub type Holder {
   // How many of the balls that are due to leave, or are away, were so before this turn. The
   // switches can't tell balls apart, so these are taken to be the first that are ejected.
   pub readonly overdue: Size = 0,
-  failures: Size = 0,
 
   // It has been reported as chattering, so nothing waits for it. That lasts until it has settled
   // with no ball away.
   pub readonly is_set_aside: Bool = false,
 }
-  claim if @departure.has_passed_exit { @phase == :watching }
+  claim if @departure.has_passed_exit { @kick.phase == :watching }
   claim @kept + @overdue <= @held + @away <= 1 << 56
   claim every pub method except [step, start_turn] { @overdue == old @overdue }
 
@@ -86,6 +80,7 @@ pub fn Holder.new(timing: Timing) -> Holder {
 
   Holder {
     timing,
+    kick: Kick.new(timing.max_tries, timing.jam_pause_ms),
     counter: Counter.new(timing.settle_ms),
     chatter: Chatter.new(timing.too_long_ms()),
     arrival: Arrival.new(timing.settle_ms, timing.patience_ms()),
@@ -93,11 +88,9 @@ pub fn Holder.new(timing: Timing) -> Holder {
   }
 }
 
-pub fn Holder.is_jammed(self) -> Bool { @failures >= @timing.max_tries }
-
 // Whether the balls that it has to eject can't be relied on to come.
 pub fn Holder.is_blocked(self) -> Bool {
-  @is_jammed() or (@is_set_aside and not @counter.is_settled() and not @may_be_leaving())
+  @kick.is_jammed() or (@is_set_aside and not @counter.is_settled() and not @may_be_leaving())
 }
 
 // Whether its switches have settled, and show just the balls that are counted here.
@@ -109,7 +102,10 @@ pub fn Holder.is_lagging(self) -> Bool { @power_up.is_waiting() or @departure.is
 // Whether a kick has disturbed the switches, which haven't yet settled to show if its ball has
 // gone.
 pub fn Holder.may_be_leaving(self) -> Bool {
-  @phase == :watching and @held > 0 and @away == 0 and (not @counter.is_settled() or @is_lagging())
+  @kick.phase == :watching
+    and @held > 0
+    and @away == 0
+    and (not @counter.is_settled() or @is_lagging())
 }
 
 // Whether a ball that's still counted here may already be somewhere else.
@@ -138,12 +134,16 @@ pub fn Holder.seems_empty(self) -> Bool { @held == 0 and @is_steady() }
 // Whether a pulse that's waiting for its kicker is still wanted. It's either the device's own kick
 // or a search's. A ball that's off its switch may have gone, though it isn't counted out yet.
 pub fn Holder.may_kick(self) -> Bool {
-  if @phase == :queued { @to_eject() > 0 and @counter.balls() >= @held } else { @seems_empty() }
+  if @kick.phase == :queued {
+    @to_eject() > 0 and @counter.balls() >= @held
+  } else {
+    @seems_empty()
+  }
 }
 
 // Whether the kick that it has asked for is a retry, or is for a ball from an earlier turn.
 pub fn Holder.is_kicking_late(self) -> Bool {
-  @phase == :queued and (@failures > 0 or @overdue > 0)
+  @kick.is_retry() or (@kick.phase == :queued and @overdue > 0)
 }
 
 // The balls in its care, from when they enter until they're known to be gone.
@@ -151,7 +151,7 @@ pub spec fn Holder.charges(self) -> Int { @held + @away }
 
 // A device is only jammed, or pausing for a jam, while it has a ball that it can't get rid of.
 spec fn Holder.has_no_stale_jam(self) -> Bool {
-  if @is_jammed() or @phase == :pausing { @charges() > @kept }
+  if @kick.is_jammed() or @kick.phase == :pausing { @charges() > @kept }
 }
 
 // Its balls that are off the switches, whether or not they've been counted out yet.
@@ -172,7 +172,7 @@ pub fn Holder.sense_pending(edit self, closed: Size) {
   claim if closed - @counter.extra > @held { @may_be_arriving() }
 
   @note_arrival(closed)
-  if @phase == :watching and @phase_left_ms > 0 { @departure.wait(@timing.lag_ms()) }
+  if @kick.phase == :watching and @kick.left_ms > 0 { @departure.wait(@timing.lag_ms()) }
 }
 
 fn Holder.note_arrival(edit self, closed: Size) {
@@ -180,7 +180,7 @@ fn Holder.note_arrival(edit self, closed: Size) {
 }
 
 pub fn Holder.sense_exit(edit self) {
-  if @phase == :watching { @departure.sense_exit() }
+  if @kick.phase == :watching { @departure.sense_exit() }
 }
 
 pub fn Holder.keep_one(edit self) {
@@ -200,9 +200,7 @@ pub fn Holder.start_turn(edit self) { @overdue = @held + @away - @kept }
 
 pub fn Holder.set_aside(edit self) { @is_set_aside = true }
 
-pub fn Holder.call_off_kick(edit self) {
-  if @phase == :queued { @phase = :idle }
-}
+pub fn Holder.call_off_kick(edit self) { @kick.call_off() }
 
 pub fn Holder.recount(edit self) { @counter.recount() }
 
@@ -250,7 +248,7 @@ pub fn Holder.step(edit self, source: Source, is_kick_waiting: Bool) -> Event? {
 
   // A ball that has left isn't given up while it still has time to fall back, or may be landing.
   claim if (result == :ejected or result == :ejected_late) and not old @departure.has_passed_exit {
-    old @phase_left_ms <= 1
+    old @kick.left_ms <= 1
       and old @departure.wait_left_ms <= 1
       and old @power_up.wait_left_ms <= 1
       and old @counter.settle_left_ms <= 1
@@ -258,18 +256,18 @@ pub fn Holder.step(edit self, source: Source, is_kick_waiting: Bool) -> Event? {
 
   claim @departure.wait_left_ms >= old @departure.wait_left_ms - 1
   claim @power_up.wait_left_ms >= old @power_up.wait_left_ms - 1
-  claim if old @phase == :watching {
-    result != :escaped and (@phase != :watching or @phase_left_ms >= old @phase_left_ms - 1)
+  claim if old @kick.phase == :watching {
+    result != :escaped and (@kick.phase != :watching or @kick.left_ms >= old @kick.left_ms - 1)
   }
 
-  claim if old @phase == :queued and @phase != :queued {
-    not is_kick_waiting and @phase == :watching and @phase_left_ms == @timing.eject_ms
+  claim if old @kick.phase == :queued and @kick.phase != :queued {
+    not is_kick_waiting and @kick.phase == :watching and @kick.left_ms == @timing.eject_ms
   }
 
   // A failure leaves the ball due to be ejected, and an idle device kicks any ball that's due.
   claim if result == :kick_failed or result == :jammed { @to_eject() == (old self).to_eject() > 0 }
-  claim if result == :kick_failed and not @is_jammed() { @phase == :idle }
-  claim if old (@phase == :idle and @is_steady() and @away == 0 and @to_eject() > 0) {
+  claim if result == :kick_failed and not @kick.is_jammed() { @kick.phase == :idle }
+  claim if old (@kick.phase == :idle and @is_steady() and @away == 0 and @to_eject() > 0) {
     result == :needs_kick
   }
 
@@ -279,12 +277,7 @@ pub fn Holder.step(edit self, source: Source, is_kick_waiting: Bool) -> Event? {
   @arrival.step()
   @departure.step()
   @power_up.step()
-  if @phase_left_ms > 0 { @phase_left_ms -= 1 }
-  if @phase == :queued and not is_kick_waiting {
-    @phase = :watching
-    @phase_left_ms = @timing.eject_ms
-  }
-
+  @kick.step(is_kick_waiting, @timing.eject_ms)
   if @departure.has_passed_exit { return @follow_exit() }
   if not @counter.is_settled() {
     // The switches may never show whether the kick worked. It most likely did, and the ball can't
@@ -298,14 +291,13 @@ pub fn Holder.step(edit self, source: Source, is_kick_waiting: Bool) -> Event? {
   if @counter.balls() < @held { return @count_out() }
   if @counter.balls() > @held { return @count_in(source) }
   @power_up.try_to_end()
-  if @phase == :watching {
-    return if @phase_left_ms == 0 and not @is_lagging() { @judge_kick() } else { none }
+  if @kick.phase == :watching {
+    return if @kick.is_due_a_verdict() and not @is_lagging() { @judge_kick() } else { none }
   }
 
   if @away > 0 { return @give_up(:escaped) }
-  if @phase == :pausing and @phase_left_ms == 0 { @phase = :idle }
-  if @phase != :idle or @to_eject() == 0 { return none }
-  @phase = :queued
+  if @kick.phase != :idle or @to_eject() == 0 { return none }
+  @kick.ask()
   @departure.forget_moves()
   :needs_kick
 }
@@ -349,21 +341,22 @@ fn Holder.count_in(edit self, source: Source) -> Event? {
 
 fn Holder.judge_kick(edit self) -> Event? {
   @departure.forget_moves()
-  @phase = :idle
   if @away > 0 {
-    @failures = 0
+    @kick.reset()
     if @overdue == 0 { return @give_up(:ejected) }
     @overdue -= 1
     return @give_up(:ejected_late)
   }
 
-  if @to_eject() == 0 { return none }
-  was_jammed = @is_jammed()
-  if not was_jammed { @failures += 1 }
-  if not @is_jammed() { return :kick_failed }
-  @phase = :pausing
-  @phase_left_ms = @timing.jam_pause_ms
-  if was_jammed { :kick_failed } else { :jammed }
+  if @to_eject() == 0 {
+    @kick.stop()
+    return none
+  }
+
+  match @kick.note_failure() {
+    :failed => :kick_failed
+    :jammed => :jammed
+  }
 }
 
 fn Holder.give_up(edit self, event: Event) -> Event {
@@ -374,10 +367,6 @@ fn Holder.give_up(edit self, event: Event) -> Event {
   @overdue = min(@overdue, @held + @away - @kept)
 
   // With no ball left to get rid of, the next one starts afresh.
-  if @kept == @held + @away {
-    @failures = 0
-    if @phase == :pausing { @phase = :idle }
-  }
-
+  if @kept == @held + @away { @kick.forget_failures() }
   event
 }

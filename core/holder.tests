@@ -52,9 +52,9 @@ test "two balls that one weak kick unsettles both fall back" {
 test "a jam is reported once, and is retried after each pause" {
   var holder = just_kicked()
   expect holder.show(1, 600) == [:kick_failed, :needs_kick, :kick_failed, :needs_kick, :jammed]
-  expect holder.is_jammed()
+  expect holder.kick.is_jammed()
   expect holder.show(1, 620) == [:needs_kick, :kick_failed, :needs_kick]
-  expect holder.show(0, 99) == [:left, :ejected] and not holder.is_jammed()
+  expect holder.show(0, 99) == [:left, :ejected] and not holder.kick.is_jammed()
 }
 
 test "a kick that's waiting for power isn't judged" {

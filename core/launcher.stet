@@ -1,11 +1,11 @@
 // Follows the ball in the launcher's lane, and if it's to be launched, pulses the coil until it has
 // really gone.
-import ../design as designs { Design, Millis, Tries }
+import ../design as designs { Design, Millis }
 import ./bits { Bit, mask_of }
 import ./checks { Problem, find_switch }
 import ./coils { Coils }
 import ./faults { FaultLog }
-import ./holder { Phase }
+import ./kick { Kick }
 import ./lane { Lane }
 import ./switches { Reading }
 import ./turn { Launches }
@@ -16,8 +16,6 @@ pub type Launcher {
   pub readonly button: Size?,
   pub readonly coil: Bit?,
   launch_after_ms: Millis,
-  max_tries: Tries,
-  jam_pause_ms: Millis,
   pub readonly lane: Lane,
 
   // The button has been pressed in this tick.
@@ -28,9 +26,7 @@ pub type Launcher {
 
   // These are about the ball that has made the lane busy, and start afresh when it's clear.
   is_due: Bool = false,
-  phase: Phase = :idle,
-  phase_ends_at_ms: Int = 0,
-  failures: Size = 0,
+  pub readonly kick: Kick,
 }
 
 pub fn Launcher.new(design: Design, settings: designs.Launcher) -> Launcher fails Problem {
@@ -39,18 +35,14 @@ pub fn Launcher.new(design: Design, settings: designs.Launcher) -> Launcher fail
     button: settings.button.map(name => find_switch(design, name)),
     coil: settings.coil?.output,
     launch_after_ms: settings.launch_after_ms,
-    max_tries: settings.max_tries,
-    jam_pause_ms: settings.jam_pause_ms,
     lane: Lane.new(settings.clear_ms),
+    kick: Kick.new(settings.max_tries, settings.jam_pause_ms),
   }
 }
 
 pub fn Launcher.sense_press(edit self) { @is_pressed = true }
 
 pub fn Launcher.sense_serve(edit self) { @awaits_serve = true }
-
-// Whether the pulse that it has asked for follows a launch that failed.
-pub fn Launcher.is_retrying(self) -> Bool { @phase == :queued and @failures > 0 }
 
 // Lets a millisecond pass, before the coils do.
 pub fn Launcher.step(
@@ -72,7 +64,7 @@ pub fn Launcher.step(
 
   // No ball becomes due without a press or the turn's say, and none inherits that from the last.
   claim if @is_due and not old @is_due { old @is_pressed or launches != :no_ball }
-  claim if @coil is not none and not @lane.is_busy { not @is_due and not @is_jammed() }
+  claim if @coil is not none and not @lane.is_busy { not @is_due and not @kick.is_jammed() }
 
   // However its launches fail, a ball that's due stays so while the lane is busy.
   claim if old @is_due and @lane.is_busy { @is_due }
@@ -81,23 +73,19 @@ pub fn Launcher.step(
   is_pressed = replace(edit @is_pressed, false)
   coil = @coil else return
 
-  // The pulse began in the last tick.
-  if @phase == :queued and not coils.is_waiting(coil) {
-    @phase = :watching
-    @phase_ends_at_ms = now_ms - 1 + @lane.clear_ms
-  }
+  // A launch has clear_ms from when its pulse began, which was a millisecond before this sees it.
+  @kick.step(coils.is_waiting(coil), @lane.clear_ms - 1)
 
   // A waiting pulse was meant for the lane as it was. Even a search's is called off, since it could
   // launch a ball that's to wait for the player.
   if has_changed and coils.is_waiting(coil) {
     coils.release(mask_of(coil))
-    if @phase == :queued { @phase = :idle }
+    @kick.call_off()
   }
 
   if not @lane.is_busy {
     @is_due = false
-    @phase = :idle
-    @failures = 0
+    @kick.reset()
   }
 
   if reading == :stuck and is_pressed { coils.pulse(coil) }
@@ -107,30 +95,21 @@ pub fn Launcher.step(
     @is_due = true
   }
 
-  if @phase == :watching and (has_changed or now_ms >= @phase_ends_at_ms) {
-    @note_failure(now_ms, edit faults)
+  if @kick.is_due_a_verdict() or (@kick.phase == :watching and has_changed) {
+    faults.add(match @kick.note_failure() {
+      :failed => :launch_failed
+      :jammed => :launcher_jammed
+    })
   }
-
-  if @phase == :pausing and now_ms >= @phase_ends_at_ms { @phase = :idle }
 
   // A request for a coil that's still on would be part of that pulse, and not a new try.
   has_settled = now_ms - @lane.changed_at_ms >= @launch_after_ms
-  if @phase == :idle and @is_due and has_settled and not coils.is_running(coil) {
+  if @kick.phase == :idle and @is_due and has_settled and not coils.is_running(coil) {
     coils.pulse(coil)
-    @phase = :queued
+    @kick.ask()
   }
 }
 
 spec fn Launcher.has_pulse_in(self, coils: Coils) -> Bool {
   @coil is some(coil) and coils.is_waiting(coil)
 }
-
-fn Launcher.note_failure(edit self, now_ms: Size, edit faults: FaultLog) {
-  was_jammed = @is_jammed()
-  if not was_jammed { @failures += 1 }
-  faults.add(if @is_jammed() and not was_jammed { :launcher_jammed } else { :launch_failed })
-  @phase = if @is_jammed() { :pausing } else { :idle }
-  @phase_ends_at_ms = now_ms + @jam_pause_ms
-}
-
-fn Launcher.is_jammed(self) -> Bool { @failures >= @max_tries }

@@ -152,7 +152,7 @@ pub fn Machine.has_kicked(self, part: Size) -> Bool {
 // asked before the part's next step, which is when it learns that its pulse has begun.
 pub fn Machine.may_kick_score(self, part: Size) -> Bool {
   if @balls.holders.get(part) is some(holder) { return not holder.is_kicking_late() }
-  @launcher is some(launcher) and not launcher.is_retrying()
+  @launcher is some(launcher) and not launcher.kick.is_retry()
 }
 
 // Follows a switch that has changed, and returns its number if the rules are to hear of it.
@@ -294,7 +294,7 @@ pub fn Machine.step_launcher(edit self, launches: Launches) {
 
   // A kick that began in the last tick is a serve, unless it's a search's.
   kicker = @kickers[trough]
-  if @coils.has_just_begun(kicker) and @balls.holders[trough].phase == :watching {
+  if @coils.has_just_begun(kicker) and @balls.holders[trough].kick.phase == :watching {
     launcher.sense_serve()
   }
 
