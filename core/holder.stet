@@ -1,5 +1,8 @@
 // Follows one device that holds balls, such as the trough, a lock or a saucer. It counts them by
 // its switches, and kicks out those that it isn't told to keep until they've really gone.
+//
+// The balls are accounted for here. Each of the parts in holder/ keeps one of the clocks that say
+// when the switches can be believed.
 import ./drivers { Millis }
 import ./holder/arrival { Arrival }
 import ./holder/chatter { Chatter }
@@ -51,17 +54,19 @@ pub type Source = available | unsure | exhausted
 
 pub type Holder {
   pub readonly timing: Timing,
-  pub readonly kick: Kick,
   pub readonly counter: Counter,
   chatter: Chatter,
-  arrival: Arrival,
-  pub readonly departure: Departure = Departure.new(),
   pub readonly power_up: PowerUp,
+  arrival: Arrival,
+  pub readonly kick: Kick,
+  pub readonly departure: Departure = Departure.new(),
+
+  // The balls that have been counted in, and how many of them it has been told to keep.
   pub readonly held: Size = 0,
+  pub readonly kept: Size = 0,
 
   // The balls that have left and aren't yet known to have got away. They count as in play.
   pub readonly away: Size = 0,
-  pub readonly kept: Size = 0,
 
   // How many of the balls that are due to leave, or are away, were so before this turn. The
   // switches can't tell balls apart, so these are taken to be the first that are ejected.
@@ -80,11 +85,11 @@ pub fn Holder.new(timing: Timing) -> Holder {
 
   Holder {
     timing,
-    kick: Kick.new(timing.max_tries, timing.jam_pause_ms),
     counter: Counter.new(timing.settle_ms),
     chatter: Chatter.new(timing.too_long_ms()),
-    arrival: Arrival.new(timing.settle_ms, timing.patience_ms()),
     power_up: PowerUp.new(timing.lag_ms()),
+    arrival: Arrival.new(timing.settle_ms, timing.patience_ms()),
+    kick: Kick.new(timing.max_tries, timing.jam_pause_ms),
   }
 }
 
@@ -246,7 +251,8 @@ pub fn Holder.step(edit self, source: Source, is_kick_waiting: Bool) -> Event? {
     else => old @overdue
   }
 
-  // A ball that has left isn't given up while it still has time to fall back, or may be landing.
+  // A ball that has left isn't marked as gone while it still has time to fall back, or may be
+  // landing.
   claim if (result == :ejected or result == :ejected_late) and not old @departure.has_passed_exit {
     old @kick.left_ms <= 1
       and old @departure.wait_left_ms <= 1
@@ -274,32 +280,29 @@ pub fn Holder.step(edit self, source: Source, is_kick_waiting: Bool) -> Event? {
   claim if (old self).has_no_stale_jam() { @has_no_stale_jam() }
 
   @counter.step()
-  @arrival.step()
-  @departure.step()
   @power_up.step()
+  @arrival.step()
   @kick.step(is_kick_waiting, @timing.eject_ms)
+  @departure.step()
   if @departure.has_passed_exit { return @follow_exit() }
-  if not @counter.is_settled() {
-    // The switches may never show whether the kick worked. It most likely did, and the ball can't
-    // be counted anywhere else until it has been counted out here.
-    if @is_set_aside and @may_be_leaving() { return @count_out() }
-    return if @chatter.step() { :chattering } else { none }
-  }
-
-  @chatter.end()
-  if @away == 0 { @is_set_aside = false }
+  if not @counter.is_settled() { return @wait_to_settle() }
+  @end_chatter()
   if @counter.balls() < @held { return @count_out() }
   if @counter.balls() > @held { return @count_in(source) }
   @power_up.try_to_end()
-  if @kick.phase == :watching {
-    return if @kick.is_due_a_verdict() and not @is_lagging() { @judge_kick() } else { none }
-  }
+  @eject()
+}
 
-  if @away > 0 { return @give_up(:escaped) }
-  if @kick.phase != :idle or @to_eject() == 0 { return none }
-  @kick.ask()
-  @departure.forget_moves()
-  :needs_kick
+fn Holder.wait_to_settle(edit self) -> Event? {
+  // The switches may never show whether the kick worked. It most likely did, and the ball can't be
+  // counted anywhere else until it has been counted out here.
+  if @is_set_aside and @may_be_leaving() { return @count_out() }
+  if @chatter.step() { :chattering } else { none }
+}
+
+fn Holder.end_chatter(edit self) {
+  @chatter.end()
+  if @away == 0 { @is_set_aside = false }
 }
 
 // The exit switch is believed without waiting for the count, which stays the same if the ball comes
@@ -339,13 +342,26 @@ fn Holder.count_in(edit self, source: Source) -> Event? {
   }
 }
 
+// With a steady count, sees the last kick or escape through, and then asks for any kick that's due.
+fn Holder.eject(edit self) -> Event? {
+  if @kick.phase == :watching {
+    return if @kick.is_due_a_verdict() and not @is_lagging() { @judge_kick() } else { none }
+  }
+
+  if @away > 0 { return @mark_gone(:escaped) }
+  if @kick.phase != :idle or @to_eject() == 0 { return none }
+  @kick.ask()
+  @departure.forget_moves()
+  :needs_kick
+}
+
 fn Holder.judge_kick(edit self) -> Event? {
   @departure.forget_moves()
   if @away > 0 {
     @kick.reset()
-    if @overdue == 0 { return @give_up(:ejected) }
+    if @overdue == 0 { return @mark_gone(:ejected) }
     @overdue -= 1
-    return @give_up(:ejected_late)
+    return @mark_gone(:ejected_late)
   }
 
   if @to_eject() == 0 {
@@ -359,7 +375,8 @@ fn Holder.judge_kick(edit self) -> Event? {
   }
 }
 
-fn Holder.give_up(edit self, event: Event) -> Event {
+// A ball that was away is known not to be coming back.
+fn Holder.mark_gone(edit self, event: Event) -> Event {
   proved require @away > 0
 
   @away -= 1
