@@ -4,7 +4,7 @@ pub module
 
 part proofs/supply
 
-import ./core/balls { Balls, trough }
+import ./core/balls { Balls }
 import ./core/bits { has_bit, pop_bit }
 import ./core/checks
 import ./core/drivers { Drivers, has_aged }
@@ -12,6 +12,7 @@ import ./core/faults
 import ./core/game { Game }
 import ./core/lamps { Lamps }
 import ./core/machine { Machine, is_wired_for, kicker_of }
+import ./core/parts { trough }
 import ./core/rulebook { Cue }
 import ./core/turn { Turn }
 import ./design { Coil, Design, Launcher }

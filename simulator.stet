@@ -3,10 +3,10 @@
 pub module
 
 import random { Rng }
-import ./core/balls { trough }
 import ./core/bits { mask_of }
 import ./core/checks { check_hardware, find_device, find_switch }
 import ./core/contacts { Contacts }
+import ./core/parts { trough }
 import ./design { Count, Design, Millis }
 import ./pinball { Controller, Problem }
 

@@ -1,11 +1,9 @@
 // The ledger that says where every ball must be: held by a device, in play or missing.
 import ./faults { FaultLog }
 import ./holder { Event, Holder, Source, Timing }
+import ./parts { trough }
 
 pub type BallCount = Int where 1 <= it < 1 << 32
-
-// The trough is the first device.
-pub const trough = 0
 
 pub type Balls {
   pub readonly installed: BallCount,

@@ -1,5 +1,6 @@
 // Finds the mistakes in a design before play starts.
 import ../design { Coil, Design, Device, Launcher }
+import ./parts { Parts }
 
 // The Text is the name of the part at fault.
 pub type Problem =
@@ -142,11 +143,10 @@ pub fn find_device(design: Design, name: Str) -> Size fails Problem {
   design.all_devices().find_where(device => device.name == name) else fail :unknown_device(name)
 }
 
-// The parts that kick are numbered like the devices, and the launcher comes after the last of them.
 pub fn find_kicking_part(design: Design, name: Str) -> Size fails Problem {
   if design.launcher is some(launcher) and launcher.name == name {
     if launcher.coil is none { fail :kicked_without_coil(name) }
-    return design.devices.size + 1
+    return Parts.of(design).launcher()
   }
 
   find_device(design, name)

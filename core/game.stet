@@ -1,10 +1,11 @@
 // Whose turn it is, and what the rules make of it, from the start button to the last ball.
 import ../design { Design, Mode }
-import ./balls { Balls, trough }
+import ./balls { Balls }
 import ./bits { mask_of }
 import ./checks { Problem, find_switch }
 import ./holder { Event }
 import ./machine { Machine }
+import ./parts { Parts, trough }
 import ./player { Player }
 import ./rulebook { Cue, Rulebook }
 import ./turn { Launches, Turn }
@@ -36,14 +37,14 @@ pub type Game {
   claim @modes.size == @rulebook.modes
   claim every player in @players { player.fits(@rulebook.modes, @rulebook.rules) }
 
-// The rulebook has a place for each of the machine's switches and devices, and for a launcher.
+// The rulebook has a place for each of the machine's switches, and each part that kicks.
 pub spec fn Game.fits(self, machine: Machine) -> Bool {
   machine.is_sound()
-    and @rulebook.subjects >= max(machine.switches.wires.size, machine.kickers.size + 1)
+    and @rulebook.subjects >= max(machine.switches.wires.size, machine.parts().count())
 }
 
 pub spec fn Game.has_kicks_to_follow(self, machine: Machine) -> Bool {
-  @rulebook.follows_kicks and any part in 0..machine.kickers.size + 1 { machine.has_kicked(part) }
+  @rulebook.follows_kicks and any part in 0..machine.parts().count() { machine.has_kicked(part) }
 }
 
 pub spec fn Game.has_same_scores(self, before: Game) -> Bool {
@@ -62,7 +63,7 @@ pub fn Game.new(design: Design) -> Game fails Problem {
   claim if succeeds {
     result.rulebook.modes == design.modes.size
       and result.rulebook.follows_kicks == design.rules.any(rule => rule.on is :kicked(_))
-      and result.rulebook.subjects >= max(design.all_switches().size, design.devices.size + 2)
+      and result.rulebook.subjects >= max(design.all_switches().size, Parts.of(design).count())
   }
 
   Game {
@@ -88,7 +89,7 @@ pub fn Game.launches(self) -> Launches {
 pub fn Game.has_timeouts(self, now_ms: Int) -> Bool { @players[@player].has_timeouts(now_ms) }
 
 // This comes first in a tick, so that it finds the game and the machine as they were when the
-// pulses began.
+// pulses began. A part's next step would forget whether its kick only warns.
 pub fn Game.follow_kicks(edit self, edit machine: Machine) {
   proved require @fits(machine)
 
@@ -109,7 +110,7 @@ pub fn Game.follow_kicks(edit self, edit machine: Machine) {
   claim every Game.run(_, cue, _, _) returned _ { cue == :kicked }
 
   if not @rulebook.follows_kicks or not @is_on { return }
-  for part in 0..machine.kickers.size + 1 {
+  for part in 0..machine.parts().count() {
     if machine.has_kicked(part) { _ = @run(:kicked, part, edit machine) }
   }
 }
@@ -271,12 +272,12 @@ pub fn Game.run(edit self, cue: Cue, subject: Size, edit machine: Machine) -> Bo
 
   claim never panics
   claim machine.balls.has_same_charges(old machine.balls)
-  claim if cue == :kicked and not (old machine).may_kick_score(subject) {
+  claim if cue == :kicked and (old machine).kick_only_warns(subject) {
     @has_same_earnings(old self) and identical(machine.balls, old machine.balls)
   }
 
   edit player = @players[@player]
-  only_warns = cue == :kicked and not machine.may_kick_score(subject)
+  only_warns = cue == :kicked and machine.kick_only_warns(subject)
 
   // An entry brings one ball to lock, however many rules ask for that.
   var has_locked = false, has_filled = false

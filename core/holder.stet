@@ -146,11 +146,6 @@ pub fn Holder.may_kick(self) -> Bool {
   }
 }
 
-// Whether the kick that it has asked for is a retry, or is for a ball from an earlier turn.
-pub fn Holder.is_kicking_late(self) -> Bool {
-  @kick.is_retry() or (@kick.phase == :queued and @overdue > 0)
-}
-
 // The balls in its care, from when they enter until they're known to be gone.
 pub spec fn Holder.charges(self) -> Int { @held + @away }
 

@@ -1,6 +1,6 @@
 // The hardware's side of the controller, which knows nothing of games.
 import ../design { Coil, Design }
-import ./balls { Balls, trough }
+import ./balls { Balls }
 import ./bits { Bit, mask_of, pop_bit }
 import ./blockage { Blockage }
 import ./checks { Problem, check_hardware }
@@ -9,6 +9,7 @@ import ./drivers { Drivers, Limits, Millis }
 import ./faults { FaultLog }
 import ./holder { Event, Timing }
 import ./launcher { Launcher }
+import ./parts { Parts, trough }
 import ./search { Search }
 import ./switches { Switches }
 import ./turn { Launches }
@@ -51,13 +52,13 @@ pub spec fn kicker_of(design: Design, part: Int) -> Bit? {
 }
 
 pub spec fn Machine.has_kickers_of(self, design: Design) -> Bool {
-  @kickers.size == design.devices.size + 1
-    and @launcher?.coil == kicker_of(design, @kickers.size)
+  @parts() == Parts.of(design)
+    and @launcher?.coil == kicker_of(design, @parts().launcher())
     and every device, coil in @kickers { kicker_of(design, device) == coil }
 }
 
 pub spec fn Machine.has_scoring_kick(self) -> Bool {
-  any part in 0..@kickers.size + 1 { @has_kicked(part) and @may_kick_score(part) }
+  any part in 0..@parts().count() { @has_kicked(part) and not @kick_only_warns(part) }
 }
 
 // Each coil has an output of its own, whose driver has the coil's limits.
@@ -80,7 +81,7 @@ const unwired = Limits { draw_ma: 0, max_on_ms: 1, rest_ms: 1, duty_percent: 1, 
 pub fn Machine.new(design: Design) -> Machine fails Problem {
   claim if succeeds {
     result.is_sound()
-      and result.kickers.size == design.devices.size + 1
+      and result.parts() == Parts.of(design)
       and result.kickers[trough] == design.trough.kicker.output
       and result.has_kickers_of(design)
       and result.switches.wires.size == design.all_switches().size
@@ -142,17 +143,22 @@ pub inline fn Machine.start_tick(edit self) {
   @switches.poll_next_switch(@now_ms, edit @faults)
 }
 
-// Whether a part's coil began a pulse in the last tick. The launcher's number follows the devices'.
+pub fn Machine.parts(self) -> Parts { Parts { devices: @kickers.size } }
+
+// Whether a part's coil began a pulse in the last tick.
 pub fn Machine.has_kicked(self, part: Size) -> Bool {
   coil = @kickers.get(part) else @launcher?.coil else return false
   @coils.has_just_begun(coil)
 }
 
-// Whether the kick that a part has just begun may earn anything, and not just warn. That has to be
-// asked before the part's next step, which is when it learns that its pulse has begun.
-pub fn Machine.may_kick_score(self, part: Size) -> Bool {
-  if @balls.holders.get(part) is some(holder) { return not holder.is_kicking_late() }
-  @launcher is some(launcher) and not launcher.kick.is_retry()
+// Whether the kick that a part has just begun can't earn anything. That's so of any retry, and of a
+// device's kick for a ball from an earlier turn.
+pub fn Machine.kick_only_warns(self, part: Size) -> Bool {
+  if @balls.holders.get(part) is some(holder) {
+    return holder.kick.is_retry() or (holder.kick.phase == :queued and holder.overdue > 0)
+  }
+
+  @launcher is some(launcher) and launcher.kick.is_retry()
 }
 
 // Follows a switch that has changed, and returns its number if the rules are to hear of it.

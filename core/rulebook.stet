@@ -1,10 +1,10 @@
 // A design's rules, with each name replaced by a number, filed under the cue that runs them.
 import ../design { Action, Count, Design, Millis, Mode, Rule, Trigger }
-import ./balls { trough }
 import ./bits { Bit }
 import ./checks {
   Problem, check_names, find_coil, find_device, find_kicking_part, find_mode, find_switch,
 }
+import ./parts { Parts, trough }
 
 // Each of the first seven is about a switch, a device, the launcher or a mode, whose number is its
 // subject.
@@ -75,11 +75,11 @@ pub fn Rulebook.new(design: Design) -> Rulebook fails Problem {
     result.modes == design.modes.size
       and result.rules == design.rules.size
       and result.follows_kicks == design.rules.any(rule => rule.on is :kicked(_))
-      and result.subjects >= max(design.all_switches().size, design.devices.size + 2)
+      and result.subjects >= max(design.all_switches().size, Parts.of(design).count())
   }
 
   check_names(design.modes.map(mode => mode.name))
-  subjects = max(max(design.all_switches().size, design.modes.size), design.devices.size + 2)
+  subjects = max(max(design.all_switches().size, design.modes.size), Parts.of(design).count())
   var entries = List.filled(subjects * Cue.all.size, List<Entry>())
   for number, rule in design.rules {
     (cue, subject) = cue_of(design, rule.on)

@@ -4,6 +4,7 @@ import ./bits { Bit, has_bit }
 import ./checks { Problem, find_switch }
 import ./faults { FaultLog }
 import ./matrix { Row }
+import ./parts { Parts }
 
 pub data Wire {
   row: Size,
@@ -92,7 +93,7 @@ pub fn Switches.new(design: Design) -> Switches fails Problem {
   proved require not design.all_switches().is_empty()
 
   claim if succeeds {
-    result.wires.size == design.all_switches().size and result.devices() == design.devices.size + 1
+    result.wires.size == design.all_switches().size and result.devices() == Parts.of(design).devices
   }
 
   var rows = List.filled(design.rows(), Row.new()), wires = List<Wire>()
