@@ -149,6 +149,9 @@ pub fn Controller.tick(edit self, rows: [u64]) -> u64 {
   @machine.step_search()
   @game.step(edit @machine)
   @machine.step_launcher(@game.launches())
+
+  // This comes after all else that can ask for a pulse, so that no kick slips into a busy lane.
+  @machine.hold_back_trough()
   @lamps.step(@game, @machine.now_ms)
   on = @machine.coils.step(edit @machine.faults)
   proof draw_is_within_load(@drivers(), coils_of(@design), on)

@@ -136,16 +136,6 @@ pub fn Holder.to_eject(self) -> Size { max(0, @held - @kept) }
 
 pub fn Holder.seems_empty(self) -> Bool { @held == 0 and @is_steady() }
 
-// Whether a pulse that's waiting for its kicker is still wanted. It's either the device's own kick
-// or a search's. A ball that's off its switch may have gone, though it isn't counted out yet.
-pub fn Holder.may_kick(self) -> Bool {
-  if @kick.phase == :queued {
-    @to_eject() > 0 and @counter.balls() >= @held
-  } else {
-    @seems_empty()
-  }
-}
-
 // The balls in its care, from when they enter until they're known to be gone.
 pub spec fn Holder.charges(self) -> Int { @held + @away }
 

@@ -1,4 +1,6 @@
 // The hardware's side of the controller, which knows nothing of games.
+part call_offs
+
 import ../design { Coil, Design }
 import ./balls { Balls }
 import ./bits { Bit, mask_of, pop_bit }
@@ -234,26 +236,9 @@ pub inline fn Machine.step_device(edit self, device: Size) -> Event? {
   kicker = @kickers[device]
   event = @balls.step(device, @coils.is_waiting(kicker), edit @faults)
   if event == :needs_kick { @coils.pulse(kicker) }
-
-  // If the device still has a ball to eject, it asks again once its switches have settled.
-  if @coils.is_waiting(kicker) and not @may_kick(device) {
-    @coils.release(mask_of(kicker))
-    @balls.call_off_kick(device)
-  }
-
+  @call_off_unsafe_kick(device)
   if event is some(:entered | :ejected | :ejected_late | :escaped) { @search.restart() }
   event
-}
-
-fn Machine.may_kick(self, device: Size) -> Bool {
-  proved require @is_sound() and device < @kickers.size
-
-  // A ball that was kicked too soon could join those that a slower device has yet to count.
-  if @balls.is_powering_up() { return false }
-
-  // Where a kept ball could be thrown out in place of one that has gone, one reading is enough.
-  holder = @balls.holders[device]
-  holder.may_kick() and not (holder.kept > 0 and @switches.is_opening(device))
 }
 
 // Whether a shooter lane stops the ball save's clock. A ball can wait in the launcher's while the
@@ -286,12 +271,11 @@ pub fn Machine.step_search(edit self) {
   while pop_bit(edit coils) is some(coil) { @coils.pulse(coil) }
 }
 
-// This comes after all else that can ask for a pulse, so that no kick slips into a busy lane.
 pub fn Machine.step_launcher(edit self, launches: Launches) {
   proved require @is_sound()
 
   claim never panics
-  claim if @is_lane_busy() { not @coils.is_waiting(@kickers[trough]) }
+  claim if @is_lane_busy() { @launcher is some(launcher) and launcher.lane.is_busy }
 
   edit launcher = @launcher else return
   if launcher.lane.is_busy and @balls.is_first_count_done and @balls.has_in_play(0) {
@@ -306,10 +290,4 @@ pub fn Machine.step_launcher(edit self, launches: Launches) {
 
   launcher.step(@switches.read_lane(launcher.switch), launches, @now_ms, edit @coils, edit @faults)
   if @blockage.step(launcher.lane.is_busy, @balls, @now_ms) { @faults.add(:lane_not_clear) }
-
-  // The trough still has its ball to eject, so it asks again in the next tick.
-  if launcher.lane.is_busy and @coils.is_waiting(kicker) {
-    @coils.release(mask_of(kicker))
-    @balls.call_off_kick(trough)
-  }
 }
