@@ -142,16 +142,33 @@ pub fn Controller.tick(edit self, rows: [u64]) -> u64 {
   }
 
   @machine.start_tick()
+
+  // The last tick's kicks are followed while the same player is up, and before a part's next step
+  // forgets whether its kick only warns.
   @game.follow_kicks(edit @machine)
+
+  // Each device has all of this tick's readings, believed or pending, before it judges a kick.
   @scan_switches(rows)
   @machine.follow_pending()
   @step_devices()
-  @machine.step_search()
-  @game.step(edit @machine)
-  @machine.step_launcher(@game.launches())
 
-  // This comes after all else that can ask for a pulse, so that no kick slips into a busy lane.
+  // No ball is reported missing until the devices have had their chance to show it.
+  @machine.make_first_count()
+  @machine.step_search()
+
+  // The turn then replaces any ball that has just been saved, locked, jammed or reported missing.
+  @game.step(edit @machine)
+
+  // The launcher needs the turn's say on which balls to launch. A stuck lane counts as clear, so
+  // that's found first, and it isn't reported as blocked too.
+  @machine.find_stuck_lane()
+  @machine.step_launcher(@game.launches())
+  @machine.find_blocked_lane()
+
+  // Nothing asks for a pulse after this, so no kick can slip into a busy lane.
   @machine.hold_back_trough()
+
+  // The outputs come last, and show all that has happened in this tick.
   @lamps.step(@game, @machine.now_ms)
   on = @machine.coils.step(edit @machine.faults)
   proof draw_is_within_load(@drivers(), coils_of(@design), on)

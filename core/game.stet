@@ -88,8 +88,7 @@ pub fn Game.launches(self) -> Launches {
 
 pub fn Game.has_timeouts(self, now_ms: Int) -> Bool { @players[@player].has_timeouts(now_ms) }
 
-// This comes first in a tick, so that it finds the game and the machine as they were when the
-// pulses began. A part's next step would forget whether its kick only warns.
+// Runs the rules for the pulses that began in the last tick.
 pub fn Game.follow_kicks(edit self, edit machine: Machine) {
   proved require @fits(machine)
 

@@ -252,8 +252,8 @@ pub fn Machine.is_save_paused(self) -> Bool {
   @switches.count_closed(:shooter_lane) > Int(is_left_out)
 }
 
-// Looks for missing balls, once the devices have had this tick's readings.
-pub fn Machine.step_search(edit self) {
+// The shooter lanes need time to show a ball too.
+pub inline fn Machine.make_first_count(edit self) {
   proved require @is_sound()
 
   claim never panics
@@ -261,6 +261,12 @@ pub fn Machine.step_search(edit self) {
   if not @balls.is_first_count_done and @now_ms >= @switches.lane_debounce_ms {
     @balls.finish_first_count(@switches.any_closed(:shooter_lane), edit @faults)
   }
+}
+
+pub fn Machine.step_search(edit self) {
+  proved require @is_sound()
+
+  claim never panics
 
   if not @search.step(@switches.is_ball_parked(), edit @balls, edit @faults) { return }
   var coils = @search_coils
@@ -271,6 +277,18 @@ pub fn Machine.step_search(edit self) {
   while pop_bit(edit coils) is some(coil) { @coils.pulse(coil) }
 }
 
+// With no ball in play, none can be what keeps the launcher's lane closed.
+pub inline fn Machine.find_stuck_lane(edit self) {
+  proved require @is_sound()
+
+  claim never panics
+
+  launcher = @launcher else return
+  if launcher.lane.is_busy and @balls.is_first_count_done and @balls.has_in_play(0) {
+    @switches.report_lane_if_stuck(launcher.switch, @now_ms, edit @faults)
+  }
+}
+
 pub fn Machine.step_launcher(edit self, launches: Launches) {
   proved require @is_sound()
 
@@ -278,16 +296,20 @@ pub fn Machine.step_launcher(edit self, launches: Launches) {
   claim if @is_lane_busy() { @launcher is some(launcher) and launcher.lane.is_busy }
 
   edit launcher = @launcher else return
-  if launcher.lane.is_busy and @balls.is_first_count_done and @balls.has_in_play(0) {
-    @switches.report_lane_if_stuck(launcher.switch, @now_ms, edit @faults)
-  }
 
   // A kick that began in the last tick is a serve, unless it's a search's.
-  kicker = @kickers[trough]
-  if @coils.has_just_begun(kicker) and @balls.holders[trough].kick.phase == :watching {
+  if @coils.has_just_begun(@kickers[trough]) and @balls.holders[trough].kick.phase == :watching {
     launcher.sense_serve()
   }
 
   launcher.step(@switches.read_lane(launcher.switch), launches, @now_ms, edit @coils, edit @faults)
+}
+
+pub inline fn Machine.find_blocked_lane(edit self) {
+  proved require @is_sound()
+
+  claim never panics
+
+  launcher = @launcher else return
   if @blockage.step(launcher.lane.is_busy, @balls, @now_ms) { @faults.add(:lane_not_clear) }
 }
