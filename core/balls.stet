@@ -5,6 +5,10 @@ import ./parts { trough }
 
 pub type BallCount = Int where 1 <= it < 1 << 32
 
+// What has become of the last ball to enter a device. Until it's locked, this holds the device, and
+// after that how many balls the device was then keeping.
+pub type Newcomer = nobody | unlocked(Size) | locked(Size)
+
 pub type Balls {
   pub readonly installed: BallCount,
   pub readonly holders: List<Holder>,
@@ -16,9 +20,11 @@ pub type Balls {
 
   // One of the balls in play has been in a shooter lane since power-up, and no game has taken it.
   pub readonly has_ball_waiting: Bool = false,
+  pub readonly newcomer: Newcomer = :nobody,
 }
   claim @holders.sum(holder => holder.held) + @in_play + @missing == @installed
   claim if @has_ball_waiting { @in_play > 0 }
+  claim if @newcomer is :unlocked(device) { device < @holders.size }
   claim every method except [step] { @has_same_charges(old self) }
 
 // No device has taken in a new ball, or seen the last of one.
@@ -129,6 +135,7 @@ pub fn Balls.step(edit self, device: Size, is_kick_waiting: Bool, edit faults: F
   event = try holder.step(source, is_kick_waiting)
   match event {
     :entered | :fell_back => {
+      if event == :entered { @newcomer = :unlocked(device) }
       if device == trough and event == :entered { holder.keep_one() }
       if may_be_in_play or @missing == 0 {
         @in_play -= 1
@@ -273,7 +280,12 @@ pub fn Balls.start_turn(edit self) {
 
 pub fn Balls.call_off_kick(edit self, device: Size) { @holders[device].call_off_kick() }
 
-pub fn Balls.lock(edit self, device: Size) { @holders[device].keep_one() }
+// An entry brings one ball to lock, however many rules ask for that.
+pub fn Balls.lock_newcomer(edit self) {
+  :unlocked(device) = @newcomer else return
+  @holders[device].keep_one()
+  @newcomer = :locked(@holders[device].kept)
+}
 
 // Each of these two starts a ball on its way into play, and returns false if it has none to send.
 pub fn Balls.serve(edit self) -> Bool { @holders[trough].release_one() }

@@ -7,7 +7,7 @@ import ./holder { Event }
 import ./machine { Machine }
 import ./parts { Parts, trough }
 import ./player { Player }
-import ./rulebook { Cue, Rulebook }
+import ./rulebook { Cue, Rulebook, Step }
 import ./turn { Launches, Turn }
 
 // Both numbers count from 1.
@@ -110,7 +110,7 @@ pub fn Game.follow_kicks(edit self, edit machine: Machine) {
 
   if not @rulebook.follows_kicks or not @is_on { return }
   for part in 0..machine.parts().count() {
-    if machine.has_kicked(part) { _ = @run(:kicked, part, edit machine) }
+    if machine.has_kicked(part) { @run(:kicked, part, edit machine) }
   }
 }
 
@@ -124,7 +124,7 @@ pub fn Game.follow_switch(edit self, number: Size, edit machine: Machine) {
 
   is_closed = machine.switches.is_closed(number)
   if @is_on {
-    _ = @run(if is_closed { :closed } else { :opened }, number, edit machine)
+    @run(if is_closed { :closed } else { :opened }, number, edit machine)
   }
 
   if number == @start_button and is_closed { @press_start(edit machine) }
@@ -160,8 +160,8 @@ fn Game.start_turn(edit self, edit machine: Machine) {
   machine.balls.start_turn()
   @turn = Turn.new(@ball_save_ms)
   @mode_changes +%= 1
-  if @ball == 1 { _ = @run(:game_started, 0, edit machine) }
-  _ = @run(:turn_started, 0, edit machine)
+  if @ball == 1 { @run(:game_started, 0, edit machine) }
+  @run(:turn_started, 0, edit machine)
 }
 
 pub fn Game.follow_device(edit self, device: Size, event: Event, edit machine: Machine) {
@@ -175,17 +175,18 @@ pub fn Game.follow_device(edit self, device: Size, event: Event, edit machine: M
 
   if not @is_on { return }
   if event == :entered { @follow_entry(device, edit machine) }
-  if event == :ejected { _ = @run(:ejected, device, edit machine) }
+  if event == :ejected { @run(:ejected, device, edit machine) }
 }
 
 fn Game.follow_entry(edit self, device: Size, edit machine: Machine) {
   proved require @fits(machine) and device < machine.kickers.size
 
   if device == trough and @turn.drain(machine.balls.expected()) == :saved {
-    _ = @run(:ball_saved, 0, edit machine)
+    @run(:ball_saved, 0, edit machine)
   }
 
-  if @run(:entered, device, edit machine) { _ = @run(:filled, device, edit machine) }
+  @run(:entered, device, edit machine)
+  if machine.has_just_filled(device) { @run(:filled, device, edit machine) }
 }
 
 pub fn Game.step(edit self, edit machine: Machine) {
@@ -218,7 +219,7 @@ pub fn Game.step(edit self, edit machine: Machine) {
     return
   }
 
-  if @turn.end_multiball() { _ = @run(:multiball_ended, 0, edit machine) }
+  if @turn.end_multiball() { @run(:multiball_ended, 0, edit machine) }
 
   // An eject that's still to be confirmed belongs to this turn.
   if @turn.live == 0 and not machine.balls.awaits_eject() { @end_turn(edit machine) }
@@ -231,7 +232,7 @@ fn Game.time_out_modes(edit self, edit machine: Machine) {
     if not @players[@player].has_timed_out(mode, machine.now_ms) { continue }
     @players[@player].stop(mode, @modes)
     @mode_changes +%= 1
-    _ = @run(:timed_out, mode, edit machine)
+    @run(:timed_out, mode, edit machine)
   }
 
   @players[@player].refresh(@modes)
@@ -262,12 +263,10 @@ fn Game.end(edit self, edit machine: Machine) {
   machine.balls.unlock_all()
 }
 
-// Runs a cue's rules, and returns whether they locked a ball in a device's last free place. No step
-// gives another cue, so rules can't set each other off for ever. It's only `pub` so that the claims
-// of `tick` can name it.
-pub fn Game.run(edit self, cue: Cue, subject: Size, edit machine: Machine) -> Bool {
+// Runs a cue's rules. No step gives another cue, so rules can't set each other off for ever. It's
+// only `pub` so that the claims of `tick` can name it.
+pub fn Game.run(edit self, cue: Cue, subject: Size, edit machine: Machine) {
   proved require @fits(machine) and subject < @rulebook.subjects
-  proved require if cue == :entered { subject < machine.kickers.size }
 
   claim never panics
   claim machine.balls.has_same_charges(old machine.balls)
@@ -275,45 +274,68 @@ pub fn Game.run(edit self, cue: Cue, subject: Size, edit machine: Machine) -> Bo
     @has_same_earnings(old self) and identical(machine.balls, old machine.balls)
   }
 
+  if cue == :kicked and machine.kick_only_warns(subject) {
+    @warn(subject, edit machine)
+  } else {
+    @run_in_full(cue, subject, edit machine)
+  }
+}
+
+fn Game.run_in_full(edit self, cue: Cue, subject: Size, edit machine: Machine) {
+  proved require @fits(machine) and subject < @rulebook.subjects
+
   edit player = @players[@player]
-  only_warns = cue == :kicked and machine.kick_only_warns(subject)
-
-  // An entry brings one ball to lock, however many rules ask for that.
-  var has_locked = false, has_filled = false
   for entry in @rulebook.entries_for(cue, subject) {
-    invariant if only_warns {
-      player.has_same_earnings(old @players[@player], @rulebook, @modes)
-        and @turn == old @turn
-        and identical(machine.balls, old machine.balls)
-    }
-
-    if not player.triggers(entry, only_warns) { continue }
+    if not player.triggers(entry) { continue }
     for step in entry.steps {
-      invariant if only_warns {
-        player.has_same_earnings(old @players[@player], @rulebook, @modes)
-          and @turn == old @turn
-          and identical(machine.balls, old machine.balls)
-      }
-
-      if only_warns and not @rulebook.is_warning(step, @modes) { continue }
       if step is :start(_) | :stop(_) { @mode_changes +%= 1 }
-      match step {
-        :score(points) => player.award(points)
-        :start(mode) => player.start(mode, @modes, machine.now_ms)
-        :stop(mode) => player.stop(mode, @modes)
-        :pulse(coil, ms) => machine.coils.pulse_for(coil, ms)
-        :hold(coil) => machine.coils.hold(coil)
-        :release(coil) => machine.coils.release(mask_of(coil))
-        :lock => if cue == :entered and not has_locked {
-          has_locked = true
-          machine.balls.lock(subject)
-          has_filled = machine.balls.holders[subject].kept == machine.switches.places_in(subject)
-        }
-        :multiball(count) => @turn.start_multiball(count, edit machine.balls)
-        :save(ms) => @turn.save(ms)
+      carry_out(step, @modes, edit player, edit @turn, edit machine)
+    }
+  }
+}
+
+// Runs just those steps of a part's `kicked` rules that can earn nothing. The kick isn't counted,
+// so it's never the one that a rule has been counting up to.
+fn Game.warn(edit self, part: Size, edit machine: Machine) {
+  proved require @fits(machine) and part < @rulebook.subjects
+
+  claim @has_same_earnings(old self) and identical(machine.balls, old machine.balls)
+
+  @mode_changes +%= 1
+  edit player = @players[@player]
+  for entry in @rulebook.entries_for(:kicked, part) {
+    invariant player.has_same_earnings(old @players[@player], @rulebook, @modes)
+    invariant @turn == old @turn and identical(machine.balls, old machine.balls)
+
+    if entry.nth > 1 or not player.has_modes_for(entry) { continue }
+    for step in entry.steps {
+      invariant player.has_same_earnings(old @players[@player], @rulebook, @modes)
+      invariant @turn == old @turn and identical(machine.balls, old machine.balls)
+
+      if @rulebook.is_warning(step, @modes) {
+        carry_out(step, @modes, edit player, edit @turn, edit machine)
       }
     }
   }
+}
 
-  has_filled
+// This takes just what a step can change, since its callers are still reading the rulebook.
+inline fn carry_out(
+  step: Step,
+  modes: [Mode],
+  edit player: Player,
+  edit turn: Turn,
+  edit machine: Machine,
+) {
+  match step {
+    :score(points) => player.award(points)
+    :start(mode) => player.start(mode, modes, machine.now_ms)
+    :stop(mode) => player.stop(mode, modes)
+    :pulse(coil, ms) => machine.coils.pulse_for(coil, ms)
+    :hold(coil) => machine.coils.hold(coil)
+    :release(coil) => machine.coils.release(mask_of(coil))
+    :lock => machine.balls.lock_newcomer()
+    :multiball(count) => turn.start_multiball(count, edit machine.balls)
+    :save(ms) => turn.save(ms)
+  }
 }

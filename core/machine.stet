@@ -241,6 +241,14 @@ pub inline fn Machine.step_device(edit self, device: Size) -> Event? {
   event
 }
 
+// Whether the ball that has just entered a device was locked in its last free place, even if a
+// multiball has let it go again since.
+pub fn Machine.has_just_filled(self, device: Size) -> Bool {
+  proved require @is_sound() and device < @kickers.size
+
+  @balls.newcomer == :locked(@switches.places_in(device))
+}
+
 // Whether a shooter lane stops the ball save's clock. A ball can wait in the launcher's while the
 // others play, so that one only counts if there are no others.
 pub fn Machine.is_save_paused(self) -> Bool {

@@ -51,14 +51,13 @@ pub fn Player.reset(edit self, modes: [Mode]) {
 
 pub fn Player.is_on(self, mode: Size) -> Bool { @states[mode] != :off }
 
-// Counts a rule if its modes allow it, and returns whether it's to act this time. A kick that only
-// warns isn't counted, so it's never the one that a rule has been counting up to.
-pub fn Player.triggers(edit self, entry: Entry, only_warns: Bool) -> Bool {
-  if not entry.during.all(mode => @is_on(mode)) or entry.unless.any(mode => @is_on(mode)) {
-    return false
-  }
+pub fn Player.has_modes_for(self, entry: Entry) -> Bool {
+  entry.during.all(mode => @is_on(mode)) and not entry.unless.any(mode => @is_on(mode))
+}
 
-  if only_warns { return entry.nth == 1 }
+// Counts a rule if its modes allow it, and returns whether it's to act this time.
+pub fn Player.triggers(edit self, entry: Entry) -> Bool {
+  if not @has_modes_for(entry) { return false }
   edit count = @counts[entry.number]
   count += 1
   if count < entry.nth { return false }
