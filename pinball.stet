@@ -102,21 +102,18 @@ pub fn Controller.tick(edit self, rows: [u64]) -> u64 {
   spec kicker = (old @design).trough.kicker.output
   claim if @machine.is_lane_busy() and has_bit(result, kicker) { before.windings[kicker].on_ms > 0 }
 
-  // Whatever the devices' own switches do, and however often a kick fails, no score changes unless
-  // there's some other cause for it. A ball that leaves or falls back stays in its device's care.
-  claim if @machine.switches.differ_only_in_devices(old @machine.switches)
-      and @machine.balls.has_same_charges(old @machine.balls)
-      and @up() == (old self).up()
-      and not (old @game).has_timeouts(@machine.now_ms)
+  // In an uneventful tick, if no `kicked` rule is due and no mode or multiball ends, nothing about
+  // any player changes: no score, mode or count.
+  claim if @is_uneventful_since(old self)
       and not (old @game).has_kicks_to_follow(old @machine)
+      and not (old @game).has_timeouts(@machine.now_ms)
       and not Turn.end_multiball returned true {
     identical(@game.players, old @game.players)
   }
 
-  // A retry is no such cause, even though it runs the `kicked` rules.
-  claim if @machine.switches.differ_only_in_devices(old @machine.switches)
-      and @machine.balls.has_same_charges(old @machine.balls)
-      and @up() == (old self).up()
+  // This adds the ticks in which a kick only warns, as a retry does. Since a warning can start or
+  // stop a mode, it only covers scores, and asks about timeouts once the warning has been given.
+  claim if @is_uneventful_since(old self)
       and not (old @machine).has_scoring_kick()
       and not Game.has_timeouts returned true
       and not Turn.end_multiball returned true {
@@ -156,7 +153,9 @@ pub fn Controller.tick(edit self, rows: [u64]) -> u64 {
   @machine.make_first_count()
   @machine.step_search()
 
-  // The turn then replaces any ball that has just been saved, locked, jammed or reported missing.
+  // A mode still applies to this tick's hits as it times out. The turn then replaces any ball that
+  // has just been saved, locked, jammed or reported missing, or that a rule has asked for.
+  if @game.has_timeouts(@machine.now_ms) { @game.time_out_modes(edit @machine) }
   @game.step(edit @machine)
 
   // The launcher needs the turn's say on which balls to launch. A stuck lane counts as clear, so
@@ -355,6 +354,14 @@ fn Controller.launcher(self) -> Launcher {
 }
 
 spec fn Controller.drivers(self) -> Drivers { @machine.coils.drivers }
+
+// No turn has ended, and no switch has changed but the devices' own. Those may do anything, and any
+// kick may fail, so long as no ball comes into a device's care or goes out of it.
+spec fn Controller.is_uneventful_since(self, before: Controller) -> Bool {
+  @machine.switches.differ_only_in_devices(before.machine.switches)
+    and @machine.balls.has_same_charges(before.machine.balls)
+    and @up() == before.up()
+}
 
 spec fn coils_of(design: Design) -> [Coil] {
   design.coils

@@ -86,7 +86,9 @@ pub fn Game.launches(self) -> Launches {
   if @is_on { @turn.launches } else { :no_ball }
 }
 
-pub fn Game.has_timeouts(self, now_ms: Int) -> Bool { @players[@player].has_timeouts(now_ms) }
+pub fn Game.has_timeouts(self, now_ms: Int) -> Bool {
+  @is_on and @players[@player].has_timeouts(now_ms)
+}
 
 // Runs the rules for the pulses that began in the last tick.
 pub fn Game.follow_kicks(edit self, edit machine: Machine) {
@@ -189,20 +191,29 @@ fn Game.follow_entry(edit self, device: Size, edit machine: Machine) {
   if machine.has_just_filled(device) { @run(:filled, device, edit machine) }
 }
 
+pub fn Game.time_out_modes(edit self, edit machine: Machine) {
+  proved require @fits(machine) and @is_on
+
+  claim never panics
+  claim machine.balls.has_same_charges(old machine.balls)
+  claim before Game.run(_, cue, _, _) { cue == :timed_out }
+
+  for mode in 0..@modes.size {
+    if not @players[@player].has_timed_out(mode, machine.now_ms) { continue }
+    @players[@player].stop(mode, @modes)
+    @mode_changes +%= 1
+    @run(:timed_out, mode, edit machine)
+  }
+
+  @players[@player].refresh(@modes)
+}
+
 pub fn Game.step(edit self, edit machine: Machine) {
   proved require @fits(machine)
 
   claim never panics
   claim machine.balls.has_same_charges(old machine.balls)
-  claim if not (old self).has_timeouts(machine.now_ms)
-      and @up() == (old self).up()
-      and not Turn.end_multiball returned true {
-    identical(@players, old @players)
-  }
-
-  claim if not Game.has_timeouts returned true
-      and @up() == (old self).up()
-      and not Turn.end_multiball returned true {
+  claim if @up() == (old self).up() and not Turn.end_multiball returned true {
     identical(@players, old @players)
   }
 
@@ -211,7 +222,6 @@ pub fn Game.step(edit self, edit machine: Machine) {
   claim before Game.run(_, cue, _, _) { cue is not :entered | :ejected | :kicked }
 
   if not @is_on { return }
-  if @has_timeouts(machine.now_ms) { @time_out_modes(edit machine) }
   @turn.watch_trough(machine.balls.holders[trough])
   if not @turn.step(machine.is_save_paused(), edit machine.balls) {
     machine.faults.add(:out_of_balls)
@@ -223,19 +233,6 @@ pub fn Game.step(edit self, edit machine: Machine) {
 
   // An eject that's still to be confirmed belongs to this turn.
   if @turn.live == 0 and not machine.balls.awaits_eject() { @end_turn(edit machine) }
-}
-
-fn Game.time_out_modes(edit self, edit machine: Machine) {
-  proved require @fits(machine)
-
-  for mode in 0..@modes.size {
-    if not @players[@player].has_timed_out(mode, machine.now_ms) { continue }
-    @players[@player].stop(mode, @modes)
-    @mode_changes +%= 1
-    @run(:timed_out, mode, edit machine)
-  }
-
-  @players[@player].refresh(@modes)
 }
 
 fn Game.end_turn(edit self, edit machine: Machine) {
