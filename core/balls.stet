@@ -130,13 +130,13 @@ pub fn Balls.step(edit self, device: Size, is_kick_waiting: Bool, edit faults: F
     :unsure
   }
 
-  may_be_in_play = @rolling() > 0 and (@is_first_count_done or @holders[device].power_up.is_over)
-  edit holder = @holders[device]
-  event = try holder.step(source, is_kick_waiting)
+  event = try @holders[device].step(source, is_kick_waiting)
   match event {
     :entered | :fell_back => {
       if event == :entered { @newcomer = :unlocked(device) }
-      if device == trough and event == :entered { holder.keep_one() }
+      if device == trough and event == :entered { @holders[device].keep_one() }
+      may_be_in_play =
+        @rolling() > 0 and (@is_first_count_done or @holders[device].power_up.is_over)
       if may_be_in_play or @missing == 0 {
         @in_play -= 1
         if @in_play == 0 { @has_ball_waiting = false }
@@ -150,7 +150,7 @@ pub fn Balls.step(edit self, device: Size, is_kick_waiting: Bool, edit faults: F
     :extra => faults.add(:extra_ball(device))
     :chattering => {
       faults.add(:chattering(device))
-      if device != trough { holder.set_aside() }
+      if device != trough { @holders[device].set_aside() }
     }
     :kick_failed => faults.add(:eject_failed(device))
     :jammed => faults.add(:jammed(device))

@@ -264,18 +264,24 @@ pub fn Holder.step(edit self, source: Source, is_kick_waiting: Bool) -> Event? {
 
   claim if (old self).has_no_stale_jam() { @has_no_stale_jam() }
 
-  @counter.step()
-  @power_up.step()
-  @arrival.step()
-  @kick.step(is_kick_waiting, @timing.eject_ms)
-  @departure.step()
+  @run_clocks(is_kick_waiting)
   if @departure.has_passed_exit { return @follow_exit() }
   if not @counter.is_settled() { return @wait_to_settle() }
   @end_chatter()
   if @counter.balls() < @held { return @count_out() }
   if @counter.balls() > @held { return @count_in(source) }
-  @power_up.try_to_end()
+  if not @power_up.is_over { @power_up.try_to_end() }
   @eject()
+}
+
+// Most are stopped in most ticks. They're tested here, since a part that's stepped is written back
+// whether or not it has changed, which slows a tick by a tenth.
+fn Holder.run_clocks(edit self, is_kick_waiting: Bool) {
+  if not @counter.is_settled() { @counter.step() }
+  if @power_up.is_waiting() { @power_up.step() }
+  if @departure.is_waiting() { @departure.step() }
+  if @kick.phase != :idle { @kick.step(is_kick_waiting, @timing.eject_ms) }
+  @arrival.step()
 }
 
 fn Holder.wait_to_settle(edit self) -> Event? {

@@ -40,7 +40,9 @@ pub fn Counter.write_off_one(edit self) {
 pub fn Counter.recount(edit self) { @extra = 0 }
 
 pub fn Counter.step(edit self) {
-  if @settle_left_ms > 0 { @settle_left_ms -= 1 }
+  proved require not @is_settled()
+
+  @settle_left_ms -= 1
 
   // An extra ball that only rattles is still written off.
   if @settle_left_ms == 0 { @extra = min(@extra, @closed) }

@@ -27,5 +27,7 @@ pub fn Departure.wait(edit self, ms: Size) { @wait_left_ms = ms }
 pub fn Departure.is_waiting(self) -> Bool { @wait_left_ms > 0 }
 
 pub fn Departure.step(edit self) {
-  if @wait_left_ms > 0 { @wait_left_ms -= 1 }
+  proved require @is_waiting()
+
+  @wait_left_ms -= 1
 }

@@ -12,10 +12,12 @@ pub fn PowerUp.new(wait_ms: Size) -> PowerUp { PowerUp { wait_left_ms: wait_ms }
 pub fn PowerUp.is_waiting(self) -> Bool { @wait_left_ms > 0 }
 
 pub fn PowerUp.step(edit self) {
-  if @wait_left_ms > 0 { @wait_left_ms -= 1 }
+  proved require @is_waiting()
+
+  @wait_left_ms -= 1
 }
 
-// Called whenever the device's count is steady.
+// Called when the device's count is steady.
 pub fn PowerUp.try_to_end(edit self) {
   if not @is_waiting() { @is_over = true }
 }
