@@ -46,10 +46,13 @@ pub data Physics {
 const exit_ms = 80
 
 type Goal = switch(Size) | device(Size)
+
+// The number is that of a pocket.
 type Place = inside(Size) | falling_back(Size) | leaving(Size) | rolling | stuck
 data Ball { place: Place, moves_at_ms: Int = 0 }
 
-// A device, or the launcher's lane. Its kicker is a mask, which is 0 if it has none.
+// A device, or the launcher's lane. A device's pocket has the same number as the device. Its kicker
+// is a mask, which is 0 if it has none.
 data Pocket {
   first_contact: Size,
   places: Size,
@@ -131,8 +134,8 @@ pub fn Table.step(edit self, coils: u64) {
   fired = coils & ~@coils
   @coils = coils
   @now_ms += 1
-  for device in 0..@pockets.size {
-    if fired & @pockets[device].kicker != 0 { @kick(device) }
+  for pocket in 0..@pockets.size {
+    if fired & @pockets[pocket].kicker != 0 { @kick(pocket) }
   }
 
   for ball in 0..@balls.size { @move(ball, fired & @search_coils != 0) }
@@ -161,8 +164,8 @@ pub fn Table.plunge(edit self) -> Bool {
 }
 
 // Makes a device's next few kicks too weak, or the launcher's next few launches.
-pub fn Table.weaken(edit self, device: Str, kicks: Size) fails Problem {
-  @pockets[@find_pocket(device)].weak_kicks = kicks
+pub fn Table.weaken(edit self, name: Str, kicks: Size) fails Problem {
+  @pockets[@find_pocket(name)].weak_kicks = kicks
 }
 
 // How many times a ball has really reached a target, to compare with what was scored.
@@ -174,18 +177,18 @@ pub fn Table.hits(self, target: Target) -> Int fails Problem {
 }
 
 // How many of a device's kicks, or of the launcher's, were strong enough to get a ball away.
-pub fn Table.ejects(self, device: Str) -> Int fails Problem {
-  @pockets[@find_pocket(device)].ejects
-}
+pub fn Table.ejects(self, name: Str) -> Int fails Problem { @pockets[@find_pocket(name)].ejects }
 
 // How many balls are really in a device, which is numbered as for Controller.balls_in.
-pub fn Table.balls_in(self, device: Size) -> Size {
-  @balls.count(ball => ball.place == :inside(device))
-}
+pub fn Table.balls_in(self, device: Size) -> Size { @count_inside(device) }
 
 // How many balls are really resting in the launcher's lane.
 pub fn Table.balls_in_lane(self) -> Size {
-  if @lane is some(lane) { @balls_in(lane) } else { 0 }
+  if @lane is some(lane) { @count_inside(lane) } else { 0 }
+}
+
+fn Table.count_inside(self, pocket: Size) -> Size {
+  @balls.count(ball => ball.place == :inside(pocket))
 }
 
 fn Table.find_pocket(self, name: Str) -> Size fails Problem {
@@ -203,18 +206,18 @@ fn goal_of(design: Design, target: Target) -> Goal fails Problem {
   }
 }
 
-fn Table.kick(edit self, device: Size) {
-  ball = @balls.find_where(ball => ball.place == :inside(device)) else return
-  is_weak = @pockets[device].weak_kicks > 0 or @happens(@physics.weak_kick_percent)
-  if @pockets[device].weak_kicks > 0 { @pockets[device].weak_kicks -= 1 }
+fn Table.kick(edit self, pocket: Size) {
+  ball = @balls.find_where(ball => ball.place == :inside(pocket)) else return
+  is_weak = @pockets[pocket].weak_kicks > 0 or @happens(@physics.weak_kick_percent)
+  if @pockets[pocket].weak_kicks > 0 { @pockets[pocket].weak_kicks -= 1 }
   if is_weak {
-    @put(ball, :falling_back(device), 1 + @rng.below(@physics.fall_back_ms))
+    @put(ball, :falling_back(pocket), 1 + @rng.below(@physics.fall_back_ms))
   } else {
-    @pockets[device].ejects += 1
-    @put(ball, :leaving(device), exit_ms)
+    @pockets[pocket].ejects += 1
+    @put(ball, :leaving(pocket), exit_ms)
   }
 
-  @show_balls(device)
+  @show_balls(pocket)
 }
 
 fn Table.move(edit self, ball: Size, is_shaken: Bool) {
@@ -225,10 +228,10 @@ fn Table.move(edit self, ball: Size, is_shaken: Bool) {
     }
     :stuck => if is_shaken and @happens(@physics.free_percent) { @roll(ball) }
     :rolling => if not @goals.is_empty() and not @reach(ball, @pick_goal()) { @roll(ball) }
-    :falling_back(device) => @rest(ball, device)
-    :leaving(device) => if device == trough and @lane is some(lane) {
+    :falling_back(pocket) => @rest(ball, pocket)
+    :leaving(pocket) => if pocket == trough and @lane is some(lane) {
       @serve(ball, lane)
-    } else if @pockets[device].exit is some(number) {
+    } else if @pockets[pocket].exit is some(number) {
       _ = @reach(ball, :switch(number))
     } else {
       @roll(ball)
@@ -285,7 +288,7 @@ fn Table.reach(edit self, ball: Size, goal: Goal) -> Bool {
 
 fn Table.is_full(self, pocket: Size) -> Bool {
   returning = @balls.count(ball => ball.place == :falling_back(pocket))
-  @balls_in(pocket) + returning >= @pockets[pocket].places
+  @count_inside(pocket) + returning >= @pockets[pocket].places
 }
 
 fn Table.hit(edit self, number: Size) {
@@ -307,11 +310,11 @@ fn Table.put(edit self, ball: Size, place: Place, ms: Int) {
   @balls[ball] = Ball { place, moves_at_ms: @now_ms + ms }
 }
 
-// A ball that comes or goes shakes all of the device's contacts.
-fn Table.show_balls(edit self, device: Size) {
-  count = @balls_in(device)
-  pocket = @pockets[device]
-  for place in 0..pocket.places { @contacts.set(pocket.first_contact + place, place < count) }
+// A ball that comes or goes shakes all of the pocket's contacts.
+fn Table.show_balls(edit self, pocket: Size) {
+  count = @count_inside(pocket)
+  first = @pockets[pocket].first_contact
+  for place in 0..@pockets[pocket].places { @contacts.set(first + place, place < count) }
 }
 
 fn Table.happens(edit self, percent: Chance) -> Bool { @rng.below(100) < percent }
