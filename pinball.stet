@@ -138,6 +138,7 @@ pub fn Controller.tick(edit self, rows: [u64]) -> u64 {
     if cue is :entered | :ejected | :kicked { Game.run(_, cue, device, _) never called }
   }
 
+  // Most of these steps are `inline`, since in a quiet tick a call costs as much as their work.
   @machine.start_tick()
 
   // The last tick's kicks are followed while the same player is up, and before a part's next step
@@ -174,7 +175,7 @@ pub fn Controller.tick(edit self, rows: [u64]) -> u64 {
   on
 }
 
-fn Controller.scan_switches(edit self, rows: [u64]) {
+inline fn Controller.scan_switches(edit self, rows: [u64]) {
   proved require rows.size == @rows()
 
   claim never panics
@@ -219,7 +220,7 @@ fn Controller.scan_switches(edit self, rows: [u64]) {
   }
 }
 
-fn Controller.step_devices(edit self) {
+inline fn Controller.step_devices(edit self) {
   claim never panics
   claim if @machine.balls.has_same_charges(old @machine.balls) { identical(@game, old @game) }
   claim before Game.run(_, cue, device, machine) {

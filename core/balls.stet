@@ -135,8 +135,8 @@ pub fn Balls.step(edit self, device: Size, is_kick_waiting: Bool, edit faults: F
     :entered | :fell_back => {
       if event == :entered { @newcomer = :unlocked(device) }
       if device == trough and event == :entered { @holders[device].keep_one() }
-      may_be_in_play =
-        @rolling() > 0 and (@is_first_count_done or @holders[device].power_up.is_over)
+      is_rolling = @in_play > Int(@has_ball_waiting)
+      may_be_in_play = is_rolling and (@is_first_count_done or @holders[device].power_up.is_over)
       if may_be_in_play or @missing == 0 {
         @in_play -= 1
         if @in_play == 0 { @has_ball_waiting = false }

@@ -62,7 +62,7 @@ pub fn Coils.is_running(self, coil: Bit) -> Bool { has_bit(@queue.running, coil)
 pub fn Coils.has_just_begun(self, coil: Bit) -> Bool { @drivers.windings[coil].on_ms == 1 }
 
 // Lets a millisecond pass, and returns the coils that are on for it.
-pub fn Coils.step(edit self, edit faults: FaultLog) -> u64 {
+pub inline fn Coils.step(edit self, edit faults: FaultLog) -> u64 {
   claim never panics
 
   // A pulse only begins if it was waiting.

@@ -208,7 +208,7 @@ pub fn Game.time_out_modes(edit self, edit machine: Machine) {
   @players[@player].refresh(@modes)
 }
 
-pub fn Game.step(edit self, edit machine: Machine) {
+pub inline fn Game.step(edit self, edit machine: Machine) {
   proved require @fits(machine)
 
   claim never panics
@@ -262,7 +262,7 @@ fn Game.end(edit self, edit machine: Machine) {
 
 // Runs a cue's rules. No step gives another cue, so rules can't set each other off for ever. It's
 // only `pub` so that the claims of `tick` can name it.
-pub fn Game.run(edit self, cue: Cue, subject: Size, edit machine: Machine) {
+pub inline fn Game.run(edit self, cue: Cue, subject: Size, edit machine: Machine) {
   proved require @fits(machine) and subject < @rulebook.subjects
 
   claim never panics
@@ -271,6 +271,8 @@ pub fn Game.run(edit self, cue: Cue, subject: Size, edit machine: Machine) {
     @has_same_earnings(old self) and identical(machine.balls, old machine.balls)
   }
 
+  // Many cues have no rules, and this saves them a call.
+  if @rulebook.entries_for(cue, subject).is_empty() { return }
   if cue == :kicked and machine.kick_only_warns(subject) {
     @warn(subject, edit machine)
   } else {

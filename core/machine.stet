@@ -297,7 +297,7 @@ pub inline fn Machine.find_stuck_lane(edit self) {
   }
 }
 
-pub fn Machine.step_launcher(edit self, launches: Launches) {
+pub inline fn Machine.step_launcher(edit self, launches: Launches) {
   proved require @is_sound()
 
   claim never panics
