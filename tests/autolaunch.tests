@@ -1,7 +1,7 @@
 // Which balls are launched without a press.
 import ../design { Design, Rule }
 import ./cabinet { Cabinet }
-import ./rig { Rig, is_about }
+import ./rig { Clocked, Rig, is_about }
 import ./small { launch_coil, launching_design, magnet, trough_kicker }
 
 fn started(design: Design) -> Cabinet {

@@ -1,6 +1,6 @@
 // A launcher's lane that's never clear, and never closed for long enough to be stuck.
 import ../design { Design }
-import ./rig { Rig, is_about }
+import ./rig { Clocked, Rig, is_about }
 import ./small { hand_plunger, launching_design, standard_launcher, trough_kicker }
 
 const not_clear = "lane hasn't cleared, so no ball can be served"

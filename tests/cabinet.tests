@@ -1,8 +1,7 @@
 // A controller on a simulated table, some of whose switches a test makes stick or chatter.
 import ../design { Design }
-import ../pinball { Controller }
 import ../simulator { Physics, Table }
-import ./rig { Rig, set_column }
+import ./rig { Clocked, Rig, set_column }
 
 pub data Cabinet {
   rig: Rig,
@@ -16,7 +15,7 @@ pub data Cabinet {
 // Powers up, and waits for the balls to be counted.
 pub fn Cabinet.new(design: Design, physics: Physics = Physics {}) -> Cabinet {
   rows = List.filled(design.rows(), u64(0))
-  rig = Rig { design, controller: Controller.new(design), rows }
+  rig = Rig.empty(design)
   var cabinet = Cabinet { rig, sim: Table.new(design, physics), stuck: rows, chattering: rows }
   cabinet.wait(300)
   cabinet
@@ -30,27 +29,20 @@ pub fn Cabinet.playing(design: Design, players: Int = 1, physics: Physics = Phys
   cabinet
 }
 
-pub fn Cabinet.wait(edit self, ms: Size) {
-  for _ in 0..ms {
-    for row, reading in @sim.rows() {
-      @rig.rows[row] = (reading | @stuck[row]) & ~@chattering[row]
-      if @rig.controller.now_ms() % 100 < 50 { @rig.rows[row] |= @chattering[row] }
+pub Cabinet is Clocked {
+  fn pulses_of(self, output: Int) -> Int { @rig.starts[output] }
+
+  fn wait(edit self, ms: Size) {
+    for _ in 0..ms {
+      for row, reading in @sim.rows() {
+        @rig.rows[row] = (reading | @stuck[row]) & ~@chattering[row]
+        if @rig.controller.now_ms() % 100 < 50 { @rig.rows[row] |= @chattering[row] }
+      }
+
+      @rig.wait(1)
+      @sim.step(@rig.on)
     }
-
-    @rig.wait(1)
-    @sim.step(@rig.on)
   }
-}
-
-// Waits for an output's next pulse to begin, and returns how long that took.
-pub fn Cabinet.wait_for_pulse(edit self, output: Int) -> Int {
-  starts = @rig.starts[output]
-  for ms in 1..20_000 {
-    @wait(1)
-    if @rig.starts[output] > starts { return ms }
-  }
-
-  panic("output {output} wasn't pulsed")
 }
 
 // Waits for a ball to come to rest in the launcher's lane.

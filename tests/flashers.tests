@@ -1,7 +1,7 @@
 // Rules that follow a kick, and pulse a flasher with it.
 import ../design { Coil, Design, Lamp, Mode, Rule }
 import ./cabinet { Cabinet }
-import ./rig { Rig }
+import ./rig { Clocked, Rig }
 import ./small { launch_coil, launching_design, magnet, trough_kicker }
 import ./timeline { Timeline, plain_design }
 

@@ -1,7 +1,7 @@
 // Balls that the player launches with the button, and launches that fail.
 import ../design { Design, Launcher, Rule, SwitchKind }
 import ./cabinet { Cabinet }
-import ./rig { Rig, is_about }
+import ./rig { Clocked, Rig, is_about }
 import ./small { launch_coil, launching_design, magnet, standard_launcher, trough_kicker }
 
 const failed = "launcher failed to eject, and will try again"

@@ -13,12 +13,19 @@ pub data Rig {
   on_ms: [Int; 64] = [0; 64],
 }
 
+// Every switch is open, and no time has passed.
+pub fn Rig.empty(design: Design) -> Rig {
+  var rig = Rig { design, controller: Controller.new(design), rows: List.filled(design.rows(), 0) }
+  for switch in design.all_switches() { rig.set(switch.name, false) }
+  rig
+}
+
 // Powers up with every ball in the trough.
 pub fn Rig.new(design: Design) -> Rig { Rig.powered_up(design, design.balls) }
 
 pub fn Rig.powered_up(design: Design, in_trough: Size, closed: [Str] = []) -> Rig {
-  var rig = Rig { design, controller: Controller.new(design), rows: List.filled(design.rows(), 0) }
-  for switch in design.all_switches() { rig.set(switch.name, closed.has(switch.name)) }
+  var rig = Rig.empty(design)
+  for name in closed { rig.set(name, true) }
   rig.fill("trough", in_trough)
   rig
 }
@@ -38,26 +45,36 @@ pub fn set_column(edit rows: [u64], switch: Switch, is_one: Bool) {
   if is_one { rows[switch.row] |= u64(1) << switch.column }
 }
 
-pub fn Rig.wait(edit self, ms: Size) {
-  for _ in 0..ms {
-    on = @controller.tick(@rows)
-    if on != 0 {
-      for output in 0..64 {
-        @starts[output] += Int(((on & ~@on) >> output) & 1)
-        @on_ms[output] += Int((on >> output) & 1)
-      }
-    }
+// A rig, or something that works one.
+pub trait Clocked {
+  wait(edit self, ms: Size)
+  pulses_of(self, output: Int) -> Int
+}
 
-    @on = on
+pub Rig is Clocked {
+  fn pulses_of(self, output: Int) -> Int { @starts[output] }
+
+  fn wait(edit self, ms: Size) {
+    for _ in 0..ms {
+      on = @controller.tick(@rows)
+      if on != 0 {
+        for output in 0..64 {
+          @starts[output] += Int(((on & ~@on) >> output) & 1)
+          @on_ms[output] += Int((on >> output) & 1)
+        }
+      }
+
+      @on = on
+    }
   }
 }
 
 // Waits for an output's next pulse to begin, and returns how long that took.
-pub fn Rig.wait_for_pulse(edit self, output: Int) -> Int {
-  starts = @starts[output]
+pub fn Clocked.wait_for_pulse(edit self, output: Int) -> Int {
+  pulses = @pulses_of(output)
   for ms in 1..20_000 {
     @wait(1)
-    if @starts[output] > starts { return ms }
+    if @pulses_of(output) > pulses { return ms }
   }
 
   panic("output {output} wasn't pulsed")

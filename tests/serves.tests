@@ -1,7 +1,7 @@
 // A trough that serves one ball at a time into a launcher's lane, from which it's plunged by hand.
 import ../design { Design, Device, Rule, Switch }
 import ./cabinet { Cabinet }
-import ./rig { Rig, is_about }
+import ./rig { Clocked, Rig, is_about }
 import ./small {
   hand_plunger, launch_coil, launching_design, magnet, standard_launcher, trough_kicker,
 }

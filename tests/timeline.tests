@@ -1,6 +1,5 @@
 // A table whose balls a test moves at exact times. Only the kicks take care of themselves.
 import ../design { Design, Device, Rule, Switch }
-import ../pinball { Controller }
 import ./rig { Rig, set_column }
 import ./small { standard_design }
 
@@ -31,8 +30,7 @@ pub data Timeline { rig: Rig, pockets: List<Pocket> }
 
 // Powers up with these many balls in the devices, starting with the trough.
 pub fn Timeline.new(design: Design, balls: [Int] = [4]) -> Timeline {
-  var rig = Rig { design, controller: Controller.new(design), rows: List.filled(design.rows(), 0) }
-  for switch in design.all_switches() { rig.set(switch.name, false) }
+  rig = Rig.empty(design)
   var pockets = design.all_devices().map(pocket_of)
   kicker: Int? = if design.launcher?.coil is some(coil) { coil.output } else { none }
   pockets.push(Pocket { name: "lane", switches: [rig.switch("lane")], kicker })
