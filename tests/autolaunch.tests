@@ -2,7 +2,7 @@
 import ../design { Design, Rule }
 import ./cabinet { Cabinet }
 import ./rig { Clocked, Rig, is_about }
-import ./small { launch_coil, launching_design, magnet, trough_kicker }
+import ./small { add_magnet, launch_coil, launching_design, trough_kicker, with_ball_save }
 
 fn started(design: Design) -> Cabinet {
   var cabinet = Cabinet.new(design)
@@ -36,7 +36,7 @@ test "a multiball's balls are launched one at a time" {
 }
 
 test "a saved ball's replacement is launched, but a locked one's isn't" {
-  var design = Design { ..launching_design(), ball_save_ms: 8000 }
+  var design = with_ball_save(launching_design())
   design.rules.push(Rule { on: :entered("lock"), then: [:lock] })
 
   // With a slow trough and no exit, the lock comes while the last serve is still unconfirmed.
@@ -88,11 +88,7 @@ test "a waiting ball is launched when a multiball starts, even one that has no o
 
 test "a ball that rolls into the lane after its multiball or its save waits for the player" {
   is_saved = each(true, false)
-  design = if is_saved {
-    Design { ..launching_design(), ball_save_ms: 8000 }
-  } else {
-    launching_design(2)
-  }
+  design = if is_saved { with_ball_save(launching_design()) } else { launching_design(2) }
 
   var cabinet = Cabinet.playing(design)
   if is_saved { expect cabinet.sim.plunge() }
@@ -107,12 +103,8 @@ test "a ball that rolls into the lane after its multiball or its save waits for 
 fn short_of_power() -> Design {
   var design = Design { ..launching_design(), supply_ma: 12_000 }
   design.trough.kicker.draw_ma = 6000
-  design.coils.push(magnet)
-  design.rules.extend([
-    Rule { on: :closed("flipper"), then: [:hold("magnet"), :multiball(2)] },
-    Rule { on: :opened("flipper"), then: [:release("magnet")] },
-  ])
-
+  add_magnet(edit design)
+  design.rules.push(Rule { on: :closed("flipper"), then: [:multiball(2)] })
   design
 }
 
@@ -132,7 +124,7 @@ test "a ball that rolls into the lane is launched before a serve that was waitin
 }
 
 test "a saved ball's replacement is launched even if it jams in the trough first" {
-  var cabinet = Cabinet.playing(Design { ..launching_design(), ball_save_ms: 8000 })
+  var cabinet = Cabinet.playing(with_ball_save(launching_design()))
   expect cabinet.sim.plunge()
   cabinet.sim.weaken("trough", 3)
   cabinet.shoot("trough")

@@ -4,7 +4,7 @@ import ../design { Design, Rule }
 import ../simulator { Physics, Shot }
 import ./cabinet { Cabinet }
 import ./rig { Rig }
-import ./small { small_design, standard_design }
+import ./small { saucer_kicker, small_design, standard_design }
 
 const chatters = "saucer can't count its balls while a switch chatters"
 
@@ -13,7 +13,7 @@ fn kicked(ms: Size, weak_kicks: Size = 0) -> Cabinet {
   var cabinet = Cabinet.playing(standard_design(), 2)
   cabinet.sim.weaken("saucer", weak_kicks)
   expect cabinet.sim.send(:device("saucer"))
-  while cabinet.rig.starts[2] == 0 { cabinet.wait(1) }
+  while cabinet.rig.starts[saucer_kicker] == 0 { cabinet.wait(1) }
   cabinet.wait(ms)
   cabinet.set_chattering("saucer 0", true)
   cabinet
@@ -93,7 +93,7 @@ test "a game can start if a saucer chatters as it's emptied at power-up, or from
   var design = standard_design()
   design.devices[1].settle_ms = 200
   var rig = Rig.powered_up(design, 4 - in_saucer, ["saucer 0"][..in_saucer])
-  while rig.starts[2] < in_saucer { rig.wait(1) }
+  while rig.starts[saucer_kicker] < in_saucer { rig.wait(1) }
   for step in 0..220 {
     rig.set("saucer 0", step % 2 == 1)
     if step == 60 { rig.set("trough 3", true) }

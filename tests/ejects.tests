@@ -1,7 +1,7 @@
 // A saucer with the default timings, which scores 1 for an entry and 100 for an eject.
 import ../design { DebounceMs, Design, Device, Rule }
 import ./rig { Rig }
-import ./small { small_design }
+import ./small { saucer_kicker, small_design }
 
 const failed = "saucer failed to eject, and will try again"
 
@@ -29,13 +29,13 @@ fn playing(design: Design) -> Rig {
 
 // Leaves a ball in the saucer until it's kicked off the switch.
 fn sit_until_kicked(edit rig: Rig) {
-  kicks = rig.starts[2]
+  kicks = rig.starts[saucer_kicker]
   rig.set("saucer 0", true)
   for _ in 0..2000 {
-    if rig.starts[2] == kicks { rig.wait(1) }
+    if rig.starts[saucer_kicker] == kicks { rig.wait(1) }
   }
 
-  expect rig.starts[2] == kicks + 1
+  expect rig.starts[saucer_kicker] == kicks + 1
   rig.set("saucer 0", false)
 }
 

@@ -2,12 +2,11 @@
 import ../design { Coil, Design, Lamp, Mode, Rule }
 import ./cabinet { Cabinet }
 import ./rig { Clocked, Rig }
-import ./small { launch_coil, launching_design, magnet, trough_kicker }
+import ./small {
+  add_magnet, flasher, launch_coil, launching_design, lock_kicker, saucer_kicker, trough_kicker,
+}
 import ./timeline { Timeline, plain_design }
 
-const saucer_kicker = 2
-const lock_kicker = 3
-const flasher = 10
 const trough_flasher = 11
 const launch_flasher = 12
 const failed = "saucer failed to eject, and will try again"
@@ -83,12 +82,7 @@ test "each retry runs the rules again" {
 
 test "nothing flashes while a kick waits for power, or for one that's called off" {
   var design = flashing_design()
-  design.coils.push(magnet)
-  design.rules.extend([
-    Rule { on: :closed("flipper"), then: [:hold("magnet")] },
-    Rule { on: :opened("flipper"), then: [:release("magnet")] },
-  ])
-
+  add_magnet(edit design)
   var rig = playing(design).rig
   rolls_out = each(false, true)
   for name in ["flipper", "saucer 0"] { rig.set(name, true) }

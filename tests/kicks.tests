@@ -1,30 +1,24 @@
 // A saucer whose kicks have to wait for power while a magnet is held.
 import ../design { Coil, Design, Mode, Rule }
 import ./rig { Rig }
-import ./small { small_design }
-
-const kicker = 2
+import ./small { add_magnet, magnet, saucer_kicker, small_design }
 
 // The ramp holds the magnet and the bumper releases it. The flipper lights the saucer to lock one
 // ball, which scores 1.
 fn playing() -> Rig {
   var design = Design { ..small_design(), search_after_ms: 500, search_rounds: 99 }
   design.devices[0].kicker.is_searched = true
-  design.coils.push(Coil {
-    name: "magnet",
-    output: 9,
-    draw_ma: 5500,
-    max_on_ms: 600_000,
-    duty_percent: 100,
-  })
-
   design.modes = [Mode { name: "lit" }]
   design.rules = [
-    Rule { on: :closed("ramp"), then: [:hold("magnet")] },
-    Rule { on: :closed("bumper"), then: [:release("magnet")] },
     Rule { on: :closed("flipper"), then: [:start("lit")] },
     Rule { on: :entered("saucer"), during: ["lit"], then: [:lock, :stop("lit"), :score(1)] },
   ]
+
+  add_magnet(edit design, :closed("ramp"), :closed("bumper"), Coil {
+    ..magnet,
+    draw_ma: 5500,
+    max_on_ms: 600_000,
+  })
 
   Rig.playing(design)
 }
@@ -42,7 +36,7 @@ test "a search's pulse that had to wait doesn't kick out a ball that has been lo
   rig.wait(600)
   expect rig.faults() == ["searching for a ball"]
   lock_and_release_magnet(edit rig)
-  expect rig.score() == 1 and rig.starts[kicker] == 0
+  expect rig.score() == 1 and rig.starts[saucer_kicker] == 0
 }
 
 test "nor does the kick for an earlier ball that got out by itself" {
@@ -50,7 +44,7 @@ test "nor does the kick for an earlier ball that got out by itself" {
   rig.hit("ramp")
   for balls in [1, 0] { rig.fill("saucer", balls) }
   lock_and_release_magnet(edit rig)
-  expect rig.score() == 1 and rig.starts[kicker] == 0
+  expect rig.score() == 1 and rig.starts[saucer_kicker] == 0
 }
 
 type Move = hold_magnet | release_magnet | light | ball_in | ball_out | wait_for_search
@@ -60,7 +54,7 @@ test "whatever came before, a locked ball is never kicked and any other one is" 
 ) {
   var rig = playing(), is_inside = false, is_locked = false
   for move in moves {
-    kicks = rig.starts[kicker]
+    kicks = rig.starts[saucer_kicker]
     score = rig.score()
     match move {
       :hold_magnet => rig.hit("ramp")
@@ -74,12 +68,12 @@ test "whatever came before, a locked ball is never kicked and any other one is" 
       }
     }
 
-    if is_locked { expect rig.starts[kicker] == kicks }
+    if is_locked { expect rig.starts[saucer_kicker] == kicks }
     if rig.score() > score { is_locked = true }
   }
 
-  kicks = rig.starts[kicker]
+  kicks = rig.starts[saucer_kicker]
   rig.hit("bumper")
   rig.wait(11_000)
-  if is_inside { expect (rig.starts[kicker] > kicks) == not is_locked }
+  if is_inside { expect (rig.starts[saucer_kicker] > kicks) == not is_locked }
 }

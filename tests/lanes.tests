@@ -2,14 +2,12 @@
 import ../design { Design, Lamp, Rule, Switch }
 import ./cabinet { Cabinet }
 import ./rig { Rig }
-import ./small { small_design, standard_design }
+import ./small { small_design, standard_design, with_ball_save }
 
 const stuck = "lane is stuck closed"
 
-fn saving_design() -> Design { Design { ..standard_design(), ball_save_ms: 8000 } }
-
 test "a stuck lane is reported once, and doesn't keep the ball save on" {
-  var cabinet = Cabinet.playing(saving_design())
+  var cabinet = Cabinet.playing(with_ball_save(standard_design()))
   cabinet.set_stuck("lane", true)
   cabinet.wait(500)
   for ball in 1..=3 {
@@ -26,7 +24,7 @@ test "a stuck lane is reported once, and doesn't keep the ball save on" {
 }
 
 test "a player who waits for five minutes still has the ball save" {
-  var cabinet = Cabinet.playing(saving_design())
+  var cabinet = Cabinet.playing(with_ball_save(standard_design()))
   cabinet.set_stuck("lane", true)
   cabinet.wait(300_000)
   cabinet.set_stuck("lane", false)
@@ -37,7 +35,7 @@ test "a player who waits for five minutes still has the ball save" {
 }
 
 test "a ball can wait in the lane while the other ball of a multiball plays" {
-  var design = saving_design()
+  var design = with_ball_save(standard_design())
   design.rules.push(Rule { on: :turn_started, then: [:multiball(2)] })
 
   // A ball from the saucer hits the ramp before it has been counted out.

@@ -1,8 +1,8 @@
 // Balls that the player launches with the button, and launches that fail.
-import ../design { Design, Launcher, Rule, SwitchKind }
+import ../design { Design, Launcher, SwitchKind }
 import ./cabinet { Cabinet }
 import ./rig { Clocked, Rig, is_about }
-import ./small { launch_coil, launching_design, magnet, standard_launcher, trough_kicker }
+import ./small { add_magnet, launch_coil, launching_design, standard_launcher, trough_kicker }
 
 const failed = "launcher failed to eject, and will try again"
 const jammed = "launcher is jammed"
@@ -103,12 +103,7 @@ fn with_a_magnet() -> Design {
   var launcher = standard_launcher()
   if edit launcher.coil is some(coil) { coil.is_searched = true }
   var design = launching_design(1, launcher)
-  design.coils.push(magnet)
-  design.rules.extend([
-    Rule { on: :closed("ramp"), then: [:hold("magnet")] },
-    Rule { on: :closed("flipper"), then: [:release("magnet")] },
-  ])
-
+  add_magnet(edit design, :closed("ramp"), :closed("flipper"))
   design
 }
 

@@ -1,7 +1,7 @@
 import ../design { Design, Rule }
 import ../pinball { Controller }
 import ./rig { Rig }
-import ./small { small_design }
+import ./small { bumper_coil, lock_kicker, saucer_kicker, small_design, trough_kicker }
 
 test "a healthy machine counts its balls and does nothing" {
   var rig = Rig.new(small_design())
@@ -23,7 +23,9 @@ test "a ball that's moved to the saucer by hand is followed, and kicked out" {
   expect rig.counts() == (3, 0, 0) and rig.controller.balls_in(1) == 1
   rig.wait(100)
   rig.eject("saucer", 0)
-  expect rig.counts() == (2, 1, 0) and rig.starts[2] == 2 and rig.on_ms[2] == 40
+  expect rig.counts() == (2, 1, 0)
+    and rig.starts[saucer_kicker] == 2
+    and rig.on_ms[saucer_kicker] == 40
   expect rig.faults() == ["saucer failed to eject, and will try again"]
 }
 
@@ -75,7 +77,10 @@ test "a quiet ball is searched for twice, reported missing, and found when it mo
   expect rig.faults() == ["searching for a ball", "searching for a ball"]
 
   // The trough isn't fired since it has balls in it, nor the lock since it isn't marked.
-  expect rig.starts[..4] == [2, 0, 2, 0] and rig.counts() == (2, 1, 0)
+  expect rig.starts[bumper_coil] == 2 and rig.starts[saucer_kicker] == 2
+  expect rig.starts[trough_kicker] == 0
+    and rig.starts[lock_kicker] == 0
+    and rig.counts() == (2, 1, 0)
   rig.wait(200)
   expect rig.faults() == ["1 ball went missing"] and rig.counts() == (2, 0, 1)
   rig.hit("start")
@@ -91,7 +96,7 @@ test "a hit starts the search again from the beginning" {
     rig.hit("ramp")
   }
 
-  expect rig.counts() == (2, 1, 0) and rig.starts[0] == 6
+  expect rig.counts() == (2, 1, 0) and rig.starts[bumper_coil] == 6
 }
 
 test "a ball that's cradled or waiting to be plunged isn't searched for" {

@@ -2,7 +2,7 @@
 import random
 import ../design { Design, Device }
 import ./rig { Rig }
-import ./small { standard_design }
+import ./small { saucer_kicker, standard_design, trough_kicker }
 import ./timeline { Timeline, plain_design }
 
 fn with_lane_closed(design: Design, in_trough: Size) -> Rig {
@@ -22,10 +22,10 @@ test "a ball in the lane at power-up is in play, and becomes the first player's"
   expect rig.counts() == (balls - 1, 1, 0) and rig.faults() == []
   rig.hit("start")
   rig.wait(60_000)
-  expect rig.up() == (1, 1) and rig.starts[1] == 0
+  expect rig.up() == (1, 1) and rig.starts[trough_kicker] == 0
   rig.set("lane", false)
   settle(edit rig, "trough", balls)
-  expect rig.up() == (1, 2) and rig.starts[1] == 1 and rig.faults() == []
+  expect rig.up() == (1, 2) and rig.starts[trough_kicker] == 1 and rig.faults() == []
 }
 
 test "if that ball is plunged first, start is ignored until it has drained" {
@@ -40,14 +40,14 @@ test "if that ball is plunged first, start is ignored until it has drained" {
   rig.set("lane", false)
   settle(edit rig, "trough", 4)
   rig.hit("start")
-  expect rig.up() == (1, 1) and rig.starts[1] == 1
+  expect rig.up() == (1, 1) and rig.starts[trough_kicker] == 1
 }
 
 test "a closed lane holds no ball if the first count is full" {
   var rig = with_lane_closed(standard_design(), 4)
   expect rig.counts() == (4, 0, 0) and rig.faults() == []
   rig.hit("start")
-  expect rig.up() == (1, 1) and rig.starts[1] == 1
+  expect rig.up() == (1, 1) and rig.starts[trough_kicker] == 1
 }
 
 test "a closed lane only accounts for one ball" {
@@ -85,7 +85,7 @@ test "wherever the balls are at power-up, they're counted there, and a game star
   expect rig.counts() == (in_trough, in_lane, lost - found)
   rig.hit("start")
   expect rig.up() == if in_trough + in_lane > 0 { (1, 1) } else { (0, 0) }
-  expect rig.starts[1] == Int(in_lane == 0 and in_trough > 0)
+  expect rig.starts[trough_kicker] == Int(in_lane == 0 and in_trough > 0)
 }
 
 test "a lane that turns out to be stuck has no ball for the first player" {
@@ -102,7 +102,7 @@ test "a lane that turns out to be stuck has no ball for the first player" {
   expect rig.up() == (0, 0) and rig.counts() == (3, 1, 0)
   settle(edit rig, "trough", 4)
   rig.hit("start")
-  expect rig.up() == (1, 1) and rig.starts[1] == 1
+  expect rig.up() == (1, 1) and rig.starts[trough_kicker] == 1
 }
 
 fn with_a_ball_in_the_saucer(in_trough: Int) -> Timeline {
@@ -128,7 +128,7 @@ test "the saucer's ball is kicked as soon as the slowest device has had its time
   var line = Timeline.new(design, [3, 1])
   for (ms, kicks) in [(settle_ms, 0), (settle_ms + 20, 1), (3000, 1)] {
     line.until(ms)
-    expect line.rig.starts[2] == kicks
+    expect line.rig.starts[saucer_kicker] == kicks
   }
 
   expect line.rig.faults() == []

@@ -1,11 +1,11 @@
 // On a retry, `kicked` rules only warn.
 import random
 import ../design { Action, Coil, Design, Lamp, Launcher, Lifetime, Mode, Rule, Trigger }
-import ./small { launch_coil, launching_design, magnet, standard_launcher, trough_kicker }
+import ./small {
+  add_magnet, flasher, flipper_coil, launch_coil, launching_design, magnet, saucer_kicker,
+  standard_launcher, trough_kicker,
+}
 import ./timeline { Timeline, plain_design }
-
-const saucer_kicker = 2
-const flasher = 10
 
 // Each of the part's kicks flashes and lights a lamp, and starts a mode that scores as it ends.
 fn prize_design(take design: Design, part: Str) -> Design {
@@ -121,13 +121,13 @@ test "a retry starts or stops a mode only if that just lights lamps" {
 
 test "a retry holds and releases coils" {
   var design = plain_design([
-    Rule { on: :kicked("saucer"), then: [:hold("flipper"), :release("magnet")] },
-    Rule { on: :closed("bumper"), then: [:release("flipper"), :hold("magnet")] },
+    Rule { on: :kicked("saucer"), then: [:hold("flipper")] },
+    Rule { on: :closed("bumper"), then: [:release("flipper")] },
   ])
 
-  design.coils.push(Coil { ..magnet, draw_ma: 1000 })
+  add_magnet(edit design, :closed("bumper"), :kicked("saucer"), Coil { ..magnet, draw_ma: 1000 })
   var line = after_a_retry(design)
-  expect line.rig.starts[63] == 2 and line.rig.starts[magnet.output] == 1
+  expect line.rig.starts[flipper_coil] == 2 and line.rig.starts[magnet.output] == 1
   expect (line.rig.on >> magnet.output) & 1 == 0
 }
 

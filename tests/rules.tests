@@ -1,6 +1,8 @@
 import ../design { Design, Mode, Rule }
 import ./rig { Rig }
-import ./small { small_design }
+import ./small {
+  bumper_coil, flipper_coil, lock_kicker, saucer_kicker, small_design, trough_kicker,
+}
 import ./timeline { Timeline, plain_design }
 
 fn playing(rules: [Rule], modes: [Mode] = []) -> Rig {
@@ -16,7 +18,7 @@ test "a bouncing hit scores once and fires once, and only in a game" {
   rules: List<Rule> = [Rule { on: :closed("bumper"), then: [:score(100), :pulse("bumper")] }]
   var idle = Rig.new(Design { ..small_design(), rules }), rig = playing(rules)
   idle.hit("bumper")
-  expect idle.score() == 0 and idle.starts[0] == 0
+  expect idle.score() == 0 and idle.starts[bumper_coil] == 0
   for ms in [1, 1, 3, 2, 9, 3, 2, 1, 1, 99].chunks(2) {
     for at, is_closed in [true, false] {
       rig.set("bumper", is_closed)
@@ -24,7 +26,7 @@ test "a bouncing hit scores once and fires once, and only in a game" {
     }
   }
 
-  expect rig.score() == 100 and rig.starts[0] == 1 and rig.on_ms[0] == 20
+  expect rig.score() == 100 and rig.starts[bumper_coil] == 1 and rig.on_ms[bumper_coil] == 20
 }
 
 test "a failed eject is retried without awarding its points again" {
@@ -42,7 +44,7 @@ test "a failed eject is retried without awarding its points again" {
 
   expect rig.score() == 5000
   rig.eject("saucer", 0)
-  expect rig.score() == 5001 and rig.starts[2] == 3
+  expect rig.score() == 5001 and rig.starts[saucer_kicker] == 3
   rig.fill("saucer", 1)
   expect rig.score() == 10_001
 }
@@ -55,16 +57,16 @@ test "a flipper is up while its button is held, until its limit or the end of th
 
   rig.hit("flipper")
   rig.wait(50)
-  expect rig.on_ms[63] == 10
+  expect rig.on_ms[flipper_coil] == 10
   rig.set("flipper", true)
   rig.wait(5000)
-  expect rig.on_ms[63] == 2010 and rig.faults() == ["flipper was cut off at its limit"]
+  expect rig.on_ms[flipper_coil] == 2010 and rig.faults() == ["flipper was cut off at its limit"]
   rig.hit("flipper")
   rig.set("flipper", true)
   rig.wait(100)
-  expect rig.on >> 63 == 1
+  expect rig.on >> flipper_coil == 1
   rig.fill("trough", 3)
-  expect rig.on >> 63 == 0
+  expect rig.on >> flipper_coil == 0
 }
 
 test "a timed mode multiplies points for exactly its time" {
@@ -174,7 +176,7 @@ test "two locks start a multiball, whose turn lasts until the last ball drains" 
   var rig = playing(locking)
   rig.fill("lock", 1)
   rig.eject("trough", 1)
-  expect rig.counts() == (2, 1, 0) and rig.starts[3] == 0
+  expect rig.counts() == (2, 1, 0) and rig.starts[lock_kicker] == 0
   rig.fill("lock", 2)
   rig.fill("trough", 0)
   rig.fill("lock", 1)
@@ -224,7 +226,7 @@ test "a multiball takes the ball that an earlier rule has just locked" {
   rig.fill("lock", 1)
   rig.eject("trough", 1)
   rig.fill("lock", 2)
-  expect rig.starts[1] == 2 and rig.score() == 1
+  expect rig.starts[trough_kicker] == 2 and rig.score() == 1
   rig.eject("lock", 1)
   rig.eject("lock", 0)
   expect rig.counts() == (1, 2, 0)
@@ -261,7 +263,7 @@ test "a missing ball that comes in as another is being kicked scores once that o
   rig.set("saucer 0", true)
   rig.wait(each(5, 10, 20))
   rig.set("lock 0", true)
-  while rig.starts[2] == 0 { rig.wait(1) }
+  while rig.starts[saucer_kicker] == 0 { rig.wait(1) }
   rig.set("saucer 0", false)
   rig.wait(22)
   expect rig.score() == 0

@@ -1,11 +1,11 @@
 // Drains near the end of an 8 s ball save. The ball is plunged at 2 s, and each save scores 1.
 import random
 import ../design { Design, Lamp, Rule, Switch }
+import ./small { with_ball_save }
 import ./timeline { Timeline, plain_design }
 
-fn saving_design(settle_ms: Int = 150) -> Design {
-  var design = plain_design([Rule { on: :ball_saved, then: [:score(1)] }])
-  design.ball_save_ms = 8000
+fn save_counting_design(settle_ms: Int = 150) -> Design {
+  var design = with_ball_save(plain_design([Rule { on: :ball_saved, then: [:score(1)] }]))
   design.trough.settle_ms = settle_ms
   design
 }
@@ -22,19 +22,19 @@ const lost = (2, 0)
 
 test "a ball that lands while the save is on is saved, though it's counted later" {
   (settle_ms, after_ms) = each((150, 7900), (150, 7980), (500, 7600), (500, 7980))
-  var line = Timeline.playing(saving_design(settle_ms))
+  var line = Timeline.playing(save_counting_design(settle_ms))
   line.land(2000 + after_ms, "trough")
   expect outcome(edit line) == saved
 }
 
 test "one that lands after the save has ended isn't" {
-  var line = Timeline.playing(saving_design(each(150, 500)))
+  var line = Timeline.playing(save_counting_design(each(150, 500)))
   line.land(2000 + 8050, "trough")
   expect outcome(edit line) == lost
 }
 
 test "a brush or noise under the save doesn't cover a later drain" {
-  var line = Timeline.playing(saving_design())
+  var line = Timeline.playing(save_counting_design())
   match each("brush", "noise", "rattle") {
     "brush" => line.close_for(9800, "trough 3", each(1, 30))
     "noise" => for ms in 9000..10_300 by 10 { line.close_for(ms, "trough 3", 1) }
@@ -51,7 +51,7 @@ test "a brush or noise under the save doesn't cover a later drain" {
 test "a rule's save can make the one that's on longer, but never shorter" {
   (hit_ms, drain_ms, expected) =
     each((3000, 9000, saved), (9500, 10_400, saved), (9500, 10_600, lost))
-  var design = saving_design()
+  var design = save_counting_design()
   design.rules.push(Rule { on: :closed("bumper"), then: [:save(1000)] })
   var line = Timeline.playing(design)
   line.hit(hit_ms, "bumper")
@@ -61,7 +61,7 @@ test "a rule's save can make the one that's on longer, but never shorter" {
 
 // The bumper starts a multiball of this many, all of which are plunged, and the ramp starts a save.
 fn in_multiball(balls: Int) -> Timeline {
-  var design = Design { ..saving_design(), ball_save_ms: 0 }
+  var design = Design { ..save_counting_design(), ball_save_ms: 0 }
   design.rules.extend([
     Rule { on: :closed("bumper"), then: [:multiball(balls)] },
     Rule { on: :closed("ramp"), then: [:save(1000)] },
@@ -126,7 +126,7 @@ test "whatever the timings and the bounces, a drain is saved just if the lamp wa
   set_time_limit(120s)
   var rng = random.new(each(0..200))
   settle_ms = 10 + rng.below(490)
-  var design = Design { ..saving_design(settle_ms), ball_save_ms: 1500, save_lamp: "save" }
+  var design = Design { ..save_counting_design(settle_ms), ball_save_ms: 1500, save_lamp: "save" }
   design.lamps = [Lamp { name: "save", output: 0 }]
   debounce_ms = [1, 4, 1 + rng.below(min(settle_ms - 1, 255))][rng.below(3)]
   for edit switch in design.trough.switches { switch.debounce_ms = debounce_ms }

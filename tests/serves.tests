@@ -3,7 +3,8 @@ import ../design { Design, Device, Rule, Switch }
 import ./cabinet { Cabinet }
 import ./rig { Clocked, Rig, is_about }
 import ./small {
-  hand_plunger, launch_coil, launching_design, magnet, standard_launcher, trough_kicker,
+  add_magnet, hand_plunger, launch_coil, launching_design, standard_launcher, trough_kicker,
+  with_ball_save,
 }
 import ./timeline { Timeline, plain_design }
 
@@ -55,12 +56,8 @@ test "the next turn's serve waits for the lane too" {
 
 test "a kick that's waiting for power is held back if a ball rolls into the lane" {
   var design = launching_design(1, hand_plunger())
-  design.coils.push(magnet)
-  design.rules.extend([
-    Rule { on: :closed("flipper"), then: [:hold("magnet"), :multiball(2)] },
-    Rule { on: :opened("flipper"), then: [:release("magnet")] },
-  ])
-
+  add_magnet(edit design)
+  design.rules.push(Rule { on: :closed("flipper"), then: [:multiball(2)] })
   var cabinet = Cabinet.playing(design)
   expect cabinet.sim.plunge()
   cabinet.wait(2000)
@@ -145,12 +142,8 @@ test "a ball that's really in the lane isn't missed while it has yet to be count
   expect cabinet.rig.counts() == (3, 1, 0) and cabinet.rig.faults() == []
 }
 
-fn saving_design(balls: Int) -> Design {
-  Design { ..launching_design(balls, hand_plunger()), ball_save_ms: 8000 }
-}
-
 test "a second ball that's left in the lane doesn't keep the ball save on" {
-  var design = saving_design(2)
+  var design = with_ball_save(launching_design(2, hand_plunger()))
   design.rules.push(Rule { on: :multiball_ended, then: [:score(1000)] })
   var cabinet = Cabinet.playing(design)
   expect cabinet.sim.plunge()
@@ -163,7 +156,7 @@ test "a second ball that's left in the lane doesn't keep the ball save on" {
 }
 
 test "the only ball in play still stops the ball save's clock while it's in the lane" {
-  var cabinet = Cabinet.playing(saving_design(1))
+  var cabinet = Cabinet.playing(with_ball_save(launching_design(1, hand_plunger())))
   cabinet.wait(20_000)
   expect cabinet.sim.plunge()
   seconds = each(7, 8)
@@ -176,7 +169,7 @@ test "the only ball in play still stops the ball save's clock while it's in the 
 }
 
 test "another lane stops it however many balls are in play" {
-  var design = saving_design(2)
+  var design = with_ball_save(launching_design(2, hand_plunger()))
   design.switches.push(Switch { name: "other lane", row: 0, column: 5, kind: :shooter_lane })
   design.rules.push(Rule { on: :ball_saved, then: [:score(1000)] })
   var cabinet = Cabinet.playing(design)

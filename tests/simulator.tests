@@ -1,4 +1,4 @@
-import ../design { Design, Rule }
+import ../design { Rule }
 import ../pinball { Controller }
 import ../simulator { Physics, Shot, Table }
 import ./small { launch_coil, launching_design, small_design, trough_kicker }

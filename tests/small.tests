@@ -1,5 +1,14 @@
 // A small machine for tests, with three balls, a saucer and a lock for two.
-import ../design { Coil, Design, Device, Launcher, Row, Rule, Switch }
+import ../design { Coil, Design, Device, Launcher, Row, Rule, Switch, Trigger }
+
+// The coils' outputs. A device's switches are in the row with the same number as its kicker.
+pub const bumper_coil = 0
+pub const trough_kicker = 1
+pub const saucer_kicker = 2
+pub const lock_kicker = 3
+pub const launch_coil = 4
+pub const flasher = 10
+pub const flipper_coil = 63
 
 fn device(name: Str, row: Row, size: Size) -> Device {
   Device {
@@ -16,8 +25,8 @@ pub fn small_design() -> Design {
     balls: 3,
     supply_ma: 10_000,
     ball_save_ms: 0,
-    trough: device("trough", 1, 3),
-    devices: [device("saucer", 2, 1), device("lock", 3, 2)],
+    trough: device("trough", trough_kicker, 3),
+    devices: [device("saucer", saucer_kicker, 1), device("lock", lock_kicker, 2)],
     switches: [
       Switch { name: "start", row: 0, column: 0, kind: :button },
       Switch { name: "flipper", row: 0, column: 1, kind: :flipper_button },
@@ -26,8 +35,14 @@ pub fn small_design() -> Design {
       Switch { name: "ramp", row: 0, column: 63, is_inverted: true },
     ],
     coils: [
-      Coil { name: "bumper", output: 0, draw_ma: 4000, is_searched: true },
-      Coil { name: "flipper", output: 63, draw_ma: 500, max_on_ms: 2000, duty_percent: 100 },
+      Coil { name: "bumper", output: bumper_coil, draw_ma: 4000, is_searched: true },
+      Coil {
+        name: "flipper",
+        output: flipper_coil,
+        draw_ma: 500,
+        max_on_ms: 2000,
+        duty_percent: 100,
+      },
     ],
   }
 }
@@ -39,7 +54,7 @@ pub fn standard_design() -> Design {
   Design {
     ..small,
     balls: 4,
-    trough: Device { ..with_default_timings(device("trough", 1, 4)), exit: "lane" },
+    trough: Device { ..with_default_timings(device("trough", trough_kicker, 4)), exit: "lane" },
     devices: small.devices.map(with_default_timings),
     rules: [
       Rule { on: :entered("saucer"), then: [:score(1)] },
@@ -47,10 +62,6 @@ pub fn standard_design() -> Design {
     ],
   }
 }
-
-// The outputs of the trough's kicker and the launcher's coil.
-pub const trough_kicker = 1
-pub const launch_coil = 4
 
 pub fn standard_launcher() -> Launcher {
   Launcher {
@@ -88,6 +99,21 @@ pub const magnet = Coil {
   max_on_ms: 60_000,
   duty_percent: 100,
 }
+
+// Adds a magnet that's held while the flipper button is down, unless it's given other triggers.
+pub fn add_magnet(
+  edit design: Design,
+  hold: Trigger = :closed("flipper"),
+  release: Trigger = :opened("flipper"),
+  coil: Coil = magnet,
+) {
+  design.coils.push(coil)
+  design.rules.push(Rule { on: hold, then: [:hold(coil.name)] })
+  design.rules.push(Rule { on: release, then: [:release(coil.name)] })
+}
+
+// The designs above have no ball save, and this gives one the usual 8 s.
+pub fn with_ball_save(take design: Design) -> Design { Design { ..design, ball_save_ms: 8000 } }
 
 fn with_default_timings(quick: Device) -> Device {
   Device { name: quick.name, switches: quick.switches, kicker: quick.kicker }

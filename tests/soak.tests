@@ -4,7 +4,9 @@ import random
 import ../design { Action, Coil, Design, Launcher, Mode, Rule, Switch, Trigger }
 import ../pinball { Controller }
 import ../simulator { Physics, Shot, Table }
-import ./small { launch_coil, small_design, standard_launcher, trough_kicker }
+import ./small {
+  launch_coil, lock_kicker, saucer_kicker, small_design, standard_launcher, trough_kicker,
+}
 
 // `credit` is the on-time that a coil has in hand, in hundredths of a millisecond.
 data Meter { coil: Coil, on_ms: Int = 0, off_ms: Int = 1 << 32, credit: Int }
@@ -252,8 +254,8 @@ test "through multiballs and weak launches, the lane holds one ball and scores o
 
 const kicking_parts = [
   ("trough", trough_kicker),
-  ("saucer", 2),
-  ("lock", 3),
+  ("saucer", saucer_kicker),
+  ("lock", lock_kicker),
   ("launcher", launch_coil),
 ]
 

@@ -1,6 +1,6 @@
 import ../design { Design }
 import ./rig { Rig }
-import ./small { small_design }
+import ./small { saucer_kicker, small_design, trough_kicker }
 
 test "players take turns, and can only join on the first ball" {
   var rig = Rig.playing(Design { ..small_design(), balls_per_game: 2 })
@@ -15,7 +15,7 @@ test "players take turns, and can only join on the first ball" {
   rig.fill("trough", 3)
   rig.wait(1000)
   expect rig.up() == (0, 0) and rig.controller.players() == 2
-  expect rig.starts[1] == 4 and rig.faults() == []
+  expect rig.starts[trough_kicker] == 4 and rig.faults() == []
 }
 
 test "no more than max_players can join" {
@@ -108,10 +108,11 @@ test "a jam ends when its ball is shaken free, so the next ball in is kicked and
   var rig = Rig.playing(small_design())
   rig.fill("saucer", 1)
   rig.eject("trough", 1)
-  expect rig.faults().last() == "saucer is jammed" and rig.starts[1..3] == [2, 3]
+  expect rig.faults().last() == "saucer is jammed"
+  expect rig.starts[trough_kicker] == 2 and rig.starts[saucer_kicker] == 3
   rig.fill("saucer", 0)
   rig.fill("trough", 2)
   rig.fill("saucer", 1)
   rig.wait(100)
-  expect rig.starts[1..3] == [2, 4]
+  expect rig.starts[trough_kicker] == 2 and rig.starts[saucer_kicker] == 4
 }

@@ -1,22 +1,18 @@
 // A lock with one ball locked, and a second whose kick has to wait for power.
 import random
 import ../design { Coil, Design, Mode, Rule }
-import ./small { magnet, trough_kicker }
+import ./small { add_magnet, lock_kicker, saucer_kicker, trough_kicker }
 import ./timeline { Timeline, plain_design }
-
-const kicker = 3
 
 // The lock keeps only the first ball, and scores 100 for an eject. The flipper holds the magnet.
 fn locking_design() -> Design {
   var design = plain_design([
     Rule { on: :entered("lock"), unless: ["locked"], then: [:lock, :start("locked")] },
     Rule { on: :ejected("lock"), then: [:score(100)] },
-    Rule { on: :closed("flipper"), then: [:hold("magnet")] },
-    Rule { on: :opened("flipper"), then: [:release("magnet")] },
   ])
 
   design.modes = [Mode { name: "locked" }]
-  design.coils.push(magnet)
+  add_magnet(edit design)
   design
 }
 
@@ -42,7 +38,7 @@ test "a kick whose ball has just rolled out doesn't throw out the locked one" {
   line.leave(7000, "lock")
   release(edit line, each(7020, 7100, 7200))
   line.until(11_000)
-  expect line.rig.starts[kicker] == 0 and line.rig.score() == 0
+  expect line.rig.starts[lock_kicker] == 0 and line.rig.score() == 0
   expect line.rig.controller.balls_in(2) == 1 and line.rig.counts() == (3, 1, 0)
   expect line.rig.faults() == ["a ball left lock without being kicked"]
 }
@@ -53,9 +49,9 @@ test "a ball that only rattled is still kicked" {
   line.land(7050, "lock")
   release(edit line, 7100)
   line.until(7500)
-  expect line.rig.starts[kicker] == 1
+  expect line.rig.starts[lock_kicker] == 1
   line.until(11_000)
-  expect line.rig.starts[kicker] == 1 and line.rig.score() == 100 and line.rig.faults() == []
+  expect line.rig.starts[lock_kicker] == 1 and line.rig.score() == 100 and line.rig.faults() == []
   expect line.rig.controller.balls_in(2) == 1 and line.rig.counts() == (3, 1, 0)
 }
 
@@ -95,22 +91,22 @@ test "however the second ball comes and goes, the locked one stays and the secon
     }
 
     until_ms = line.now_ms() + rng.below([5, 50, 400][rng.below(3)])
-    while line.now_ms() < until_ms and line.rig.starts[kicker] == 0 {
+    while line.now_ms() < until_ms and line.rig.starts[lock_kicker] == 0 {
       line.until(line.now_ms() + 1)
     }
 
-    if line.rig.starts[kicker] > 0 { break }
+    if line.rig.starts[lock_kicker] > 0 { break }
   }
 
   is_there = line.balls_in("lock") == 2
   release(edit line, line.now_ms())
   line.until(line.now_ms() + 3000)
   expect line.balls_in("lock") == line.rig.controller.balls_in(2) == 1
-  expect line.rig.starts[kicker] == Int(is_there) and line.rig.score() == 100 * Int(is_there)
+  expect line.rig.starts[lock_kicker] == Int(is_there) and line.rig.score() == 100 * Int(is_there)
 }
 
 test "a waiting kick keeps its place in the queue, unless its ball rattles" {
-  (saucer_kicker, knocker) = (2, 10)
+  knocker = 11
   var design = locking_design()
   design.coils.push(Coil { name: "knocker", output: knocker, draw_ma: 7000 })
   design.rules.push(Rule { on: :closed("bumper"), then: [:pulse("knocker")] })
