@@ -1,6 +1,7 @@
 // A machine that's switched on with balls outside the trough, or with its shooter lane closed.
 import random
-import ../design { Design, Device }
+import ../design { Design }
+import ./draws { draw_timings }
 import ./rig { Rig }
 import ./small { saucer_kicker, standard_design, trough_kicker }
 import ./timeline { Timeline, plain_design }
@@ -140,17 +141,18 @@ test "only a ball that's nowhere to be seen is reported" {
   expect line.rig.counts() == (2, 1, 1) and line.rig.faults() == ["1 ball went missing"]
 }
 
-fn draw_timings(edit device: Device, edit rng: random.Rng) {
-  device.settle_ms = [150, 2 + rng.below(200), 2 + rng.below(990)][rng.below(3)]
-  debounce_ms = 1 + rng.below(min(device.settle_ms - 1, [4, 255][rng.below(2)]))
-  for edit switch in device.switches { switch.debounce_ms = debounce_ms }
+fn draw_settle_ms(edit rng: random.Rng) -> Int {
+  [150, 2 + rng.below(200), 2 + rng.below(990)][rng.below(3)]
 }
 
 test "whatever the timings and wherever the balls are, power-up reports just those that are lost" {
   set_time_limit(120s)
   var rng = random.new(each(0..300)), design = plain_design()
-  draw_timings(edit design.trough, edit rng)
-  for edit device in design.devices { draw_timings(edit device, edit rng) }
+  draw_timings(edit design.trough, draw_settle_ms(edit rng), edit rng)
+  for edit device in design.devices {
+    draw_timings(edit device, draw_settle_ms(edit rng), edit rng)
+  }
+
   (in_saucer, in_lock, lost) = (rng.below(2), rng.below(3), rng.below(2))
   in_trough = 4 - in_saucer - in_lock - lost
   var line = Timeline.new(design, [in_trough, in_saucer, in_lock])

@@ -1,6 +1,7 @@
 // Drains near the end of an 8 s ball save. The ball is plunged at 2 s, and each save scores 1.
 import random
 import ../design { Design, Lamp, Rule, Switch }
+import ./draws { set_timings }
 import ./small { with_ball_save }
 import ./timeline { Timeline, plain_design }
 
@@ -129,7 +130,7 @@ test "whatever the timings and the bounces, a drain is saved just if the lamp wa
   var design = Design { ..save_counting_design(settle_ms), ball_save_ms: 1500, save_lamp: "save" }
   design.lamps = [Lamp { name: "save", output: 0 }]
   debounce_ms = [1, 4, 1 + rng.below(min(settle_ms - 1, 255))][rng.below(3)]
-  for edit switch in design.trough.switches { switch.debounce_ms = debounce_ms }
+  set_timings(edit design.trough, settle_ms, debounce_ms)
   var line = Timeline.playing(design)
 
   // Half of the drains are within a few milliseconds of the save's end.

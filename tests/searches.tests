@@ -1,6 +1,7 @@
 // The end of a search. The ball's last hit is at 3 s, so it's due to be given up at 33 s.
 import random
 import ../design { Design }
+import ./draws { draw_debounce_ms, set_timings }
 import ./small { standard_design, trough_kicker }
 import ./timeline { Timeline, plain_design }
 
@@ -77,30 +78,21 @@ test "a ball is waited for however long it bounces, in each search" {
   expect line.rig.faults() == searches and line.rig.score() == 101
 }
 
-fn draw_timings(take design: Design, edit rng: random.Rng) -> Design {
-  settle_ms = 2 + rng.below(400)
-  debounce_ms = 1 + rng.below(min(settle_ms - 1, [4, 255][rng.below(2)]))
-  design.trough.settle_ms = settle_ms
-  for edit switch in design.trough.switches { switch.debounce_ms = debounce_ms }
-  design.devices[0].settle_ms = settle_ms
-  design.devices[0].switches[0].debounce_ms = debounce_ms
-  design
-}
-
 // A ball is due to be given up by the search, or by the first count.
 test "whatever the timings, a ball that has reached a device and stays isn't reported missing" {
   set_time_limit(120s)
   var rng = random.new(each(0..400))
-  design =
-    draw_timings(Design { ..plain_design(), search_after_ms: 1000, search_rounds: 0 }, edit rng)
-
+  var design = Design { ..plain_design(), search_after_ms: 1000, search_rounds: 0 }
+  settle_ms = 2 + rng.below(400)
+  debounce_ms = draw_debounce_ms(settle_ms, edit rng)
+  set_timings(edit design.trough, settle_ms, debounce_ms)
+  set_timings(edit design.devices[0], settle_ms, debounce_ms)
   is_power_up = rng.below(3) == 0
   var line = if is_power_up { Timeline.new(design, [3]) } else { Timeline.playing(design) }
   if not is_power_up { line.hit(2500, "bumper") }
 
   // A switch may be brushed first. The ball lands shortly before the report would come.
   (device, switch) = [("trough", "trough 3"), ("saucer", "saucer 0")][rng.below(2)]
-  settle_ms = design.trough.settle_ms
   if rng.below(2) == 0 {
     brush_ms = max(line.now_ms(), report_ms(line) - 1 - rng.below(min(settle_ms, 150)))
     line.close_for(brush_ms, [switch, "lock 0"][rng.below(2)], rng.below(min(settle_ms, 150)))

@@ -4,6 +4,7 @@ import random
 import ../design { Action, Coil, Design, Launcher, Mode, Rule, Switch, Trigger }
 import ../pinball { Controller }
 import ../simulator { Physics, Shot, Table }
+import ./draws { draw_readings, lane_mask }
 import ./small {
   launch_coil, lock_kicker, saucer_kicker, small_design, standard_launcher, trough_kicker,
 }
@@ -75,13 +76,8 @@ test "no rules and no readings get a coil past its limits, or upset the count" (
   design.rules = wild_rules(edit rng)
   if rng.below(2) == 0 { design.trough.exit = "lane" }
 
-  // A game is started properly, and after that the switches do anything at all.
   var controller = Controller.new(design), meters = meters_for(design)
-  var rows = [u64(1) << 63, 0b111, 0, 0]
-  for ms in 0..4000 {
-    if ms == 40 { rows[0] |= 1 }
-    if ms > 50 and rng.below(4) == 0 { rows[0] ^= rng.next() & rng.next() }
-    if ms > 50 and rng.below(40) == 0 { rows[1 + rng.below(3)] = rng.next() }
+  for rows in draw_readings(design, edit rng) {
     check_outputs(edit meters, controller.tick(rows), design.supply_ma)
     balls = controller.balls()
     expect balls.held + balls.in_play + balls.missing == 3
@@ -200,15 +196,11 @@ test "no rules and no readings get a kick into a busy lane, or a launch past its
 
   // The run is too short for the lane to be stuck.
   var controller = Controller.new(design), meters = meters_for(design)
-  var rows = [u64(1) << 63, 0b111, 0, 0], was_on: u64 = 0, open_ms = clear_ms
-  for ms in 0..4000 {
-    if ms == 40 { rows[0] |= 1 }
-    if ms > 50 and rng.below(4) == 0 { rows[0] ^= rng.next() & rng.next() & ~u64(0b100) }
-    if rng.below(80) == 0 { rows[0] ^= 0b100 }
-    if ms > 50 and rng.below(80) == 0 { rows[1 + rng.below(3)] = rng.next() }
+  var was_on: u64 = 0, open_ms = clear_ms
+  for rows in draw_readings(design, edit rng) {
     on = controller.tick(rows)
     check_outputs(edit meters, on, design.supply_ma)
-    open_ms = if rows[0] & 0b100 == 0 { open_ms + 1 } else { 0 }
+    open_ms = if rows[0] & lane_mask == 0 { open_ms + 1 } else { 0 }
     began = on & ~replace(edit was_on, on)
     if (began >> trough_kicker) & 1 == 1 { expect open_ms > clear_ms }
     if (began >> launch_coil) & 1 == 1 { expect open_ms == 0 }
@@ -282,12 +274,8 @@ test "whatever the rules and readings, a kick's rules run in just the tick after
 
   design.modes.push(Mode { name: "m", lasts: :ms(1) })
   var controller = Controller.new(design)
-  var rows = [u64(1) << 63, 0b111, 0, 0], was_on: u64 = 0, began: u64 = 0
-  for ms in 0..4000 {
-    if ms == 40 { rows[0] |= 1 }
-    if ms > 50 and rng.below(4) == 0 { rows[0] ^= rng.next() & rng.next() & ~u64(0b100) }
-    if rng.below(80) == 0 { rows[0] ^= 0b100 }
-    if ms > 50 and rng.below(80) == 0 { rows[1 + rng.below(3)] = rng.next() }
+  var was_on: u64 = 0, began: u64 = 0
+  for rows in draw_readings(design, edit rng) {
     was_up = controller.up()
     on = controller.tick(rows)
 

@@ -1,15 +1,10 @@
 // Simulated games on a healthy table, whose devices have slow switches or little time to spare.
 import random
-import ../design { DebounceMs, Design, Device, Millis, Rule }
+import ../design { Design, Device, Rule }
 import ../pinball { Controller, Fault }
 import ../simulator { Physics, Shot, Table }
+import ./draws { set_timings }
 import ./small { small_design }
-
-fn set_timings(edit device: Device, debounce_ms: DebounceMs, settle_ms: Millis, eject_ms: Millis) {
-  for edit switch in device.switches { switch.debounce_ms = debounce_ms }
-  device.settle_ms = settle_ms
-  device.eject_ms = eject_ms
-}
 
 // The faults leave out failed ejects, which a weak kick is meant to cause.
 data Outcome { drains: Int, score: Int, real_score: Int, faults: List<Fault> }
@@ -50,21 +45,24 @@ const saucer = Shot { target: :device("saucer"), weight: 2 }
 test "a served ball that outruns the trough's switch isn't taken for the missing one" {
   var design = small_design()
   design.trough.exit = "lane"
-  set_timings(edit design.trough, 100, 150, 1000)
+  set_timings(edit design.trough, 150, 100)
+  design.trough.eject_ms = 1000
   outcome = play(design, 2, Physics { shots: [drain] })
   expect outcome.drains == 3 and outcome.faults == [:balls_missing(1)]
 }
 
 test "a kick isn't judged before a slow switch has shown its ball leaving" {
   var design = small_design()
-  set_timings(edit design.devices[0], 100, 101, 102)
+  set_timings(edit design.devices[0], 101, 100)
+  design.devices[0].eject_ms = 102
   outcome = play(design, 3, Physics { shots: [drain, saucer] })
   expect outcome.score == outcome.real_score > 0 and outcome.faults == []
 }
 
 test "balls aren't reported missing at power-up before slow switches have shown them" {
   var design = small_design()
-  set_timings(edit design.trough, 149, 150, 1000)
+  set_timings(edit design.trough, 150, 149)
+  design.trough.eject_ms = 1000
   expect play(design, 3, Physics { shots: [drain] }).faults == []
 }
 
@@ -74,10 +72,11 @@ fn at_least(least: Int, edit rng: random.Rng) -> Int {
 }
 
 // The table's contacts bounce for 6 ms, which a design has to allow for.
-fn draw_timings(edit device: Device, edit rng: random.Rng) {
+fn draw_tight_device(edit device: Device, edit rng: random.Rng) {
   debounce_ms = at_least(6, edit rng)
   settle_ms = at_least(debounce_ms + 1, edit rng)
-  set_timings(edit device, debounce_ms, settle_ms, at_least(max(settle_ms, 20) + 1, edit rng))
+  set_timings(edit device, settle_ms, debounce_ms)
+  device.eject_ms = at_least(max(settle_ms, 20) + 1, edit rng)
   for edit switch in device.switches[1..] { switch.debounce_ms = 4 + rng.below(debounce_ms - 3) }
   device.max_tries = 99
 }
@@ -88,8 +87,8 @@ test "whatever the timings, three drains end a game, with a true score and no fa
 
   // A ball that keeps missing a full lock can be quiet for over 10 s without being lost.
   var rng = random.new(seed), design = Design { ..small_design(), search_after_ms: 30_000 }
-  draw_timings(edit design.trough, edit rng)
-  for edit device in design.devices { draw_timings(edit device, edit rng) }
+  draw_tight_device(edit design.trough, edit rng)
+  for edit device in design.devices { draw_tight_device(edit device, edit rng) }
   if rng.below(2) == 0 { design.trough.exit = "lane" }
   if rng.below(2) == 0 { design.devices[0].exit = "ramp" }
 

@@ -1,6 +1,7 @@
 // A lock with one ball locked, and a second whose kick has to wait for power.
 import random
 import ../design { Coil, Design, Mode, Rule }
+import ./draws { draw_timings }
 import ./small { add_magnet, lock_kicker, saucer_kicker, trough_kicker }
 import ./timeline { Timeline, plain_design }
 
@@ -73,10 +74,7 @@ test "a waiting serve is called off too, and asked for again" {
 test "however the second ball comes and goes, the locked one stays and the second gets out" {
   set_time_limit(120s)
   var rng = random.new(each(0..300)), design = locking_design()
-  edit lock = design.devices[1]
-  lock.settle_ms = 2 + rng.below(300)
-  debounce_ms = 1 + rng.below(min(lock.settle_ms - 1, [4, 255][rng.below(2)]))
-  for edit switch in lock.switches { switch.debounce_ms = debounce_ms }
+  draw_timings(edit design.devices[1], 2 + rng.below(300), edit rng)
 
   // Until the kick begins, the ball and the magnet come and go at any time.
   var line = waiting(design), is_held = true
