@@ -1,7 +1,7 @@
 import ../design { Design, Rule }
 import ../pinball { Controller }
 import ./rig { Rig }
-import ./small { bumper_coil, lock_kicker, saucer_kicker, small_design, trough_kicker }
+import ./small { saucer_kicker, small_design }
 
 test "a healthy machine counts its balls and does nothing" {
   var rig = Rig.new(small_design())
@@ -57,53 +57,6 @@ test "faults that don't fit are counted" {
     "saucer shows a ball that isn't one of those installed",
     "2 reports didn't fit in max_reports",
   ]
-}
-
-fn with_a_loose_ball() -> Rig {
-  var design = small_design()
-  design.trough.kicker.is_searched = true
-  design.devices[0].kicker.is_searched = true
-  var rig = Rig.new(design)
-  rig.fill("trough", 2)
-  _ = rig.faults()
-  rig
-}
-
-test "a quiet ball is searched for twice, reported missing, and found when it moves" {
-  var rig = with_a_loose_ball()
-  rig.wait(9900)
-  expect rig.faults() == []
-  rig.wait(20_000)
-  expect rig.faults() == ["searching for a ball", "searching for a ball"]
-
-  // The trough isn't fired since it has balls in it, nor the lock since it isn't marked.
-  expect rig.starts[bumper_coil] == 2 and rig.starts[saucer_kicker] == 2
-  expect rig.starts[trough_kicker] == 0
-    and rig.starts[lock_kicker] == 0
-    and rig.counts() == (2, 1, 0)
-  rig.wait(200)
-  expect rig.faults() == ["1 ball went missing"] and rig.counts() == (2, 0, 1)
-  rig.hit("start")
-  expect rig.counts() == (2, 0, 1)
-  rig.hit("bumper")
-  expect rig.faults() == ["a missing ball was found"] and rig.counts() == (2, 1, 0)
-}
-
-test "a hit starts the search again from the beginning" {
-  var rig = with_a_loose_ball()
-  for _ in 0..3 {
-    rig.wait(25_000)
-    rig.hit("ramp")
-  }
-
-  expect rig.counts() == (2, 1, 0) and rig.starts[bumper_coil] == 6
-}
-
-test "a ball that's cradled or waiting to be plunged isn't searched for" {
-  var rig = with_a_loose_ball()
-  rig.set(each("flipper", "lane"), true)
-  rig.wait(60_000)
-  expect rig.faults() == [] and rig.counts() == (2, 1, 0)
 }
 
 // The extra ball was in this device before the game, and the player's ball is in play.

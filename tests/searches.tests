@@ -1,13 +1,64 @@
-// The end of a search. The ball's last hit is at 3 s, so it's due to be given up at 33 s.
+// The search for a ball that has gone quiet, and the report that it's missing.
 import random
 import ../design { Design }
 import ./draws { draw_debounce_ms, set_timings }
-import ./small { standard_design, trough_kicker }
+import ./rig { Rig }
+import ./small {
+  bumper_coil, lock_kicker, saucer_kicker, small_design, standard_design, trough_kicker,
+}
 import ./timeline { Timeline, plain_design }
 
 const searches: List<Text> = ["searching for a ball", "searching for a ball"]
 
-// The saucer scores 1 for an entry and 100 for an eject.
+fn with_a_loose_ball() -> Rig {
+  var design = small_design()
+  design.trough.kicker.is_searched = true
+  design.devices[0].kicker.is_searched = true
+  var rig = Rig.new(design)
+  rig.fill("trough", 2)
+  _ = rig.faults()
+  rig
+}
+
+test "a quiet ball is searched for twice, reported missing, and found when it moves" {
+  var rig = with_a_loose_ball()
+  rig.wait(9900)
+  expect rig.faults() == []
+  rig.wait(20_000)
+  expect rig.faults() == ["searching for a ball", "searching for a ball"]
+
+  // The trough isn't fired since it has balls in it, nor the lock since it isn't marked.
+  expect rig.starts[bumper_coil] == 2 and rig.starts[saucer_kicker] == 2
+  expect rig.starts[trough_kicker] == 0
+    and rig.starts[lock_kicker] == 0
+    and rig.counts() == (2, 1, 0)
+  rig.wait(200)
+  expect rig.faults() == ["1 ball went missing"] and rig.counts() == (2, 0, 1)
+  rig.hit("start")
+  expect rig.counts() == (2, 0, 1)
+  rig.hit("bumper")
+  expect rig.faults() == ["a missing ball was found"] and rig.counts() == (2, 1, 0)
+}
+
+test "a hit starts the search again from the beginning" {
+  var rig = with_a_loose_ball()
+  for _ in 0..3 {
+    rig.wait(25_000)
+    rig.hit("ramp")
+  }
+
+  expect rig.counts() == (2, 1, 0) and rig.starts[bumper_coil] == 6
+}
+
+test "a ball that's cradled or waiting to be plunged isn't searched for" {
+  var rig = with_a_loose_ball()
+  rig.set(each("flipper", "lane"), true)
+  rig.wait(60_000)
+  expect rig.faults() == [] and rig.counts() == (2, 1, 0)
+}
+
+// The ball's last hit is at 3 s, so it's due to be given up at 33 s. The saucer scores 1 for an
+// entry and 100 for an eject.
 fn with_a_lost_ball() -> Timeline {
   var line = Timeline.playing(plain_design(standard_design().rules))
   line.hit(3000, "bumper")
