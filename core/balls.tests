@@ -75,7 +75,7 @@ test "a ball too many is reported once, and doesn't upset later counts" {
   expect bench.counts() == (2, 1, 0) and bench.reported() == []
 }
 
-test "taking the extra ball out again leaves the count right" {
+test "taking an extra ball out again leaves the count right" {
   var bench = Bench.new(4)
   bench.show(trough, 3, 99)
   bench.balls.give_up_search(edit bench.faults)

@@ -32,7 +32,7 @@ test "a rule can't score from a device's switch, or fire its kicker" {
   ]) fails :belongs_to_device(_)
 }
 
-test "nor can it use the launcher's coil" {
+test "a rule can't use the launcher's coil" {
   name = "launch coil"
   action =
     each(Action.pulse(name), Action.pulse_for(name, 5), Action.hold(name), Action.release(name))

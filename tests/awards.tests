@@ -137,7 +137,7 @@ test "an entry that waits for another device's ball to be counted out isn't take
   expect play_late_entry(none) succeeds
 }
 
-test "the referee notices if that entry is lost or doubled" {
+test "the referee notices if an entry that had to wait is lost or doubled" {
   expect play_late_entry(Slip { foul: :lost, points: 10_000, from_ms: 14_113 }) fails Foul.lost
   expect play_late_entry(Slip {
     foul: :doubled,

@@ -38,7 +38,7 @@ test "a lane that chatters is reported once, and the trough still waits for it" 
   expect_report(edit rig, 11_000)
 }
 
-test "it's only reported again once it has been clear" {
+test "a lane that won't clear is only reported again once it has been clear" {
   var rig = at_one_second(launching_design())
   chatter(edit rig, 11_000)
   expect_report(edit rig, 11_000)
@@ -48,7 +48,7 @@ test "it's only reported again once it has been clear" {
   if is_clear { expect_report(edit rig, 23_450) } else { expect rig.faults() == [] }
 }
 
-test "a ball in play starts the time afresh, but brings no second report" {
+test "a ball in play starts a blocked lane's time afresh, but brings no second report" {
   var rig = at_one_second(launching_design())
   for is_first in [true, false] {
     chatter(edit rig, 8000)
@@ -61,7 +61,7 @@ test "a ball in play starts the time afresh, but brings no second report" {
   }
 }
 
-test "the time runs from the first closing, even before the balls have been counted" {
+test "a blocked lane's time runs from its first closing, even before the balls are counted" {
   var rig = Rig.powered_up(launching_design(), 4, ["lane"])
   chatter(edit rig, 11_000)
   expect_report(edit rig, 10_000)
@@ -74,7 +74,7 @@ test "a lane that's simply closed is only reported as stuck, even if that waits 
   expect rig.faults() == ["lane is stuck closed"]
 }
 
-test "a lane that has been reported can still stick, which clears it" {
+test "a lane that has been reported as not clearing can still stick, which clears it" {
   var rig = at_one_second(launching_design())
   chatter(edit rig, 1000)
   rig.set("lane", true)

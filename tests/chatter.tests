@@ -40,7 +40,7 @@ test "a turn ends once a saucer has been reported as chattering, and its eject s
   expect cabinet.rig.scores() == [1, 0] and cabinet.rig.counts() == (3, 1, 0)
 }
 
-test "if the chatter never stops, the game can be finished and another started" {
+test "if a saucer's chatter never stops, the game can be finished and another started" {
   var cabinet = drained(each(300, 20))
   for _ in 0..5 {
     cabinet.play(2)

@@ -119,7 +119,7 @@ test "in a multiball, another ball on the exit switch doesn't confirm a kick tha
   expect rig.score() == 101 and rig.faults() == [failed]
 }
 
-test "nor does a missing ball that comes loose" {
+test "a missing ball that comes loose doesn't confirm a kick at the exit switch" {
   var rig = playing(Design { ..exit_design(), search_rounds: 0 })
   rig.wait(9900)
   rig.eject("trough", 1)
@@ -128,7 +128,7 @@ test "nor does a missing ball that comes loose" {
   expect rig.score() == 101 and rig.faults() == [failed]
 }
 
-test "nor does a ball whose own device hasn't yet seen it go" {
+test "a ball that another device hasn't yet seen go doesn't confirm a kick at the exit switch" {
   var design = exit_design()
   design.trough.settle_ms = 150
   for edit switch in design.trough.switches { switch.debounce_ms = 100 }

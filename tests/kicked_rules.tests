@@ -57,7 +57,7 @@ test "a flasher pulses once, just after the kicker" {
   expect rig.starts[saucer_kicker] == 1 and rig.starts[flasher] == 1 and rig.faults() == []
 }
 
-test "each retry runs the rules again" {
+test "each retry runs the kicked rules again" {
   var design = flashing_design()
   design.lamps = [Lamp { name: "warning", output: 0 }]
   design.modes = [Mode { name: "warning", lasts: :ms(300), lights: ["warning"] }]
@@ -100,7 +100,7 @@ test "nothing flashes while a kick waits for power, or for one that's called off
   expect rig.starts[flasher] == Int(not rolls_out)
 }
 
-test "a search's pulse is a kick too" {
+test "a search's pulse runs the kicked rules" {
   var design = flashing_design()
   design.devices[0].kicker.is_searched = true
   var rig = playing(design).rig
@@ -117,7 +117,7 @@ test "nothing flashes between games" {
   expect rig.starts[saucer_kicker] == 1 and rig.starts[flasher] == 0
 }
 
-test "nor for a launch that begins in the tick before a game does" {
+test "nothing flashes for a launch that begins in the tick before a game does" {
   var rig = Rig.powered_up(flashing_design(), 3, ["lane"])
   rig.wait(1000)
   rig.set("launch", true)
@@ -267,7 +267,7 @@ test "a search's pulse is no retry, so it scores" {
   expect cabinet.rig.starts[flasher] == 2 and cabinet.rig.score() == 2
 }
 
-test "nor is a press while the lane is stuck" {
+test "a press while the lane is stuck is no retry, so it scores" {
   var rig = Rig.powered_up(scoring_design("launcher"), 4, ["lane"])
   rig.wait(11_000)
   rig.hit("start")
@@ -318,7 +318,7 @@ test "a retry warns, but doesn't start a mode that scores" {
   expect line.rig.score() == 1000
 }
 
-test "nor does the launcher's" {
+test "the launcher's retry warns, but doesn't start a mode that scores" {
   failures = each(0..=2)
   var line = Timeline.new(prize_design(launching_design(), "launcher"))
   line.fail_kicks("lane", failures)
@@ -352,7 +352,7 @@ test "a retry doesn't bring a multiplier a shot early" {
   expect line.rig.score() == 3000
 }
 
-test "or a multiball" {
+test "a retry doesn't bring a multiball a shot early" {
   var line = after_one_shot(:multiball(2))
   expect line.rig.counts() == (3, 1, 0)
   line.land(11_000, "saucer")

@@ -121,7 +121,9 @@ const gaps_ms = [7, 30, 59, 61, 149, 151, 390, 705]
 
 type Gap = Int where 0 <= it < 8
 
-test "pulses, reports and the lane's score come just when a model says" (moves: [(Move, Gap); 24]) {
+test "a launcher's pulses, reports and lane score come just when a model says" (
+  moves: [(Move, Gap); 24],
+) {
   is_playing = each(true, false)
   var rig = Rig.new(quick_design()), model = Model { is_playing }
   rig.wait(200)

@@ -22,7 +22,7 @@ test "a jammed ball that comes free in the next player's turn scores for nobody"
   expect cabinet.rig.scores() == [1, 0]
 }
 
-test "nor does it score in the same player's next turn, or in the next game" {
+test "a jammed ball that comes free doesn't score in its player's next turn, or the next game" {
   balls_per_game = each(1, 2)
   var cabinet = jammed(Design { ..standard_design(), balls_per_game }, 1)
   cabinet.shoot("trough")

@@ -29,7 +29,7 @@ test "a ball in the lane at power-up is in play, and becomes the first player's"
   expect rig.up() == (1, 2) and rig.starts[trough_kicker] == 1 and rig.faults() == []
 }
 
-test "if that ball is plunged first, start is ignored until it has drained" {
+test "if a ball that was in the lane at power-up is plunged, start waits until it has drained" {
   var rig = with_lane_closed(standard_design(), 3)
   rig.set("lane", false)
   rig.wait(100)
@@ -51,7 +51,7 @@ test "a closed lane holds no ball if the first count is full" {
   expect rig.up() == (1, 1) and rig.starts[trough_kicker] == 1
 }
 
-test "a closed lane only accounts for one ball" {
+test "a lane that's closed at power-up only accounts for one ball" {
   var rig = with_lane_closed(standard_design(), 2)
   expect rig.counts() == (2, 1, 1) and rig.faults() == ["1 ball went missing"]
 }
@@ -135,7 +135,7 @@ test "the saucer's ball is kicked as soon as the slowest device has had its time
   expect line.rig.faults() == []
 }
 
-test "only a ball that's nowhere to be seen is reported" {
+test "at power-up, only a ball that's nowhere to be seen is reported missing" {
   var line = with_a_ball_in_the_saucer(2)
   line.until(3000)
   expect line.rig.counts() == (2, 1, 1) and line.rig.faults() == ["1 ball went missing"]

@@ -28,7 +28,7 @@ test "a ball that lands while the save is on is saved, though it's counted later
   expect outcome(edit line) == saved
 }
 
-test "one that lands after the save has ended isn't" {
+test "a ball that lands after the save has ended isn't saved" {
   var line = Timeline.playing(save_counting_design(each(150, 500)))
   line.land(2000 + 8050, "trough")
   expect outcome(edit line) == lost
@@ -74,7 +74,7 @@ fn in_multiball(balls: Int) -> Timeline {
   line
 }
 
-test "of the balls that settle together, the first decides for all" {
+test "of the balls that settle in the trough together, the first decides whether all are saved" {
   first_ms = each(7980, 8020)
   var line = in_multiball(3)
   line.hit(7000, "ramp")
@@ -83,7 +83,7 @@ test "of the balls that settle together, the first decides for all" {
   expect (line.rig.up().1, line.rig.score()) == if first_ms < 8000 { (1, 3) } else { lost }
 }
 
-test "a ball that lands as another is counted, or after that, is judged by its own time" {
+test "a ball that drains as another is counted, or after that, is saved or lost by its own time" {
   var line = in_multiball(2)
   line.hit(7000, "ramp")
 

@@ -73,7 +73,7 @@ test "a lost ball that rolls into the saucer as the search ends simply enters it
   expect line.rig.score() == 101 and line.rig.counts() == (3, 1, 0)
 }
 
-test "in the trough, it's an ordinary drain" {
+test "a lost ball that rolls into the trough as the search ends is an ordinary drain" {
   var line = with_a_lost_ball()
   line.land(each(32_800, 32_900, 32_990), "trough")
   line.until(36_000)
@@ -92,14 +92,14 @@ test "a switch that's only brushed doesn't keep a lost ball from being reported"
   expect_replaced(edit line, 33_500)
 }
 
-test "nor does one that chatters, even too quickly to be believed" {
+test "a switch that chatters, however quickly, doesn't keep a lost ball from being reported" {
   var line = with_a_lost_ball()
   closed_ms = each(40, 2)
   for ms in 5000..33_450 by 2 * closed_ms { line.close_for(ms, "saucer 0", closed_ms) }
   expect_replaced(edit line, 33_500)
 }
 
-test "nor does one that has only just begun to chatter, once it has been reported" {
+test "a device that has just begun to chatter holds up a lost ball's report until its own" {
   var line = with_a_lost_ball()
   (device, switch) = each(("saucer", "saucer 0"), ("trough", "trough 3"))
   for ms in 32_000..42_200 by 80 { line.close_for(ms, switch, 40) }
@@ -107,7 +107,7 @@ test "nor does one that has only just begun to chatter, once it has been reporte
   expect line.rig.faults() == searches + [chatters, "1 ball went missing"]
 }
 
-test "nor do switches that are brushed in turn, so that one is always unsettled" {
+test "switches that are brushed in turn don't keep a lost ball from being reported" {
   var line = with_a_lost_ball()
   for at in 0..30 {
     line.close_for(30_000 + 150 * at, ["saucer 0", "lock 0"][at % 2], 30)
@@ -116,7 +116,7 @@ test "nor do switches that are brushed in turn, so that one is always unsettled"
   expect_replaced(edit line, 34_500)
 }
 
-test "a ball is waited for however long it bounces, in each search" {
+test "each search waits for a ball that's coming into a device, however long it bounces" {
   var line = with_a_lost_ball()
   for ms in 32_000..34_000 by 4 { line.close_for(ms, "saucer 0", 2) }
   expect_replaced(edit line, 34_000)

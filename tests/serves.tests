@@ -46,7 +46,7 @@ test "a ball that rolls back once the lane is clear is taken for a new one" {
   expect cabinet.rig.score() == 12
 }
 
-test "the next turn's serve waits for the lane too" {
+test "the next turn's serve waits for the lane to clear" {
   var cabinet = Cabinet.playing(launching_design(1, hand_plunger()))
   expect cabinet.sim.plunge()
   cabinet.shoot("trough")
@@ -168,7 +168,7 @@ test "the only ball in play still stops the ball save's clock while it's in the 
   expect cabinet.rig.up() == if seconds == 7 { (1, 1) } else { (1, 2) }
 }
 
-test "another lane stops it however many balls are in play" {
+test "a lane that isn't the launcher's stops the ball save however many balls are in play" {
   var design = with_ball_save(launching_design(2, hand_plunger()))
   design.switches.push(Switch { name: "other lane", row: 0, column: 5, kind: :shooter_lane })
   design.rules.push(Rule { on: :ball_saved, then: [:score(1000)] })

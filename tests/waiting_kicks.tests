@@ -45,7 +45,7 @@ test "a kick whose ball has just rolled out doesn't throw out the locked one" {
   expect line.rig.faults() == ["a ball left lock without being kicked"]
 }
 
-test "a ball that only rattled is still kicked" {
+test "a ball that only rattled while its kick waited is still kicked" {
   var line = waiting()
   line.leave(7000, "lock")
   line.land(7050, "lock")
@@ -57,7 +57,7 @@ test "a ball that only rattled is still kicked" {
   expect line.rig.controller.balls_in(2) == 1 and line.rig.counts() == (3, 1, 0)
 }
 
-test "a waiting serve is called off too, and asked for again" {
+test "a waiting serve is called off if its ball rattles, and asked for again" {
   var design = locking_design()
   design.rules.push(Rule { on: :closed("ramp"), then: [:multiball(2)] })
   var line = Timeline.playing(design)
@@ -72,7 +72,7 @@ test "a waiting serve is called off too, and asked for again" {
   expect line.rig.faults() == []
 }
 
-test "however the second ball comes and goes, the locked one stays and the second gets out" {
+test "however a lock's second ball comes and goes, the locked one stays and the second gets out" {
   set_time_limit(120s)
   var rng = random.new(each(0..300)), design = locking_design()
   draw_timings(edit design.devices[1], 2 + rng.below(300), edit rng)
@@ -167,7 +167,7 @@ test "a search's pulse that had to wait doesn't kick out a ball that has been lo
   expect rig.score() == 1 and rig.starts[saucer_kicker] == 0
 }
 
-test "nor does the kick for an earlier ball that got out by itself" {
+test "a waiting kick for a ball that got out by itself doesn't kick out one that's locked since" {
   var rig = with_a_locking_saucer()
   rig.hit("ramp")
   for balls in [1, 0] { rig.fill("saucer", balls) }
