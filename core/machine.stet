@@ -302,6 +302,7 @@ pub inline fn Machine.step_launcher(edit self, launches: Launches) {
 
   claim never panics
   claim if @is_lane_busy() { @launcher is some(launcher) and launcher.lane.is_busy }
+  claim @launcher?.coil == (old @launcher)?.coil
 
   edit launcher = @launcher else return
 
